@@ -1,0 +1,159 @@
+// The two halves of the bird's brain: how they tire, how they rest, and when one is made to sleep.
+
+pub const full_energy = 1000
+
+// A half gets a warning at this energy, and a forced nap holds it until `recovered_energy`.
+const drowsy_energy = 120
+const recovered_energy = 400
+
+// How many waking ticks a warning lasts.
+pub const warning_ticks = 40
+
+// The energy that a sleeping half earns on each tick.
+const light_rest = 5
+const deep_rest = 9
+
+pub type Energy = Int where 0 <= it <= full_energy
+pub type WarnedTicks = Int where 0 <= it <= warning_ticks
+
+// Each half goes by the eye that it closes.
+pub type Side = left | right
+
+pub fn Side.other(self) -> Side {
+  claim result != self
+
+  if self is :left { :right } else { :left }
+}
+
+// `cost` is the energy that a waking half spends on each tick.
+pub table Effort | cost: Energy {
+  soaring        | 2
+  flapping       | 10
+}
+
+pub type State = awake | napping | forced
+
+pub data Half { energy: Energy, state: State = :awake, warned_ticks: WarnedTicks = 0 }
+
+pub fn Half.is_asleep(self) -> Bool { @state is not :awake }
+
+pub fn Half.is_warned(self) -> Bool { @warned_ticks > 0 }
+
+fn Half.after_sleeping(self, rest: Energy) -> Half {
+  energy = min(@energy + rest, full_energy)
+  Half {
+    energy,
+    state: if @state is :forced and energy >= recovered_energy { :awake } else { @state },
+    // Sleep only holds the warning until the half is out of danger, so a blink can't reset it.
+    warned_ticks: if energy > drowsy_energy { 0 } else { @warned_ticks },
+  }
+}
+
+fn Half.after_waking(self, effort: Effort) -> Half {
+  energy = max(@energy - effort.cost, 0)
+  warned_ticks = if energy > drowsy_energy { 0 } else { min(@warned_ticks + 1, warning_ticks) }
+  Half { energy, warned_ticks }
+}
+
+fn Half.has_ignored_warning(self) -> Bool { @state is :awake and @warned_ticks == warning_ticks }
+
+// The halves start out uneven, so that a new player meets one warning at a time.
+pub type Brain {
+  pub readonly left: Half = Half { energy: 700 },
+  pub readonly right: Half = Half { energy: full_energy },
+}
+
+pub fn Brain.new() -> Brain { Brain {} }
+
+pub fn Brain.half(self, side: Side) -> Half {
+  if side is :left { @left } else { @right }
+}
+
+pub fn Brain.is_fully_asleep(self) -> Bool { @left.is_asleep() and @right.is_asleep() }
+
+pub fn Brain.is_fully_awake(self) -> Bool { not @left.is_asleep() and not @right.is_asleep() }
+
+// Closes or opens one eye, unless a forced nap is holding it shut.
+pub fn Brain.set_eye(edit self, side: Side, is_closed: Bool) {
+  claim @half(side.other()) == (old self).half(side.other())
+  claim @half(side).energy == (old self).half(side).energy
+  claim @half(side).warned_ticks == (old self).half(side).warned_ticks
+  claim @half(side).state == match (old self).half(side).state {
+    :forced => State.forced
+    else => if is_closed { State.napping } else { State.awake }
+  }
+
+  edit half = if side is :left { @left } else { @right }
+  if half.state is not :forced {
+    half.state = if is_closed { :napping } else { :awake }
+  }
+}
+
+pub fn Brain.tick(edit self, effort: Effort) {
+  claim every side: Side { rests_only_asleep((old self).half(side), @half(side)) }
+  claim every side: Side {
+    is_fair_nap((old self).half(side), @half(side), @half(side.other()))
+  }
+
+  // Nobody stays awake by ignoring a warning.
+  claim every side: Side {
+    before = (old self).half(side)
+    if before.state is :awake and before.warned_ticks == warning_ticks {
+      if @half(side).energy < @half(side.other()).energy { @half(side).state is :forced }
+    }
+  }
+
+  rest = if @is_fully_asleep() { deep_rest } else { light_rest }
+  is_left_due = @left.has_ignored_warning()
+  is_right_due = @right.has_ignored_warning()
+  @left = if @left.is_asleep() { @left.after_sleeping(rest) } else { @left.after_waking(effort) }
+  @right = if @right.is_asleep() {
+    @right.after_sleeping(rest)
+  } else {
+    @right.after_waking(effort)
+  }
+
+  if is_left_due and @left.energy <= @right.energy {
+    @left = Half { energy: @left.energy, state: :forced }
+  } else if is_right_due and @right.energy <= @left.energy {
+    @right = Half { energy: @right.energy, state: :forced }
+  }
+}
+
+// Over one tick, a sleeping half gains energy until it's full, and a waking one loses it until it's
+// empty.
+pub spec fn rests_only_asleep(before: Half, after: Half) -> Bool {
+  if before.state is :awake {
+    after.energy < before.energy or after.energy == 0
+  } else {
+    after.energy > before.energy or after.energy == full_energy
+  }
+}
+
+// Over one tick, an open eye closes only for a forced nap. That takes a half that's at least as
+// tired as the other, once it has been warned for 40 ticks, which are counted one at a time.
+pub spec fn is_fair_nap(before: Half, after: Half, other: Half) -> Bool {
+  is_taken = after.state is not :awake and after.state != before.state
+  after.warned_ticks <= before.warned_ticks + 1
+    and if is_taken {
+      after.state is :forced and after.energy <= other.energy and before.warned_ticks >= 40
+    } else {
+      true
+    }
+}
+
+// A half that has room for it earns more with both eyes closed than it does sleeping alone.
+pub fn both_eyes_rest_fastest(brain: Brain, side: Side, effort: Effort) -> Bool {
+  require brain.half(side.other()).state is not :forced
+  claim result
+
+  var alone = copy brain
+  alone.set_eye(side, true)
+  alone.set_eye(side.other(), false)
+  var together = copy alone
+  together.set_eye(side.other(), true)
+
+  alone.tick(effort)
+  together.tick(effort)
+  together.half(side).energy > alone.half(side).energy or together.half(side).energy == full_energy
+}

@@ -1,0 +1,78 @@
+fn brain_with(left: Energy, right: Energy) -> Brain {
+  Brain { left: Half { energy: left }, right: Half { energy: right } }
+}
+
+fn Brain.soar(edit self, ticks: Int) {
+  for _ in 0..ticks { @tick(:soaring) }
+}
+
+test "one half rests while the other tires, and both together rest faster" {
+  var brain = brain_with(500, 500)
+  brain.set_eye(:left, true)
+  brain.soar(10)
+  expect (brain.left.energy, brain.right.energy) == (550, 480)
+
+  brain.set_eye(:right, true)
+  brain.soar(10)
+  expect (brain.left.energy, brain.right.energy) == (640, 570)
+}
+
+test "an ignored warning ends in a nap that can't be cut short, and then the eye opens" {
+  side = each(Side.all)
+  var brain = if side is :left { brain_with(122, 900) } else { brain_with(900, 122) }
+  for _ in 0..40 {
+    brain.soar(1)
+    expect brain.half(side).is_warned() and brain.is_fully_awake()
+  }
+
+  brain.soar(1)
+  brain.set_eye(side, false)
+  expect brain.half(side) == Half { energy: 40, state: :forced }
+  expect brain.half(side.other()).state is :awake
+
+  brain.soar(71)
+  expect brain.half(side).state is :forced
+  brain.soar(1)
+  expect brain.half(side) == Half { energy: 400 }
+}
+
+test "a nap in good time calls the warning off" {
+  var brain = brain_with(122, 900)
+  brain.soar(30)
+  brain.set_eye(:left, true)
+  brain.soar(20)
+  expect brain.left == Half { energy: 162, state: :napping }
+}
+
+test "blinking doesn't put a forced nap off" {
+  var brain = brain_with(100, 900)
+  for _ in 0..2 {
+    brain.soar(20)
+    brain.set_eye(:left, true)
+    brain.soar(1)
+    brain.set_eye(:left, false)
+  }
+
+  brain.soar(1)
+  expect brain.left.state is :forced
+}
+
+test "in a tie the left goes first, and the right follows" {
+  var brain = brain_with(100, 100)
+  brain.soar(41)
+  expect brain.left.state is :forced and brain.right.state is :awake
+  brain.soar(1)
+  expect brain.left.state is :forced and brain.right.state is :forced
+}
+
+test "a half isn't taken while the sleeping one is more tired" {
+  var brain = Brain {
+    left: Half { energy: 0, state: :napping },
+    right: Half { energy: 40, warned_ticks: warning_ticks },
+  }
+
+  brain.soar(5)
+  expect brain.right.state is :awake
+  brain.soar(1)
+  expect brain.right.state is :forced
+}
