@@ -1,0 +1,50 @@
+import ./weather { Cloud, Storm }
+
+const start = point(0.0, 30.0)
+const still_air = Sky { tick: 0, viewpoint: start, clouds: [], storms: [] }
+
+fn cloud_at(center: Point) -> Sky { Sky { ..still_air, clouds: [Cloud { center, age: 0.5 }] } }
+
+fn Bird.after(take self, ticks: Int, sky: Sky, has_open_eye: Bool = true) -> Bird {
+  for _ in 0..ticks { @fly(sky, has_open_eye) }
+  self
+}
+
+test "gliding trades height for distance, down to the sea" {
+  expect Bird {}.after(10, still_air) == Bird { position: point(0.0, 45.0), height: 1130 }
+  expect Bird {}.after(200, still_air).height == 0
+}
+
+test "four turns make a right angle" {
+  (side, east) = each((Side.left, -15.0), (Side.right, 15.0))
+  var bird = Bird {}
+  for _ in 0..4 { bird.turn(side) }
+  expect (bird.after(10, still_air).position - point(east, 30.0)).length() < 0.001
+}
+
+test "circling climbs under a cloud, as far as its base, and sinks in still air" {
+  circler = Bird { motion: :circling(0) }
+  expect circler.after(10, cloud_at(start)).height == 1490
+  expect 1900 < circler.after(200, cloud_at(start)).height < ceiling
+  expect circler.after(10, still_air) == Bird { height: 1130, motion: :circling(10) }
+  expect Bird {}.climb(cloud_at(start)) == 4
+}
+
+test "it takes an open eye to find the middle of a cloud" {
+  circler = Bird { motion: :circling(0) }
+  middle = point(10.0, 30.0)
+  expect circler.after(30, cloud_at(middle)).position == middle
+  expect circler.after(30, cloud_at(middle), has_open_eye: false).position == start
+}
+
+test "flapping climbs for a second" {
+  var bird = Bird {}
+  bird.start_flapping()
+  expect bird.after(9, still_air).effort() is :flapping
+  expect bird.after(10, still_air) == Bird { position: point(0.0, 45.0), height: 1260 }
+}
+
+test "nothing climbs in the heart of a storm" (motion: Motion, height: Height) {
+  sky = Sky { ..cloud_at(start), storms: [Storm { center: start, radius: 50.0 }] }
+  expect Bird { motion, height }.climb(sky) <= -24
+}
