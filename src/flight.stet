@@ -1,0 +1,122 @@
+// One flight: the bird, its brain, the real weather, and what each eye last saw of it.
+import ./bird { Bird }
+import ./brain { Brain, Side, is_fair_nap, rests_only_asleep }
+import ./ocean
+import ./weather { Seed, Sky }
+
+pub type Outcome = crossed | ditched | turned_back | given_up
+
+pub type Command = toggle_eye(Side) | toggle_both_eyes | turn(Side) | toggle_circling | flap
+
+pub type Flight {
+  pub readonly seed: Seed,
+  pub readonly bird: Bird,
+  pub readonly brain: Brain,
+  pub readonly sky: Sky,
+  pub readonly left_sight: Sky,
+  pub readonly right_sight: Sky,
+  pub readonly outcome: Outcome? = none,
+}
+  // An open eye sees the weather as it is.
+  claim @brain.left.is_asleep() or identical(@left_sight, @sky)
+  claim @brain.right.is_asleep() or identical(@right_sight, @sky)
+  // No flight goes on from the surface of the sea.
+  claim @bird.height > 0 or @outcome is not none
+
+pub fn Flight.new(seed: Seed) -> Flight {
+  bird = Bird {}
+  sky = weather.sky_at(seed, 0, bird.position)
+  Flight { seed, bird, brain: Brain.new(), sky, left_sight: sky, right_sight: sky }
+}
+
+// Returns the weather as this eye last saw it.
+pub fn Flight.sight(self, side: Side) -> read Sky {
+  if side is :left { @left_sight } else { @right_sight }
+}
+
+pub fn Flight.obey(edit self, command: Command) {
+  claim every side: Side { keeps_sight_asleep(old self, self, side) }
+  claim if old @outcome is not none { identical(self, old self) }
+
+  // No key moves time on, earns rest, or starts, hastens or ends a forced nap.
+  claim identical(@sky, old @sky) and @outcome == old @outcome
+  claim every side: Side {
+    before = (old @brain).half(side)
+    after = @brain.half(side)
+    after.energy == before.energy
+      and after.warned_ticks == before.warned_ticks
+      and (after.state is :forced) == (before.state is :forced)
+  }
+
+  if @outcome is not none { return }
+  can_steer = not @brain.is_fully_asleep()
+  match command {
+    :toggle_eye(side) => @brain.set_eye(side, not @brain.half(side).is_asleep())
+    :toggle_both_eyes => {
+      is_closing = not @brain.is_fully_asleep()
+      @brain.set_eye(:left, is_closing)
+      @brain.set_eye(:right, is_closing)
+    }
+    :turn(toward) => if can_steer { @bird.turn(toward) }
+    :toggle_circling => if can_steer { @bird.toggle_circling() }
+    :flap => if can_flap(@brain) { @bird.start_flapping() }
+  }
+
+  if not can_flap(@brain) { @bird.stop_flapping() }
+  if not @brain.left.is_asleep() { @left_sight = @sky }
+  if not @brain.right.is_asleep() { @right_sight = @sky }
+}
+
+pub fn Flight.tick(edit self) {
+  claim every side: Side { keeps_sight_asleep(old self, self, side) }
+  claim if old @outcome is not none { identical(self, old self) }
+
+  // The weather moves on, whichever eyes are closed.
+  claim @seed == old @seed
+  claim if old @outcome is none {
+    identical(@sky, weather.sky_at(@seed, old @sky.tick + 1, @bird.position))
+  }
+
+  claim if old @outcome is none {
+    every side: Side {
+      before = (old @brain).half(side)
+      rests_only_asleep(before, @brain.half(side))
+        and is_fair_nap(before, @brain.half(side), @brain.half(side.other()))
+    }
+  }
+
+  if @outcome is not none { return }
+  effort = @bird.effort()
+  @bird.fly(@sky, has_open_eye: not @brain.is_fully_asleep())
+  @brain.tick(effort)
+  if not can_flap(@brain) { @bird.stop_flapping() }
+
+  @sky = weather.sky_at(@seed, @sky.tick + 1, @bird.position)
+  if not @brain.left.is_asleep() { @left_sight = @sky }
+  if not @brain.right.is_asleep() { @right_sight = @sky }
+  @outcome = outcome_for(@bird)
+}
+
+pub fn Flight.give_up(edit self) {
+  claim identical(self, Flight { ..old self, outcome: old @outcome else Outcome.given_up })
+
+  if @outcome is none { @outcome = :given_up }
+}
+
+// A side that's asleep after a step shows what it showed before that step.
+spec fn keeps_sight_asleep(before: Flight, after: Flight, side: Side) -> Bool {
+  not after.brain.half(side).is_asleep() or identical(after.sight(side), before.sight(side))
+}
+
+// Flapping takes the whole brain, with neither half about to drop off.
+pub fn can_flap(brain: Brain) -> Bool {
+  brain.is_fully_awake() and not brain.left.is_warned() and not brain.right.is_warned()
+}
+
+fn outcome_for(bird: Bird) -> Outcome? {
+  match ocean.land_under(bird.position) {
+    some(:far) => :crossed
+    some(:home) => :turned_back
+    none => if bird.height == 0 { :ditched } else { none }
+  }
+}

@@ -1,0 +1,87 @@
+import ./ocean { point }
+
+fn Flight.wait(edit self, ticks: Int) {
+  for _ in 0..ticks { @tick() }
+}
+
+fn flight_from(take bird: Bird) -> Flight {
+  sky = weather.sky_at(1, 0, bird.position)
+  Flight { seed: 1, bird, brain: Brain.new(), sky, left_sight: sky, right_sight: sky }
+}
+
+test "a closed eye keeps the old weather, and catches up as it opens" {
+  side = each(Side.all)
+  var flight = Flight.new(1)
+  flight.wait(5)
+  flight.obey(:toggle_eye(side))
+  flight.wait(20)
+  expect flight.sight(side).tick == 5 and flight.sight(side.other()).tick == 25
+
+  flight.obey(:toggle_eye(side))
+  expect flight.sight(side) == flight.sky
+}
+
+test "a storm that nobody sees drives the bird down just the same" {
+  storm = weather.sky_at(1, 0, point(0.0, 2000.0)).storms.first() else panic("there's a storm")
+  var watcher = flight_from(Bird { position: storm.center })
+  var sleeper = copy watcher
+  sleeper.obey(:toggle_both_eyes)
+  watcher.wait(10)
+  sleeper.wait(10)
+  expect sleeper.bird == watcher.bird and sleeper.bird.height < 900
+}
+
+test "one key closes both eyes, and opens them only if both were closed" {
+  var flight = Flight.new(1)
+  flight.obey(:toggle_eye(:left))
+  flight.obey(:toggle_both_eyes)
+  expect flight.brain.is_fully_asleep()
+  flight.obey(:toggle_both_eyes)
+  expect flight.brain.is_fully_awake()
+}
+
+test "steering takes one open eye, and flapping takes two" {
+  var flight = Flight.new(1)
+  flight.obey(:toggle_both_eyes)
+  for command in [Command.turn(:right), :toggle_circling, :flap] { flight.obey(command) }
+  expect flight.bird == Bird {}
+
+  flight.obey(:toggle_eye(:left))
+  for command in [Command.turn(:right), :toggle_circling] { flight.obey(command) }
+  flight.obey(:flap)
+  expect flight.bird == Bird { course: 1, motion: :circling(0) }
+
+  flight.obey(:toggle_eye(:right))
+  flight.obey(:flap)
+  expect flight.bird.effort() is :flapping
+  flight.obey(:toggle_eye(:right))
+  expect flight.bird.motion is :gliding
+}
+
+test "every tick of flapping is paid for, and a warning stops it" {
+  var flight = Flight.new(1)
+  flight.obey(:flap)
+  flight.wait(10)
+  expect flight.brain.right.energy == 900
+
+  for _ in 0..48 {
+    flight.obey(:flap)
+    flight.tick()
+  }
+
+  expect flight.brain.left.is_warned() and flight.bird.motion is :gliding
+  flight.obey(:flap)
+  expect flight.bird.motion is :gliding
+}
+
+test "a flight ends at the sea or at either shore" {
+  (bird, outcome) = each(
+    (Bird { height: 3 }, Outcome.ditched),
+    (Bird { course: 8 }, Outcome.turned_back),
+    (Bird { position: point(0.0, 2380.0) }, Outcome.crossed),
+  )
+  var flight = flight_from(bird)
+  flight.wait(30)
+  flight.give_up()
+  expect flight.outcome == outcome
+}
