@@ -16,4 +16,4 @@
 4. A forced nap always takes the more tired half, and never without a warning.
 5. I can't settle on the sea. Touching it ends the flight, and a flight that has ended stays ended.
 6. Every flight ends with a map of the distance that I covered and the naps that I took.
-7. The ocean can be crossed, but not without circling and sleeping.
+7. The ocean can be crossed. Circling, choosing my naps and dodging storms each make that likelier.

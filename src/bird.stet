@@ -1,6 +1,6 @@
 // How the bird moves through the air. Speeds are for one tick.
 import math { tau }
-import ./brain { Effort, Side }
+import ./brain { Brain, Effort, Side }
 import ./ocean { Point, point }
 import ./weather { Sky }
 
@@ -14,6 +14,7 @@ const centering_speed = 0.5
 
 // These are in meters.
 const sink = 7.0
+const forced_nap_sink = 4.0  // One wing droops for each half that's in a forced nap.
 const flapping_lift = 13.0
 
 // A bird that flies straight through rising air gets only this much of it.
@@ -68,7 +69,7 @@ pub fn Bird.facing(self) -> Point {
 fn direction(turns: F64) -> Point { point((tau * turns).sin(), (tau * turns).cos()) }
 
 // Returns the meters that the next tick gains, which are negative if the bird is sinking.
-pub fn Bird.climb(self, sky: Sky) -> Int {
+pub fn Bird.climb(self, sky: Sky, brain: Brain) -> Int {
   air = sky.updraft(@position)
   lift = match @motion {
     :circling(_) => max(air, 0.0)
@@ -77,15 +78,17 @@ pub fn Bird.climb(self, sky: Sky) -> Int {
   }
 
   headroom = min(F64(ceiling - @height) / fading_stretch, 1.0)
-  (lift * headroom + min(air, 0.0) - sink).round().to_int() else panic("the air's speed is finite")
+  droop = forced_nap_sink * F64(Side.all.count(side => brain.half(side).state is :forced))
+  meters = lift * headroom + min(air, 0.0) - sink - droop
+  meters.round().to_int() else panic("the air's speed is finite")
 }
 
 // With an eye open, a circling bird works its way to the middle of its cloud and follows it.
-pub fn Bird.fly(edit self, sky: Sky, has_open_eye: Bool) {
-  @height = (@height + @climb(sky)).clamp(0, ceiling)
+pub fn Bird.fly(edit self, sky: Sky, brain: Brain) {
+  @height = (@height + @climb(sky, brain)).clamp(0, ceiling)
   if @motion is not :circling(_) {
     @position = @position + @course_direction() * glide_speed
-  } else if has_open_eye and sky.cloud_over(@position) is some(cloud) {
+  } else if not brain.is_fully_asleep() and sky.cloud_over(@position) is some(cloud) {
     offset = cloud.center - @position
     @position = @position + offset.normalize_or_zero() * min(offset.length(), centering_speed)
   }

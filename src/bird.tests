@@ -5,8 +5,8 @@ const still_air = Sky { tick: 0, viewpoint: start, clouds: [], storms: [] }
 
 fn cloud_at(center: Point) -> Sky { Sky { ..still_air, clouds: [Cloud { center, age: 0.5 }] } }
 
-fn Bird.after(take self, ticks: Int, sky: Sky, has_open_eye: Bool = true) -> Bird {
-  for _ in 0..ticks { @fly(sky, has_open_eye) }
+fn Bird.after(take self, ticks: Int, sky: Sky, brain: Brain = Brain.new()) -> Bird {
+  for _ in 0..ticks { @fly(sky, brain) }
   self
 }
 
@@ -27,14 +27,25 @@ test "circling climbs under a cloud, as far as its base, and sinks in still air"
   expect circler.after(10, cloud_at(start)).height == 1490
   expect 1900 < circler.after(200, cloud_at(start)).height < ceiling
   expect circler.after(10, still_air) == Bird { height: 1130, motion: :circling(10) }
-  expect Bird {}.climb(cloud_at(start)) == 4
+  expect Bird {}.climb(cloud_at(start), Brain.new()) == 4
 }
 
 test "it takes an open eye to find the middle of a cloud" {
   circler = Bird { motion: :circling(0) }
   middle = point(10.0, 30.0)
-  expect circler.after(30, cloud_at(middle)).position == middle
-  expect circler.after(30, cloud_at(middle), has_open_eye: false).position == start
+  var sleeper = Brain.new()
+  sleeper.set_eye(:left, true)
+  expect circler.after(30, cloud_at(middle), sleeper).position == middle
+  sleeper.set_eye(:right, true)
+  expect circler.after(30, cloud_at(middle), sleeper).position == start
+}
+
+test "a forced nap costs height, and a chosen one doesn't" {
+  var sleeper = Brain.new()
+  sleeper.set_eye(:right, true)
+  expect Bird {}.climb(still_air, sleeper) == -7
+  while sleeper.left.state is :awake { sleeper.tick(:soaring) }
+  expect Bird {}.climb(still_air, sleeper) == -11
 }
 
 test "flapping climbs for a second" {
@@ -46,5 +57,5 @@ test "flapping climbs for a second" {
 
 test "nothing climbs in the heart of a storm" (motion: Motion, height: Height) {
   sky = Sky { ..cloud_at(start), storms: [Storm { center: start, radius: 50.0 }] }
-  expect Bird { motion, height }.climb(sky) <= -24
+  expect Bird { motion, height }.climb(sky, Brain.new()) <= -24
 }

@@ -87,7 +87,7 @@ pub fn Flight.tick(edit self) {
 
   if @outcome is not none { return }
   effort = @bird.effort()
-  @bird.fly(@sky, has_open_eye: not @brain.is_fully_asleep())
+  @bird.fly(@sky, @brain)
   @brain.tick(effort)
   if not can_flap(@brain) { @bird.stop_flapping() }
 

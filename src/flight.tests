@@ -1,4 +1,5 @@
 import ./ocean { point }
+import ./pilot { Pilot }
 
 fn Flight.wait(edit self, ticks: Int) {
   for _ in 0..ticks { @tick() }
@@ -84,4 +85,19 @@ test "a flight ends at the sea or at either shore" {
   flight.wait(30)
   flight.give_up()
   expect flight.outcome == outcome
+}
+
+fn crossings(pilot: Pilot) -> Int {
+  seeds = List.filled_by(20, seed => Seed(seed))
+  seeds.count(seed => pilot.fly(seed).outcome == :crossed)
+}
+
+test "the ocean can be crossed, and circling, napping and dodging each pay" {
+  set_time_limit(120s)
+  careful = crossings(Pilot {})
+  expect careful >= 8
+  expect crossings(Pilot { circles: false }) == 0
+  expect crossings(Pilot { circles: false, flaps: true }) < careful / 2
+  expect crossings(Pilot { naps: false }) < careful
+  expect crossings(Pilot { dodges: false }) < careful
 }

@@ -43,7 +43,8 @@ fn Cloud.updraft(self, at: Point) -> F64 {
   max_updraft * @strength() * closeness(at, @center, @radius())
 }
 
-pub data Storm { center: Point, radius: F64 }
+// `east_speed` is negative for a storm that's heading west.
+pub data Storm { center: Point, radius: F64, east_speed: F64 = 0.0 }
 
 // Returns 1 at the center of a circle, falling to 0 at its edge and beyond.
 fn closeness(at: Point, center: Point, radius: F64) -> F64 {
@@ -116,9 +117,9 @@ fn storms_near(seed: Seed, tick: Size, viewpoint: Point) -> List<Storm> {
 fn storms_in_lane(seed: Seed, tick: Size, lane: Int, near_x: F64) -> List<Storm> {
   var lane_dice = dice(seed, [lane])
   direction = if lane_dice.chance(0.5) { 1.0 } else { -1.0 }
-  speed = 1.3 + 0.07 * F64(lane) + 0.5 * lane_dice.float()
+  east_speed = direction * (1.3 + 0.07 * F64(lane) + 0.5 * lane_dice.float())
   spacing = 760.0 - 28.0 * F64(lane)
-  drift = direction * speed * F64(tick)
+  drift = east_speed * F64(tick)
   across = sight_sideways + max_storm_radius
   west = step_of(near_x - drift - across, spacing)
   east = step_of(near_x - drift + across, spacing)
@@ -129,7 +130,7 @@ fn storms_in_lane(seed: Seed, tick: Size, lane: Int, near_x: F64) -> List<Storm>
     x = (F64(place) + 0.8 * storm_dice.float()) * spacing + drift
     y = F64(lane) * lane_spacing + max_wander * (x / 130.0 + tau * storm_dice.float()).sin()
     radius = max_storm_radius * (0.7 + 0.3 * storm_dice.float())
-    storms.push(Storm { center: point(x, y), radius })
+    storms.push(Storm { center: point(x, y), radius, east_speed })
   }
 
   storms
