@@ -1,0 +1,15 @@
+// How ticks relate to the bird's days and to the player's seconds.
+
+pub const ticks_per_second = 10
+const ticks_per_day = 600
+
+// A flight starts at 8 in the morning.
+const start_minute = 8 * 60
+const minutes_per_day = 24 * 60
+
+fn minutes(ticks: Size) -> Int { ticks * minutes_per_day / ticks_per_day }
+
+// Returns the hours since midnight.
+pub fn hour_at(tick: Size) -> F64 { F64((start_minute + minutes(tick)) % minutes_per_day) / 60.0 }
+
+expect hour_at(0) == 8.0 and hour_at(100) == 12.0 and hour_at(400) == 0.0

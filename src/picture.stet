@@ -1,0 +1,209 @@
+// Paints the ocean from above, with north at the top.
+//
+// A picture depends on a Sky and nothing else, so one that was seen before a nap can be painted
+// again exactly, down to its lightning. Every size of screen shows the same stretch of ocean.
+import shading { Rgb, gray, noise, smoothstep, srgb, vec2 }
+import extra/tui { Color, Frame, Style }
+import ./brain { Side }
+import ./calendar
+import ./flight { Flight }
+import ./ocean { Point, point }
+import ./weather { Cloud, Sky, Storm, sight_north, sight_sideways, sight_south }
+
+const deep_sea = srgb(0x0f5a9e)
+const swell = srgb(0x1b74b8)
+const shallows = srgb(0x35c4c4)
+const foam = srgb(0x7fc0ea)
+const sand = srgb(0xecd9a0)
+const forest = srgb(0x2f8a47)
+const cloud_top = srgb(0xffffff)
+const cloud_shade = srgb(0xb4c8e0)
+const thermal = srgb(0xe06a10)
+const storm_rim = srgb(0x776894)
+const storm_heart = srgb(0x2a1640)
+const rain = srgb(0xc4b5f0)
+const lightning = srgb(0xfff27a)
+const moonlight = srgb(0x94a8e8)
+const twilight = srgb(0xffc4a8)
+
+// The share of its light that a sleeping side keeps.
+const sleeping_light: F32 = 0.17
+
+// A cell is two pixels, one above the other, unless it has a mark on it.
+pub data Cell { top: Rgb, bottom: Rgb, mark: Mark? }
+
+pub data Mark { symbol: Char, ink: Rgb }
+
+// The size of a picture, in cells.
+pub data Grid { columns: Size, rows: Size }
+
+// The bird is on the left edge of this column, which is the first that the right eye sees.
+pub fn Grid.seam(self) -> Int { @columns / 2 }
+
+pub fn Grid.side_of(self, column: Int) -> Side {
+  if column < @seam() { :left } else { :right }
+}
+
+fn Grid.cell_size(self) -> Point {
+  point(2.0 * sight_sideways / F64(@columns + 1), (sight_north + sight_south) / F64(@rows))
+}
+
+// Returns the middle of a cell, measured from the viewpoint.
+fn Grid.offset_of(self, column: Int, row: Int) -> Point {
+  size = @cell_size()
+  point((F64(column - @seam()) + 0.5) * size.x, sight_north - (F64(row) + 0.5) * size.y)
+}
+
+pub fn draw(edit frame: Frame, flight: Flight) {
+  grid = Grid { columns: frame.columns, rows: frame.rows }
+  for row in 0..grid.rows {
+    for column in 0..grid.columns {
+      cell = seen_cell(flight, grid, column, row)
+      if cell.mark is some(mark) {
+        style = Style { color: color_of(mark.ink), background: color_of(cell.backdrop()) }
+        frame.put(column, row, "{mark.symbol}", style)
+      } else {
+        style = Style { color: color_of(cell.top), background: color_of(cell.bottom) }
+        frame.put(column, row, "▀", style)
+      }
+    }
+  }
+}
+
+// Returns what the player sees in one cell.
+pub fn seen_cell(flight: Flight, grid: Grid, column: Int, row: Int) -> Cell {
+  side = grid.side_of(column)
+  cell = paint(flight.sight(side), grid, column, row)
+  if flight.brain.half(side).is_asleep() { cell.tinted(dimmed) } else { cell }
+}
+
+pub fn Cell.backdrop(self) -> Rgb { @top.mix(@bottom, 0.5) }
+
+fn Cell.tinted(self, tint: fn(Rgb) -> Rgb) -> Cell {
+  mark = @mark.map(mark => Mark { ..mark, ink: tint(mark.ink) })
+  Cell { top: tint(@top), bottom: tint(@bottom), mark }
+}
+
+pub fn brightness(color: Rgb) -> F32 { 0.21 * color.r + 0.72 * color.g + 0.07 * color.b }
+
+// Sleep drains the color as well as the light, so that it can't be mistaken for night.
+fn dimmed(color: Rgb) -> Rgb { color.mix(gray(brightness(color)), 0.8) * sleeping_light }
+
+pub fn color_of(color: Rgb) -> Color {
+  encoded = color.to_srgb()
+  :rgb(byte_of(encoded.r), byte_of(encoded.g), byte_of(encoded.b))
+}
+
+fn byte_of(level: F32) -> u8 { u8(F64(level * 255).round().to_int_clamped(0, 255)) }
+
+fn paint(sky: Sky, grid: Grid, column: Int, row: Int) -> Cell {
+  at = sky.viewpoint + grid.offset_of(column, row)
+  quarter = point(0.0, grid.cell_size().y / 4.0)
+  cell = Cell {
+    top: color_at(sky, at + quarter),
+    bottom: color_at(sky, at - quarter),
+    mark: mark_at(sky, at, grid.cell_size()),
+  }
+
+  light = daylight(sky.tick)
+  cell.tinted(color => color * light)
+}
+
+fn daylight(tick: Size) -> Rgb {
+  hours_from_noon = F32((calendar.hour_at(tick) - 12.0).abs())
+  shading.white
+    .mix(twilight, smoothstep(4.5, 6.5, hours_from_noon))
+    .mix(moonlight, smoothstep(6.5, 8, hours_from_noon))
+}
+
+fn color_at(sky: Sky, at: Point) -> Rgb {
+  var color = surface_color(at)
+  for cloud in sky.clouds { color = with_cloud(color, cloud, at) }
+  for storm in sky.storms { color = with_storm(color, storm, at, sky.tick) }
+  color
+}
+
+fn surface_color(at: Point) -> Rgb {
+  offshore = F32(ocean.distance_offshore(at))
+  if offshore <= 0 {
+    return sand.mix(forest * (0.5 + texture(at, 12.0)), smoothstep(4, 11, -offshore))
+  }
+
+  deep_sea.mix(swell, texture(at, 45.0)).mix(shallows, smoothstep(24, 0, offshore))
+}
+
+// A cloud is as solid as its lift is strong. It's lit from the northwest, and casts a shadow.
+fn with_cloud(below: Rgb, cloud: Cloud, at: Point) -> Rgb {
+  offset = at - cloud.center
+  if offset.length() > 1.6 * cloud.radius() { return below }
+
+  strength = F32(cloud.strength())
+  puffs = texture(offset + point(0.0, cloud.center.y), 8.0)
+  cover = smoothstep(1, 0.75, F32(offset.length() / cloud.radius()) + 0.5 * (puffs - 0.5))
+  shadow = smoothstep(1, 0.7, F32((offset - point(7.0, -7.0)).length() / cloud.radius()))
+  shade = smoothstep(-0.4, 1, F32((offset.x - offset.y) / cloud.radius()) + puffs - 0.5)
+  shadowed = below * (1 - 0.45 * shadow * strength)
+  shadowed.mix(cloud_top.mix(cloud_shade, shade), cover * strength * strength)
+}
+
+fn with_storm(below: Rgb, storm: Storm, at: Point, tick: Size) -> Rgb {
+  offset = at - storm.center
+  reach = F32(offset.length() / storm.radius)
+  if reach > 1.2 { return below }
+
+  arms = F32((3.0 * offset.y.atan2(offset.x) + 7.0 * F64(reach) - 0.25 * F64(tick)).sin())
+  body = storm_heart.mix(storm_rim, shading.saturate(0.8 * reach * reach + 0.14 * arms))
+  glow = smoothstep(0.5, 0, F32(distance_to_lightning(storm, at, tick) / storm.radius))
+  below.mix(body.mix(lightning, 0.4 * glow * glow), smoothstep(1.06, 0.96, reach + 0.04 * arms))
+}
+
+// Lightning strikes somewhere else in the storm twice a second.
+fn distance_to_lightning(storm: Storm, at: Point, tick: Size) -> F64 {
+  strike = 2 * (tick / 5) + 1000 * storm.radius.to_int_clamped(0, 1000)
+  spot = point(F64(shading.random(strike)) - 0.5, F64(shading.random(strike + 1)) - 0.5)
+  (at - storm.center - spot * storm.radius).length()
+}
+
+fn mark_at(sky: Sky, at: Point, cell_size: Point) -> Mark? {
+  for storm in sky.storms {
+    if (at - storm.center).length() > storm.radius { continue }
+    if distance_to_lightning(storm, at, sky.tick) < 5.0 {
+      return Mark { symbol: '*', ink: lightning }
+    }
+
+    // The rain shows which way the storm is heading, even in a frozen picture.
+    if not has_speck(at - storm.center, cell_size, 22.0) { return none }
+    return Mark { symbol: if storm.east_speed > 0.0 { '»' } else { '«' }, ink: rain }
+  }
+
+  if sky.cloud_over(at) is some(cloud) {
+    // A cloud that will last a while longer is marked as worth the trip.
+    is_fresh = 0.15 < cloud.age < 0.65
+    if is_fresh and is_in_cell(cloud.center - at, cell_size) {
+      return Mark { symbol: '^', ink: thermal }
+    }
+
+    return none
+  }
+
+  if ocean.distance_offshore(at) > 0.0 and has_speck(at, cell_size, 36.0) {
+    return Mark { symbol: '~', ink: foam }
+  }
+
+  none
+}
+
+// Scatters one speck in each square of this size, and returns whether a cell holds one.
+fn has_speck(at: Point, cell_size: Point, spacing: F64) -> Bool {
+  square = (at * (1.0 / spacing)).map(F64.floor)
+  name = 2 * (7919.0 * square.x + square.y).to_int_clamped(-1 << 40, 1 << 40)
+  jitter = point(F64(shading.random(name)), F64(shading.random(name + 1)))
+  is_in_cell((square + point(0.2, 0.2) + jitter * 0.6) * spacing - at, cell_size)
+}
+
+fn is_in_cell(offset: Point, cell_size: Point) -> Bool {
+  offset.x.abs() <= cell_size.x / 2.0 and offset.y.abs() <= cell_size.y / 2.0
+}
+
+// Returns smooth noise from 0 to 1, with bumps that are about `scale` kilometers apart.
+fn texture(at: Point, scale: F64) -> F32 { noise(vec2(F32(at.x / scale), F32(at.y / scale))) }
