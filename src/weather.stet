@@ -8,6 +8,9 @@ import ./ocean { Point, point }
 
 pub type Seed = u32
 
+// Returns a seed that's short enough to pass on to a friend.
+pub fn random_seed() -> Seed { Seed(Random.below(100_000)) }
+
 // How far the bird can see to each side, to the north and to the south.
 pub const sight_sideways = 200.0
 pub const sight_north = 135.0
