@@ -12,4 +12,10 @@ fn minutes(ticks: Size) -> Int { ticks * minutes_per_day / ticks_per_day }
 // Returns the hours since midnight.
 pub fn hour_at(tick: Size) -> F64 { F64((start_minute + minutes(tick)) % minutes_per_day) / 60.0 }
 
+pub fn day_and_hour(tick: Size) -> Text {
+  minute = start_minute + minutes(tick)
+  "day {minute / minutes_per_day + 1}, {(minute % minutes_per_day / 60).zero_pad(2)}:00"
+}
+
+expect day_and_hour(0) == "day 1, 08:00" and day_and_hour(425) == "day 2, 01:00"
 expect hour_at(0) == 8.0 and hour_at(100) == 12.0 and hour_at(400) == 0.0

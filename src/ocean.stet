@@ -21,6 +21,13 @@ pub fn distance_offshore(at: Point) -> F64 {
   min(at.y - Shore.home.north_at(at.x), Shore.far.north_at(at.x) - at.y)
 }
 
+pub fn kilometers_to_go(from: Point) -> Int { whole(Shore.far.north_at(from.x) - from.y) }
+
+// Rounds a distance up, for showing. Past a shore there's none left, so it's never negative.
+pub fn whole(kilometers: F64) -> Int {
+  max(kilometers.ceil().to_int() else panic("a distance is finite"), 0)
+}
+
 // Returns the land that's under a point, or none over the sea.
 pub fn land_under(at: Point) -> Shore? {
   if distance_offshore(at) > 0.0 { return none }

@@ -8,6 +8,7 @@ import ./brain { Side }
 import ./calendar
 import ./flight { Flight }
 import ./ocean { Point, point }
+import ./sprite
 import ./weather { Cloud, Sky, Storm, sight_north, sight_sideways, sight_south }
 
 const deep_sea = srgb(0x0f5a9e)
@@ -30,37 +31,52 @@ const twilight = srgb(0xffc4a8)
 const sleeping_light: F32 = 0.17
 
 // A cell is two pixels, one above the other, unless it has a mark on it.
-pub data Cell { top: Rgb, bottom: Rgb, mark: Mark? }
+data Cell { top: Rgb, bottom: Rgb, mark: Mark? }
 
-pub data Mark { symbol: Char, ink: Rgb }
+data Mark { symbol: Char, ink: Rgb }
 
 // The size of a picture, in cells.
-pub data Grid { columns: Size, rows: Size }
+data Grid { columns: Size, rows: Size }
 
 // The bird is on the left edge of this column, which is the first that the right eye sees.
-pub fn Grid.seam(self) -> Int { @columns / 2 }
+fn Grid.seam(self) -> Int { @columns / 2 }
 
-pub fn Grid.side_of(self, column: Int) -> Side {
+fn Grid.side_of(self, column: Int) -> Side {
   if column < @seam() { :left } else { :right }
 }
 
+// The bird is on the top edge of this row.
+fn Grid.bird_row(self) -> Int {
+  (F64(@rows) * sight_north / (sight_north + sight_south)).to_int_clamped(0, @rows)
+}
+
 fn Grid.cell_size(self) -> Point {
-  point(2.0 * sight_sideways / F64(@columns + 1), (sight_north + sight_south) / F64(@rows))
+  point(2.0 * sight_sideways / F64(@columns + 1), (sight_north + sight_south) / F64(@rows + 1))
 }
 
 // Returns the middle of a cell, measured from the viewpoint.
 fn Grid.offset_of(self, column: Int, row: Int) -> Point {
   size = @cell_size()
-  point((F64(column - @seam()) + 0.5) * size.x, sight_north - (F64(row) + 0.5) * size.y)
+  point((F64(column - @seam()) + 0.5) * size.x, (F64(@bird_row() - row) - 0.5) * size.y)
 }
 
 pub fn draw(edit frame: Frame, flight: Flight) {
   grid = Grid { columns: frame.columns, rows: frame.rows }
   for row in 0..grid.rows {
     for column in 0..grid.columns {
-      cell = seen_cell(flight, grid, column, row)
+      var cell = seen_cell(flight, grid, column, row)
+      if sprite.symbol_at(flight.bird, column - grid.seam(), row - grid.bird_row())
+          is some(symbol) {
+        cell.mark = Mark { symbol, ink: ink_against(cell.backdrop()) }
+      }
+
       if cell.mark is some(mark) {
-        style = Style { color: color_of(mark.ink), background: color_of(cell.backdrop()) }
+        style = Style {
+          color: color_of(mark.ink),
+          background: color_of(cell.backdrop()),
+          bold: true,
+        }
+
         frame.put(column, row, "{mark.symbol}", style)
       } else {
         style = Style { color: color_of(cell.top), background: color_of(cell.bottom) }
@@ -70,26 +86,30 @@ pub fn draw(edit frame: Frame, flight: Flight) {
   }
 }
 
-// Returns what the player sees in one cell.
-pub fn seen_cell(flight: Flight, grid: Grid, column: Int, row: Int) -> Cell {
+fn ink_against(backdrop: Rgb) -> Rgb {
+  if brightness(backdrop) > 0.25 { shading.black } else { shading.white }
+}
+
+// Returns the weather that the player sees in one cell.
+fn seen_cell(flight: Flight, grid: Grid, column: Int, row: Int) -> Cell {
   side = grid.side_of(column)
   cell = paint(flight.sight(side), grid, column, row)
   if flight.brain.half(side).is_asleep() { cell.tinted(dimmed) } else { cell }
 }
 
-pub fn Cell.backdrop(self) -> Rgb { @top.mix(@bottom, 0.5) }
+fn Cell.backdrop(self) -> Rgb { @top.mix(@bottom, 0.5) }
 
 fn Cell.tinted(self, tint: fn(Rgb) -> Rgb) -> Cell {
   mark = @mark.map(mark => Mark { ..mark, ink: tint(mark.ink) })
   Cell { top: tint(@top), bottom: tint(@bottom), mark }
 }
 
-pub fn brightness(color: Rgb) -> F32 { 0.21 * color.r + 0.72 * color.g + 0.07 * color.b }
+fn brightness(color: Rgb) -> F32 { 0.21 * color.r + 0.72 * color.g + 0.07 * color.b }
 
 // Sleep drains the color as well as the light, so that it can't be mistaken for night.
 fn dimmed(color: Rgb) -> Rgb { color.mix(gray(brightness(color)), 0.8) * sleeping_light }
 
-pub fn color_of(color: Rgb) -> Color {
+fn color_of(color: Rgb) -> Color {
   encoded = color.to_srgb()
   :rgb(byte_of(encoded.r), byte_of(encoded.g), byte_of(encoded.b))
 }

@@ -39,8 +39,8 @@ test "weather is painted where it is" {
     storms: [Storm { center: point(100.0, 1000.0), radius: 60.0, east_speed: -2.0 }],
   }
 
-  expect paint(sky, grid, 9, 1).mark?.symbol == '^'
-  expect brightness(paint(sky, grid, 9, 1).bottom) > 0.8
+  expect paint(sky, grid, 9, 0).mark?.symbol == '^'
+  expect brightness(paint(sky, grid, 9, 0).bottom) > 0.8
 
   var rainy_columns = List<Int>()
   for row in 0..10 {

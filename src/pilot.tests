@@ -12,15 +12,16 @@ pub data Pilot { naps: Bool = true, circles: Bool = true, dodges: Bool = true, f
 pub fn Pilot.fly(self, seed: Seed) -> Flight {
   var flight = Flight.new(seed)
   while flight.outcome is none and flight.sky.tick < 6000 {
-    // A person doesn't react on every tick.
-    if flight.sky.tick % 4 == 0 {
-      for command in @eye_commands(flight) + @wing_commands(flight) { flight.obey(command) }
-    }
-
+    @act(edit flight)
     flight.tick()
   }
 
   flight
+}
+
+pub fn Pilot.act(self, edit flight: Flight) {
+  if flight.sky.tick % 4 != 0 { return }  // A person doesn't react on every tick.
+  for command in @eye_commands(flight) + @wing_commands(flight) { flight.obey(command) }
 }
 
 // Rests one half at a time, and swaps them before the view gets too old.

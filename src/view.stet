@@ -1,11 +1,14 @@
 // Which screen is showing, and what each key does.
 import extra/term_ui as ui
+import extra/tui { Style }
 import ./calendar
 import ./flight { Flight }
+import ./gauges
 import ./picture
 import ./weather { Seed }
 
 const tick_length = 1s / calendar.ticks_per_second
+const key_help = " A D eyes   S both   ← → steer   Space circle   ↑ flap   Q quit"
 
 pub data Game { flight: Flight }
 
@@ -13,7 +16,10 @@ pub fn Game.new(seed: Seed) -> Game { Game { flight: Flight.new(seed) } }
 
 // This runs again after every key or timer, so the game changes only inside a handler.
 pub fn show(edit game: Game) {
+  gauges.show_halves(game.flight)
   ui.canvas((edit frame) => picture.draw(edit frame, game.flight))
+  gauges.show_progress(game.flight)
+  ui.label(key_help, style: Style { dim: true })
   fly(edit game.flight)
   if is_typed('q') { ui.quit() }
 }

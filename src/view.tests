@@ -1,5 +1,7 @@
 // A Session runs the view with no terminal.
 import extra/tui { Frame }
+import ./brain { Side }
+import ./pilot { Pilot }
 
 const left_arrow = "\x1b[D"
 const right_arrow = "\x1b[C"
@@ -54,6 +56,32 @@ test "time moves ten ticks a second, however many keys are pressed" {
   }
 
   expect player.game.flight.sky.tick == 10
+}
+
+test "the gauges show height, distance, time, and how old each view is" {
+  var player = Player.new()
+  player.press("d")
+  player.wait(30)
+  lines = player.look().text().lines().map(line => line.words().list().join(" "))
+  expect lines[0] == "left ███████░░░ awake right ██████████ rested, view 3s old"
+  expect lines[21] == "height █████████░░░░░░░ 1,080 m ↓ 2,322 km to go day 1, 09:00"
+}
+
+test "a forced nap follows four seconds of warning on the screen, even a small one" {
+  side = each(Side.all)
+  var player = Player.new((each(80, 30), 6))
+  if side is :right { player.press("a") }
+
+  var warned_frames = 0
+  while player.game.flight.brain.half(side).state is :awake {
+    expect player.game.flight.outcome is none
+    is_warned = player.look().text().contains("Forced {side.name} nap in")
+    warned_frames = if is_warned { warned_frames + 1 } else { 0 }
+    Pilot { naps: false }.act(edit player.game.flight)
+    player.wait(1)
+  }
+
+  expect warned_frames == 40
 }
 
 test "a screen of any size can be drawn" (columns: u8, rows: u8) {

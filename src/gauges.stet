@@ -1,0 +1,113 @@
+// The rows above and below the picture. They tell only what the bird can feel, so they give away
+// nothing about the weather that's coming on a sleeping side.
+import extra/term_ui as ui
+import extra/tui { Color, Run, Style }
+import ./bird
+import ./brain { Half, Side, full_energy, warning_ticks }
+import ./calendar
+import ./flight { Flight }
+import ./ocean
+
+const low_height = 350
+const alarm = Style { color: :red, bold: true, reverse: true }
+const caution = Style { color: :yellow, bold: true, reverse: true }
+
+table eye_key(side: Side) -> Str {
+  :left  => "A"
+  :right => "D"
+}
+
+// Shows each half's energy and state over its own side of the picture.
+pub fn show_halves(flight: Flight) {
+  ui.row(
+    () => for side in Side.all {
+      half = flight.brain.half(side)
+      color: Color = if half.is_warned() { :red } else if half.is_asleep() { :cyan } else { :green }
+      runs: List<Run> = [Run { text: " {side.name} ", style: Style { bold: true } }]
+        + bar(half.energy, full_energy, 10, color)
+        + [Run { text: " {state_of(flight, side)}" }]
+      ui.styled_text(runs, wraps: false, width: :fill)
+    }
+  )
+}
+
+fn state_of(flight: Flight, side: Side) -> Text {
+  half = flight.brain.half(side)
+  age = (flight.sky.tick - flight.sight(side).tick) / calendar.ticks_per_second
+  match half.state {
+    :awake => if half.is_warned() { "nodding off" } else { "awake" }
+    :napping => "{if half.energy == full_energy { "rested" } else { "asleep" }}, view {age}s old"
+    :forced => "FORCED, view {age}s old"
+  }
+}
+
+// Shows the bird's height and progress, and then what most needs saying.
+pub fn show_progress(flight: Flight) {
+  flier = flight.bird
+  climb = flier.climb(flight.sky, flight.brain)
+  trend = if climb > 0 { "↑" } else if climb < 0 { "↓" } else { " " }
+  to_go = ocean.kilometers_to_go(flier.position)
+  ui.row(() => {
+    height_runs: List<Run> = [Run { text: " height " }]
+      + bar(flier.height, bird.ceiling, 16, if flier.height < low_height { :red } else { :cyan })
+      + [Run { text: " {flier.height.with_commas().pad_start(5)} m {trend}" }]
+    ui.styled_text(height_runs, wraps: false, width: :fill)
+    ui.label("{to_go.with_commas()} km to go   {calendar.day_and_hour(flight.sky.tick)} ")
+  })
+
+  ui.styled_text(notices(flight), wraps: false)
+}
+
+fn bar(amount: Int, limit: Int, width: Int, color: Color) -> List<Run> {
+  filled = (amount * width).ceil_div(limit)
+  [
+    Run { text: "█".repeat(filled), style: Style { color } },
+    Run { text: "░".repeat(width - filled), style: Style { dim: true } },
+  ]
+}
+
+// Warnings of naps come first, so that nothing can push one off the screen.
+fn notices(flight: Flight) -> List<Run> {
+  var runs = List<Run>()
+  for side in Side.all {
+    half = flight.brain.half(side)
+    if half.is_warned() {
+      runs.push(Run { text: nap_warning(side, half), style: caution })
+    }
+  }
+
+  if flight.sky.is_stormy(flight.bird.position) {
+    runs.push(Run { text: " STORM! It's driving you down ", style: alarm })
+  } else if flight.bird.height < low_height {
+    runs.push(Run { text: " The sea is close! ", style: alarm })
+  }
+
+  if runs.is_empty() { runs.push(Run { text: " {advice(flight)}" }) }
+  runs
+}
+
+fn nap_warning(side: Side, half: Half) -> Text {
+  if half.is_asleep() { return " Keep the {side.name} eye shut " }
+  seconds = max((warning_ticks - half.warned_ticks).ceil_div(calendar.ticks_per_second), 1)
+  " Forced {side.name} nap in {seconds}s: press {eye_key(side)} "
+}
+
+fn advice(flight: Flight) -> Str {
+  flier = flight.bird
+  climb = flier.climb(flight.sky, flight.brain)
+  has_lift = flight.sky.updraft(flier.position) > 12.0
+  is_high = flier.height > 1800
+  if Side.all.any(side => flight.brain.half(side).state is :forced) {
+    return "A wing droops until the forced nap is over."
+  }
+
+  if flight.brain.is_fully_asleep() { return "Fast asleep. You can't steer until an eye opens." }
+  match flier.motion {
+    :circling(_) if is_high => "You're at the cloud's base. Space glides on."
+    :circling(_) if climb > 0 => "Climbing. This is a good time for a nap."
+    :circling(_) => "There's too little lift here. Space glides on."
+    :flapping(_) => "Flapping tires both halves quickly."
+    :gliding if has_lift and not is_high => "Rising air! Press Space to circle in it."
+    :gliding => "Gliding. The whitest clouds lift best, and one marked ^ will last."
+  }
+}
