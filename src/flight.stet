@@ -1,6 +1,7 @@
 // One flight: the bird, its brain, the real weather, and what each eye last saw of it.
 import ./bird { Bird }
 import ./brain { Brain, Side, is_fair_nap, rests_only_asleep }
+import ./logbook { Entry }
 import ./ocean
 import ./weather { Seed, Sky }
 
@@ -15,6 +16,7 @@ pub type Flight {
   pub readonly sky: Sky,
   pub readonly left_sight: Sky,
   pub readonly right_sight: Sky,
+  pub readonly log: List<Entry> = [],
   pub readonly outcome: Outcome? = none,
 }
   // An open eye sees the weather as it is.
@@ -39,7 +41,7 @@ pub fn Flight.obey(edit self, command: Command) {
   claim if old @outcome is not none { identical(self, old self) }
 
   // No key moves time on, earns rest, or starts, hastens or ends a forced nap.
-  claim identical(@sky, old @sky) and @outcome == old @outcome
+  claim identical(@sky, old @sky) and identical(@log, old @log) and @outcome == old @outcome
   claim every side: Side {
     before = (old @brain).half(side)
     after = @brain.half(side)
@@ -85,7 +87,18 @@ pub fn Flight.tick(edit self) {
     }
   }
 
+  // The log gains one entry, which has where the bird got to and which halves slept on the way.
+  claim if old @outcome is none {
+    @log.size == old @log.size + 1
+      and identical(@log[..old @log.size], old @log[..])
+      and identical(@log[old @log.size].position, @bird.position)
+      and every side: Side {
+        @log[old @log.size].state(side) == (old @brain).half(side).state
+      }
+  }
+
   if @outcome is not none { return }
+  (left, right) = (@brain.left.state, @brain.right.state)
   effort = @bird.effort()
   @bird.fly(@sky, @brain)
   @brain.tick(effort)
@@ -94,6 +107,9 @@ pub fn Flight.tick(edit self) {
   @sky = weather.sky_at(@seed, @sky.tick + 1, @bird.position)
   if not @brain.left.is_asleep() { @left_sight = @sky }
   if not @brain.right.is_asleep() { @right_sight = @sky }
+
+  is_stormy = @sky.is_stormy(@bird.position)
+  @log.push(Entry { position: @bird.position, height: @bird.height, is_stormy, left, right })
   @outcome = outcome_for(@bird)
 }
 

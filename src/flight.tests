@@ -87,6 +87,16 @@ test "a flight ends at the sea or at either shore" {
   expect flight.outcome == outcome
 }
 
+test "the log has each nap, and no blink that was over within a tick" {
+  var flight = Flight.new(1)
+  flight.wait(3)
+  for side in [Side.left, :right, :right] { flight.obey(:toggle_eye(side)) }
+  flight.wait(7)
+  expect logbook.naps(flight.log, :left)
+    == [logbook.Nap { side: :left, first: 3, ticks: 7, is_forced: false }]
+  expect logbook.naps(flight.log, :right).is_empty()
+}
+
 fn crossings(pilot: Pilot) -> Int {
   seeds = List.filled_by(20, seed => Seed(seed))
   seeds.count(seed => pilot.fly(seed).outcome == :crossed)
