@@ -1,0 +1,146 @@
+// The map of a finished flight. It lies on its side to suit a terminal, with north to the right,
+// so that the bird's left is above its track and its right is below.
+import extra/tui { Color, Frame, Run, Style }
+import ./bird { Bird }
+import ./brain { Side }
+import ./dots
+import ./flight { Flight, Outcome }
+import ./logbook { Entry }
+import ./ocean { Point, point }
+
+const sea: Color = :numbered(17)
+const land = Style { color: :numbered(71), background: :numbered(22) }
+const awake_color: Color = :numbered(255)
+const both_color: Color = :numbered(213)
+pub const forced_color: Color = :numbered(203)
+
+// How much land is shown at each end, and the least sea that's shown from west to east.
+const land_margin = 70.0
+const min_breadth = 400.0
+
+pub table nap_color(side: Side) -> Color {
+  :left  => :numbered(45)
+  :right => :numbered(214)
+}
+
+table nap_letter(side: Side) -> Str {
+  :left  => "L"
+  :right => "R"
+}
+
+pub const legend: List<Run> = [
+  Run { text: " north →   " },
+  Run { text: "⠒⠒ awake   " },
+  Run { text: "L left nap   ", style: Style { color: nap_color(:left) } },
+  Run { text: "R right nap   ", style: Style { color: nap_color(:right) } },
+  Run { text: "⠒⠒ both   ", style: Style { color: both_color } },
+  Run { text: "! forced   ", style: Style { color: forced_color } },
+  Run { text: "* storm" },
+]
+
+// The part of the ocean that the map shows, and the map's size in dots.
+data Projection { southwest: Point, extent: Point, across: Int, down: Int }
+
+// Fits the whole crossing from left to right, and the whole track from top to bottom.
+fn Projection.new(entries: [Entry], frame: Frame) -> Projection {
+  var west = 0.0, east = 0.0
+  for entry in entries {
+    (west, east) = (min(west, entry.position.x), max(east, entry.position.x))
+  }
+
+  breadth = max(1.6 * (east - west), min_breadth)
+  Projection {
+    southwest: point((west + east - breadth) / 2.0, -land_margin),
+    extent: point(breadth, ocean.width + 2.0 * land_margin),
+    across: frame.columns * dots.across,
+    down: frame.rows * dots.down,
+  }
+}
+
+fn Projection.dot_of(self, at: Point) -> (Int, Int) {
+  share = (at - @southwest).over(@extent)
+  x = (share.y * F64(@across)).to_int_clamped(0, @across)
+  (x, (share.x * F64(@down)).to_int_clamped(0, @down))
+}
+
+fn Projection.cell_of(self, at: Point) -> (Int, Int) {
+  (x, y) = @dot_of(at)
+  (x / dots.across, y / dots.down)
+}
+
+fn Projection.middle_of(self, column: Int, row: Int) -> Point {
+  east = (F64(row) + 0.5) * F64(dots.down) / F64(@down)
+  north = (F64(column) + 0.5) * F64(dots.across) / F64(@across)
+  @southwest + point(east, north).times(@extent)
+}
+
+pub fn draw(edit frame: Frame, flight: Flight, outcome: Outcome) {
+  projection = Projection.new(flight.log, frame)
+  draw_ocean(edit frame, projection)
+  draw_track(edit frame, projection, flight.log)
+  draw_naps(edit frame, projection, flight.log)
+  mark(edit frame, projection.cell_of(Bird {}.position), "o", awake_color)
+  end = if outcome is :ditched { "X" } else { "@" }
+  mark(edit frame, projection.cell_of(flight.bird.position), end, awake_color)
+}
+
+fn mark(edit frame: Frame, cell: (Int, Int), symbol: Str, color: Color) {
+  frame.put(cell.0, cell.1, symbol, Style { color, background: sea, bold: true })
+}
+
+fn draw_ocean(edit frame: Frame, projection: Projection) {
+  for row in 0..frame.rows {
+    for column in 0..frame.columns {
+      if ocean.land_under(projection.middle_of(column, row)) is none {
+        frame.put(column, row, " ", Style { background: sea })
+      } else {
+        frame.put(column, row, "▒", land)
+      }
+    }
+  }
+
+  for kilometers in 500..=2000 by 500 {
+    (column, _) = projection.cell_of(point(0.0, Bird {}.position.y + F64(kilometers)))
+    style = Style { color: :numbered(67), background: sea }
+    frame.put(column, frame.rows - 1, "╷{kilometers.with_commas()} km", style)
+  }
+}
+
+fn draw_track(edit frame: Frame, projection: Projection, entries: [Entry]) {
+  track = Set.of(entries.map(entry => projection.dot_of(entry.position)))
+  for entry in entries {
+    cell = projection.cell_of(entry.position)
+    if dots.cell(cell.0, cell.1, (x, y) => track.has((x, y))) is some(symbol) {
+      mark(edit frame, cell, "{symbol}", track_color(entry))
+    }
+  }
+
+  for entry in entries {
+    if entry.is_stormy {
+      mark(edit frame, projection.cell_of(entry.position), "*", awake_color)
+    }
+  }
+}
+
+fn track_color(entry: Entry) -> Color {
+  match (entry.left, entry.right) {
+    (:awake, :awake) => awake_color
+    (_, :awake) => nap_color(:left)
+    (:awake, _) => nap_color(:right)
+    else => both_color
+  }
+}
+
+// Marks where each nap began. Forced ones go on top, where several share a cell.
+fn draw_naps(edit frame: Frame, projection: Projection, entries: [Entry]) {
+  naps = logbook.naps(entries, :left) + logbook.naps(entries, :right)
+  for nap in naps.sorted_by(nap => nap.is_forced) {
+    (column, row) = projection.cell_of(entries[nap.first].position)
+    beside = (column, if nap.side is :left { row - 1 } else { row + 1 })
+    if nap.is_forced {
+      mark(edit frame, beside, "!", forced_color)
+    } else {
+      mark(edit frame, beside, nap_letter(nap.side), nap_color(nap.side))
+    }
+  }
+}
