@@ -10,13 +10,14 @@ with Env = FakeEnv.new(),
   Stdout, Console = FakeStdout.new(),
   Terminal = FakeTerminal.new()
 
-test "q quits, and the terminal is put back" {
+test "q shows the map and then quits, and the terminal is put back" {
   // If the q were lost, the program would rightly keep running.
   run_as_written()
   Stdin.after(1s, "a")
   Stdin.after(2s, "q")
+  Stdin.after(3s, "q")
   expect main() == 0 and Terminal.mode is :normal
-  expect Stdout.out.contains("~")
+  expect Stdout.out.contains("~") and Stdout.out.contains("You gave up")
 }
 
 test "Ctrl-C isn't a success" {

@@ -2,13 +2,15 @@
 import extra/term_ui as ui
 import extra/tui { Style }
 import ./calendar
-import ./flight { Flight }
+import ./ending
+import ./flight { Flight, Outcome }
 import ./gauges
 import ./picture
 import ./weather { Seed }
 
 const tick_length = 1s / calendar.ticks_per_second
-const key_help = " A D eyes   S both   ← → steer   Space circle   ↑ flap   Q quit"
+const flight_keys = " A D eyes   S both   ← → steer   Space circle   ↑ flap   Q give up"
+const ending_keys = " R fly this ocean again   N new ocean   Q quit"
 
 pub data Game { flight: Flight }
 
@@ -16,11 +18,27 @@ pub fn Game.new(seed: Seed) -> Game { Game { flight: Flight.new(seed) } }
 
 // This runs again after every key or timer, so the game changes only inside a handler.
 pub fn show(edit game: Game) {
+  match game.flight.outcome {
+    some(outcome) => show_ending(edit game, outcome)
+    none => show_flight(edit game)
+  }
+}
+
+fn show_flight(edit game: Game) {
   gauges.show_halves(game.flight)
   ui.canvas((edit frame) => picture.draw(edit frame, game.flight))
   gauges.show_progress(game.flight)
-  ui.label(key_help, style: Style { dim: true })
+  ui.label(flight_keys, style: Style { dim: true })
   fly(edit game.flight)
+  if is_typed('q') { game.flight.give_up() }
+}
+
+// None of these keys is used to fly, so one that was pressed too late can't close the map.
+fn show_ending(edit game: Game, outcome: Outcome) {
+  ending.show(game.flight, outcome)
+  ui.label(ending_keys, style: Style { dim: true })
+  if is_typed('r') { game = Game.new(game.flight.seed) }
+  if is_typed('n') { game = Game.new(weather.random_seed()) }
   if is_typed('q') { ui.quit() }
 }
 

@@ -84,7 +84,41 @@ test "a forced nap follows four seconds of warning on the screen, even a small o
   expect warned_frames == 40
 }
 
+test "a flight ends with its distance and its naps" {
+  var player = Player.new()
+  for keys in ["a", "d", "s", "a"] {
+    player.press(keys)
+    player.wait(10)
+  }
+
+  player.press("q")
+  lines = player.look().text().lines().map(line => line.trim())
+  expect lines[1] == "60 km north, 60 km flown, 1 h 36 min aloft over ocean 1"
+  expect lines[18] == "left   {"Z".repeat(36)}{"·".repeat(18)}{"Z".repeat(17)}"
+  expect lines[19] == "right  {"·".repeat(18)}{"Z".repeat(18)}{"·".repeat(35)}"
+  expect lines[21] == "left half: 2 naps, 0 forced, 1 h 12 min asleep"
+  expect lines[22] == "right half: 1 nap, 0 forced, 0 h 24 min asleep"
+}
+
+test "the map stays up through late keys, and then R flies the same ocean again" {
+  var player = Player.new((80, 12))
+  while player.game.flight.outcome is none { player.wait(1) }
+  player.press("asd {up_arrow}{left_arrow}")
+  expect player.look().text().contains("You touched the sea")
+  player.press("r")
+  expect player.game == Game.new(1)
+}
+
+test "N flies a new ocean" {
+  var player = Player.new()
+  Random.below.answer_next(77)
+  player.press("qn")
+  expect player.game == Game.new(77)
+}
+
 test "a screen of any size can be drawn" (columns: u8, rows: u8) {
   var player = Player.new((Int(columns), Int(rows) / 4))
   player.press("a")
+  player.wait(each(0, 2))
+  player.press("q")
 }
