@@ -13,11 +13,17 @@ with Env = FakeEnv.new(),
 test "q shows the map and then quits, and the terminal is put back" {
   // If the q were lost, the program would rightly keep running.
   run_as_written()
-  Stdin.after(1s, "a")
-  Stdin.after(2s, "q")
+  Stdin.after(1s, " a")
+  Stdin.after(2s, "qq")
   Stdin.after(3s, "q")
   expect main() == 0 and Terminal.mode is :normal
   expect Stdout.out.contains("~") and Stdout.out.contains("You gave up")
+}
+
+test "q at the guide quits at once" {
+  run_as_written()
+  Stdin.after(1s, "q")
+  expect main() == 0 and Stdout.out.contains("Space takes off")
 }
 
 test "Ctrl-C isn't a success" {

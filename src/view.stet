@@ -5,14 +5,15 @@ import ./calendar
 import ./ending
 import ./flight { Flight, Outcome }
 import ./gauges
+import ./guide
 import ./picture
 import ./weather { Seed }
 
 const tick_length = 1s / calendar.ticks_per_second
-const flight_keys = " A D eyes   S both   ← → steer   Space circle   ↑ flap   Q give up"
+const flight_keys = " A D eyes   S both   ← → steer   Space circle   ↑ flap   P pause"
 const ending_keys = " R fly this ocean again   N new ocean   Q quit"
 
-pub data Game { flight: Flight }
+pub data Game { flight: Flight, is_paused: Bool = false }
 
 pub fn Game.new(seed: Seed) -> Game { Game { flight: Flight.new(seed) } }
 
@@ -29,8 +30,34 @@ fn show_flight(edit game: Game) {
   ui.canvas((edit frame) => picture.draw(edit frame, game.flight))
   gauges.show_progress(game.flight)
   ui.label(flight_keys, style: Style { dim: true })
-  fly(edit game.flight)
-  if is_typed('q') { game.flight.give_up() }
+  if game.is_paused {
+    show_pause(edit game)
+  } else {
+    fly(edit game.flight)
+
+    // Q is next to A, so it only pauses, and it takes a second one to give up.
+    if is_typed('p') or is_typed('q') or ui.is_pressed(:escape) { game.is_paused = true }
+  }
+}
+
+fn show_pause(edit game: Game) {
+  has_started = not game.flight.log.is_empty()
+  ui.dialog("pause", "Half Asleep Aloft", width: :fixed(66), gap: 1, () => {
+    guide.show(
+      if has_started {
+        "Paused. Space flies on, and Q gives up."
+      } else {
+        "Space takes off, and Q quits."
+      }
+    )
+    if ui.is_pressed(:char(' ')) or ui.is_pressed(:enter) or is_typed('p') {
+      game.is_paused = false
+    }
+
+    if is_typed('q') {
+      if has_started { game.flight.give_up() } else { ui.quit() }
+    }
+  })
 }
 
 // None of these keys is used to fly, so one that was pressed too late can't close the map.

@@ -91,7 +91,7 @@ test "a flight ends with its distance and its naps" {
     player.wait(10)
   }
 
-  player.press("q")
+  player.press("qq")
   lines = player.look().text().lines().map(line => line.trim())
   expect lines[1] == "60 km north, 60 km flown, 1 h 36 min aloft over ocean 1"
   expect lines[18] == "left   {"Z".repeat(36)}{"·".repeat(18)}{"Z".repeat(17)}"
@@ -109,16 +109,33 @@ test "the map stays up through late keys, and then R flies the same ocean again"
   expect player.game == Game.new(1)
 }
 
+test "nothing moves or rests during a pause" {
+  var player = Player.new()
+  player.press("a")
+  player.wait(3)
+  before = player.game.flight
+  player.press(each("p", "q", "\x1b"))
+  player.press("ds{left_arrow}")
+  player.wait(10)
+  expect player.look().text().contains("Paused") and player.game.flight == before
+
+  player.press(" ")
+  player.wait(1)
+  expect player.game.flight.sky.tick == 4 and player.game.flight.bird.motion is :gliding
+}
+
 test "N flies a new ocean" {
   var player = Player.new()
   Random.below.answer_next(77)
-  player.press("qn")
+  player.wait(1)
+  player.press("qqn")
   expect player.game == Game.new(77)
 }
 
 test "a screen of any size can be drawn" (columns: u8, rows: u8) {
   var player = Player.new((Int(columns), Int(rows) / 4))
   player.press("a")
-  player.wait(each(0, 2))
+  player.wait(2)
+  player.press("q")
   player.press("q")
 }

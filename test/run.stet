@@ -29,8 +29,10 @@ fn main() {
   :started(child) = exec.start(program, options) else panic("it didn't start")
   terminal = Exec.stream(child, :input) else panic("it has no terminal")
   var screen = tui.Pane.new(80, 24, 0)
-  wait_for(terminal, edit screen, "~")
-  terminal.add("q".bytes)
+  wait_for(terminal, edit screen, "Space takes off")
+  terminal.add(" a".bytes)
+  wait_for(terminal, edit screen, "asleep, view 1s old")
+  terminal.add("qq".bytes)
   wait_for(terminal, edit screen, "You gave up")
   terminal.add("q".bytes)
 
