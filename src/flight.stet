@@ -19,9 +19,6 @@ pub type Flight {
   pub readonly log: List<Entry> = [],
   pub readonly outcome: Outcome? = none,
 }
-  // An open eye sees the weather as it is.
-  claim @brain.left.is_asleep() or identical(@left_sight, @sky)
-  claim @brain.right.is_asleep() or identical(@right_sight, @sky)
   // No flight goes on from the surface of the sea.
   claim @bird.height > 0 or @outcome is not none
 
@@ -36,8 +33,10 @@ pub fn Flight.sight(self, side: Side) -> read Sky {
   if side is :left { @left_sight } else { @right_sight }
 }
 
+// An eye that this opens sees nothing new until the next tick, so a look always costs a tick's
+// rest.
 pub fn Flight.obey(edit self, command: Command) {
-  claim every side: Side { keeps_sight_asleep(old self, self, side) }
+  claim every side: Side { identical(@sight(side), (old self).sight(side)) }
   claim if old @outcome is not none { identical(self, old self) }
 
   // No key moves time on, earns rest, or starts, hastens or ends a forced nap.
@@ -65,13 +64,21 @@ pub fn Flight.obey(edit self, command: Command) {
   }
 
   if not can_flap(@brain) { @bird.stop_flapping() }
-  if not @brain.left.is_asleep() { @left_sight = @sky }
-  if not @brain.right.is_asleep() { @right_sight = @sky }
 }
 
 pub fn Flight.tick(edit self) {
-  claim every side: Side { keeps_sight_asleep(old self, self, side) }
   claim if old @outcome is not none { identical(self, old self) }
+
+  // A closed eye keeps what it last saw, and an open one sees the weather as it is.
+  claim if old @outcome is none {
+    every side: Side {
+      if @brain.half(side).is_asleep() {
+        identical(@sight(side), (old self).sight(side))
+      } else {
+        identical(@sight(side), @sky)
+      }
+    }
+  }
 
   // The weather moves on, whichever eyes are closed.
   claim @seed == old @seed
@@ -117,11 +124,6 @@ pub fn Flight.give_up(edit self) {
   claim identical(self, Flight { ..old self, outcome: old @outcome else Outcome.given_up })
 
   if @outcome is none { @outcome = :given_up }
-}
-
-// A side that's asleep after a step shows what it showed before that step.
-spec fn keeps_sight_asleep(before: Flight, after: Flight, side: Side) -> Bool {
-  not after.brain.half(side).is_asleep() or identical(after.sight(side), before.sight(side))
 }
 
 // Flapping takes the whole brain, with neither half about to drop off.

@@ -19,6 +19,7 @@ test "a closed eye keeps the old weather, and catches up as it opens" {
   expect flight.sight(side).tick == 5 and flight.sight(side.other()).tick == 25
 
   flight.obey(:toggle_eye(side))
+  flight.tick()
   expect flight.sight(side) == flight.sky
 }
 

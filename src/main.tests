@@ -26,6 +26,15 @@ test "q at the guide quits at once" {
   expect main() == 0 and Stdout.out.contains("Space takes off")
 }
 
+test "the ocean is painted only if the terminal has the colors for it" {
+  run_as_written()
+  (term, no_color, is_painted) =
+    each(("xterm-256color", "", true), ("xterm-256color", "1", false), ("xterm", "", false))
+  Env.vars = Map.of_pairs([("TERM", term), ("NO_COLOR", no_color)])
+  Stdin.after(1s, "q")
+  expect main() == 0 and Stdout.out.contains("▀") == is_painted
+}
+
 test "Ctrl-C isn't a success" {
   run_as_written()
   Stdin.after(1s, "\x03")

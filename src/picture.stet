@@ -60,30 +60,51 @@ fn Grid.offset_of(self, column: Int, row: Int) -> Point {
   point((F64(column - @seam()) + 0.5) * size.x, (F64(@bird_row() - row) - 0.5) * size.y)
 }
 
-pub fn draw(edit frame: Frame, flight: Flight) {
+// A painting needs 256 colors. With fewer, or none, the weather is sketched in characters.
+pub type Medium = painting | sketch
+
+pub fn draw(edit frame: Frame, flight: Flight, medium: Medium) {
   grid = Grid { columns: frame.columns, rows: frame.rows }
   for row in 0..grid.rows {
     for column in 0..grid.columns {
-      var cell = seen_cell(flight, grid, column, row)
-      if sprite.symbol_at(flight.bird, column - grid.seam(), row - grid.bird_row())
-          is some(symbol) {
-        cell.mark = Mark { symbol, ink: ink_against(cell.backdrop()) }
+      bird_part = sprite.symbol_at(flight.bird, column - grid.seam(), row - grid.bird_row())
+      (symbol, style) = match medium {
+        :painting => painted(seen_cell(flight, grid, column, row), bird_part)
+        :sketch => sketched(flight, grid, column, row, bird_part)
       }
 
-      if cell.mark is some(mark) {
-        style = Style {
-          color: color_of(mark.ink),
-          background: color_of(cell.backdrop()),
-          bold: true,
-        }
-
-        frame.put(column, row, "{mark.symbol}", style)
-      } else {
-        style = Style { color: color_of(cell.top), background: color_of(cell.bottom) }
-        frame.put(column, row, "▀", style)
-      }
+      frame.put(column, row, "{symbol}", style)
     }
   }
+}
+
+fn painted(cell: Cell, bird_part: Char?) -> (Char, Style) {
+  backdrop = cell.backdrop()
+  bird_mark = bird_part.map(symbol => Mark { symbol, ink: ink_against(backdrop) })
+  mark = (bird_mark else cell.mark)
+    else return ('▀', Style { color: color_of(cell.top), background: color_of(cell.bottom) })
+
+  (mark.symbol, Style { color: color_of(mark.ink), background: color_of(backdrop), bold: true })
+}
+
+fn sketched(flight: Flight, grid: Grid, column: Int, row: Int, bird_part: Char?) -> (Char, Style) {
+  if bird_part is some(symbol) { return (symbol, Style { bold: true }) }
+
+  side = grid.side_of(column)
+  sky = flight.sight(side)
+  (symbol, color) = sketch_at(sky, sky.viewpoint + grid.offset_of(column, row), grid.cell_size())
+  is_asleep = flight.brain.half(side).is_asleep()
+  (symbol, if is_asleep { Style { dim: true } } else { Style { color, bold: true } })
+}
+
+fn sketch_at(sky: Sky, at: Point, cell_size: Point) -> (Char, Color) {
+  mark = mark_at(sky, at, cell_size)?.symbol
+  if sky.is_stormy(at) { return (mark else '#', :magenta) }
+  if sky.cloud_over(at) is some(cloud) {
+    return (mark else if cloud.strength() > 0.7 { 'o' } else { '.' }, :usual)
+  }
+
+  if ocean.land_under(at) is none { (mark else ' ', :blue) } else { ('▒', :green) }
 }
 
 fn ink_against(backdrop: Rgb) -> Rgb {

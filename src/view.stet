@@ -3,37 +3,37 @@ import extra/term_ui as ui
 import extra/tui { Style }
 import ./calendar
 import ./ending
-import ./flight { Flight, Outcome }
+import ./flight { Command, Flight, Outcome }
 import ./gauges
 import ./guide
-import ./picture
+import ./picture { Medium }
 import ./weather { Seed }
 
 const tick_length = 1s / calendar.ticks_per_second
 const flight_keys = " A D eyes   S both   ← → steer   Space circle   ↑ flap   P pause"
 const ending_keys = " R fly this ocean again   N new ocean   Q quit"
 
-pub data Game { flight: Flight, is_paused: Bool = false }
+pub data Game { flight: Flight, commands: List<Command> = [], is_paused: Bool = false }
 
 pub fn Game.new(seed: Seed) -> Game { Game { flight: Flight.new(seed) } }
 
 // This runs again after every key or timer, so the game changes only inside a handler.
-pub fn show(edit game: Game) {
+pub fn show(edit game: Game, medium: Medium) {
   match game.flight.outcome {
     some(outcome) => show_ending(edit game, outcome)
-    none => show_flight(edit game)
+    none => show_flight(edit game, medium)
   }
 }
 
-fn show_flight(edit game: Game) {
+fn show_flight(edit game: Game, medium: Medium) {
   gauges.show_halves(game.flight)
-  ui.canvas((edit frame) => picture.draw(edit frame, game.flight))
+  ui.canvas((edit frame) => picture.draw(edit frame, game.flight, medium))
   gauges.show_progress(game.flight)
   ui.label(flight_keys, style: Style { dim: true })
   if game.is_paused {
     show_pause(edit game)
   } else {
-    fly(edit game.flight)
+    fly(edit game)
 
     // Q is next to A, so it only pauses, and it takes a second one to give up.
     if is_typed('p') or is_typed('q') or ui.is_pressed(:escape) { game.is_paused = true }
@@ -69,15 +69,21 @@ fn show_ending(edit game: Game, outcome: Outcome) {
   if is_typed('q') { ui.quit() }
 }
 
-fn fly(edit flight: Flight) {
-  if is_typed('a') { flight.obey(:toggle_eye(:left)) }
-  if is_typed('d') { flight.obey(:toggle_eye(:right)) }
-  if is_typed('s') { flight.obey(:toggle_both_eyes) }
-  if ui.is_pressed(:left) { flight.obey(:turn(:left)) }
-  if ui.is_pressed(:right) { flight.obey(:turn(:right)) }
-  if ui.is_pressed(:up) { flight.obey(:flap) }
-  if ui.is_pressed(:char(' ')) { flight.obey(:toggle_circling) }
-  if ui.every("tick", tick_length) { flight.tick() }
+// Keys wait for the next tick. A tick and a key can arrive with no frame between them, and an eye
+// that closed at once would then freeze on weather that the player was never shown.
+fn fly(edit game: Game) {
+  if is_typed('a') { game.commands.push(:toggle_eye(:left)) }
+  if is_typed('d') { game.commands.push(:toggle_eye(:right)) }
+  if is_typed('s') { game.commands.push(:toggle_both_eyes) }
+  if ui.is_pressed(:left) { game.commands.push(:turn(:left)) }
+  if ui.is_pressed(:right) { game.commands.push(:turn(:right)) }
+  if ui.is_pressed(:up) { game.commands.push(:flap) }
+  if ui.is_pressed(:char(' ')) { game.commands.push(:toggle_circling) }
+  if ui.every("tick", tick_length) {
+    for command in game.commands { game.flight.obey(command) }
+    game.commands.clear()
+    game.flight.tick()
+  }
 }
 
 // Caps Lock shouldn't drown anyone.

@@ -1,5 +1,5 @@
 // A Session runs the view with no terminal.
-import extra/tui { Frame }
+import extra/tui { Color, Frame }
 import ./brain { Side }
 import ./pilot { Pilot }
 
@@ -7,16 +7,16 @@ const left_arrow = "\x1b[D"
 const right_arrow = "\x1b[C"
 const up_arrow = "\x1b[A"
 
-type Player { game: Game, session: ui.Session }
+type Player { game: Game, session: ui.Session, medium: Medium }
 
-fn Player.new(size: (Int, Int) = (80, 24)) -> Player {
-  var player = Player { game: Game.new(1), session: ui.Session.new(size) }
+fn Player.new(size: (Int, Int) = (80, 24), medium: Medium = :painting) -> Player {
+  var player = Player { game: Game.new(1), session: ui.Session.new(size), medium }
   _ = player.look()
   player
 }
 
 fn Player.look(edit self) -> Frame {
-  @session.render((edit provider) => with ui.View = edit provider { show(edit @game) })
+  @session.render((edit provider) => with ui.View = edit provider { show(edit @game, @medium) })
 }
 
 fn Player.press(edit self, keys: Str) {
@@ -31,11 +31,90 @@ fn Player.wait(edit self, ticks: Int) {
   }
 }
 
+// Returns the cells of one side of an 80 by 24 screen, apart from the gauges and the bird.
+fn cells_on(frame: Frame, side: Side) -> List<(Char, Style)> {
+  var cells = List<(Char, Style)>()
+  for row, runs in frame.runs()[1..21] {
+    var line = runs.flat_map(run => run.text.char_list().map(char => (char, run.style)))
+    line.grow_to(80, (' ', Style {}))
+    for column, cell in line {
+      is_near_bird = 32 <= column < 48 and 9 <= row < 18
+      if (column < 40) == (side is :left) and not is_near_bird { cells.push(cell) }
+    }
+  }
+
+  cells
+}
+
+fn level(color: Color) -> Int {
+  :rgb(red, green, blue) = color else panic("a painting is all in RGB")
+  Int(red) + Int(green) + Int(blue)
+}
+
+fn is_dimmed_copy(now: [(Char, Style)], last_seen: [(Char, Style)], medium: Medium) -> Bool {
+  for at, (symbol, style) in now {
+    (seen_symbol, seen_style) = last_seen[at]
+    is_dimmed = match medium {
+      :painting => 10 * level(style.background) < 6 * level(seen_style.background)
+      :sketch => symbol == ' ' or (style.dim and not seen_style.dim)
+    }
+
+    if symbol != seen_symbol or not is_dimmed { return false }
+  }
+
+  true
+}
+
+test "a side freezes on the last frame that was shown there, through a resize too" {
+  (side, key) = each((Side.left, "a"), (Side.right, "d"))
+  var player = Player.new(medium: each(Medium.all))
+  player.wait(7)
+
+  // A key and a tick can arrive together, with no frame between them.
+  player.session.advance(each(0ms, 100ms))
+  player.session.send_keys(key)
+  last_seen = player.look()
+  player.wait(1)
+  frozen = cells_on(player.look(), side)
+  expect is_dimmed_copy(frozen, cells_on(last_seen, side), player.medium)
+
+  player.session.resize((50, 15))
+  player.wait(15)
+  player.session.resize((80, 24))
+  expect cells_on(player.look(), side) == frozen
+  expect cells_on(player.look(), side.other()) != cells_on(last_seen, side.other())
+}
+
+test "opening and closing an eye between two frames shows nothing new" {
+  var player = Player.new()
+  player.press("a")
+  player.wait(5)
+  frozen = cells_on(player.look(), :left)
+  player.press("aa")
+  player.wait(1)
+  expect cells_on(player.look(), :left) == frozen
+}
+
+test "a forced nap freezes its side on the last frame too" {
+  var player = Player.new(medium: each(Medium.all))
+  while player.game.flight.brain.left.warned_ticks < brain.warning_ticks {
+    expect player.game.flight.outcome is none
+    Pilot { naps: false }.act(edit player.game.flight)
+    player.game.flight.tick()
+  }
+
+  last_seen = cells_on(player.look(), :left)
+  player.wait(5)
+  expect player.look().text().contains("FORCED")
+  expect is_dimmed_copy(cells_on(player.look(), :left), last_seen, player.medium)
+}
+
 test "each eye has a key, in either case, and so do both together" {
   (keys, left, right) =
     each(("a", true, false), ("D", false, true), ("s", true, true), ("sA", false, true))
   var player = Player.new()
   player.press(keys)
+  player.wait(1)
   expect player.game.flight.brain.left.is_asleep() == left
   expect player.game.flight.brain.right.is_asleep() == right
 }
@@ -43,8 +122,10 @@ test "each eye has a key, in either case, and so do both together" {
 test "the arrows steer and flap, and Space circles" {
   var player = Player.new()
   player.press("{right_arrow}{right_arrow}{left_arrow} ")
+  player.wait(1)
   expect player.game.flight.bird.course == 1 and player.game.flight.bird.motion is :circling(_)
   player.press(up_arrow)
+  player.wait(1)
   expect player.game.flight.bird.motion is :flapping(_)
 }
 
@@ -133,7 +214,7 @@ test "N flies a new ocean" {
 }
 
 test "a screen of any size can be drawn" (columns: u8, rows: u8) {
-  var player = Player.new((Int(columns), Int(rows) / 4))
+  var player = Player.new((Int(columns), Int(rows) / 4), each(Medium.all))
   player.press("a")
   player.wait(2)
   player.press("q")
