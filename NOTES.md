@@ -17,3 +17,22 @@
 5. I can't settle on the sea. Touching it ends the flight, and a flight that has ended stays ended.
 6. Every flight ends with a map of the distance that I covered and the naps that I took.
 7. The ocean can be crossed. Circling, choosing my naps and dodging storms each make that likelier.
+
+## Other rules
+- There are ten ticks a second, and the bird's day lasts a minute. A key takes effect on the next
+  tick, so opening and closing an eye within one tick shows nothing new.
+- A half holds 1,000 energy. The left starts at 700 and the right full. On each tick a waking half
+  spends 2, or 10 while flapping, and a sleeping one earns 5, or 9 if both sleep.
+- A warning starts at 120 energy, and counts only waking ticks. Sleeping past 120 calls it off.
+- A forced nap lasts until 400 energy, and the eye then opens by itself. The bird sinks faster
+  meanwhile. A chosen nap lasts until the player ends it, even when the half is full.
+- The bird can't flap during a warning.
+- With an eye open, a circling bird follows the middle of its cloud. With both closed it doesn't, so
+  the cloud drifts away.
+- The bird and its course arrow are drawn live, over a sleeping side too. The gauges tell what the
+  bird feels where it is, such as lift or a storm, even with both eyes closed.
+- Every size of terminal shows the same stretch of ocean, give or take a cell.
+- Lift gives out at 2,000 m. Storms keep 280 km from the home shore, and later ones are faster and closer
+  together.
+- Reaching the far shore anywhere wins. Returning to the home shore ends the flight too.
+- Ctrl-C or a signal leaves at once, with no map. Nothing is saved.

@@ -20,11 +20,11 @@ const forest = srgb(0x2f8a47)
 const cloud_top = srgb(0xffffff)
 const cloud_shade = srgb(0xb4c8e0)
 const thermal = srgb(0xe06a10)
-const storm_rim = srgb(0x776894)
+const storm_rim = srgb(0x8a6496)
 const storm_heart = srgb(0x2a1640)
-const rain = srgb(0xc4b5f0)
+const rain = srgb(0xf4e6ff)
 const lightning = srgb(0xfff27a)
-const moonlight = srgb(0x94a8e8)
+const moonlight = srgb(0xb2c0f0)
 const twilight = srgb(0xffc4a8)
 
 // The share of its light that a sleeping side keeps.
