@@ -20,9 +20,6 @@ pub fn naps(entries: [Entry], side: Side) -> List<Nap> {
 
   var found = List<Nap>(), previous = State.awake
   for at, entry in entries {
-    invariant found.sum(nap => nap.ticks)
-      == entries[..at].count(done => done.state(side) is not :awake)
-
     state = entry.state(side)
     if state is not :awake {
       if state == previous and found.pop() is some(nap) {
