@@ -7,7 +7,8 @@ fn Flight.wait(edit self, ticks: Int) {
 
 fn flight_from(take bird: Bird) -> Flight {
   sky = weather.sky_at(1, 0, bird.position)
-  Flight { seed: 1, bird, brain: Brain.new(), sky, left_sight: sky, right_sight: sky }
+  outcome = outcome_for(bird)
+  Flight { seed: 1, bird, brain: Brain.new(), sky, left_sight: sky, right_sight: sky, outcome }
 }
 
 test "a closed eye keeps the old weather, and catches up as it opens" {
