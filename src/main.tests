@@ -48,6 +48,15 @@ test "the terminal is put back after SIGTERM" {
   expect Terminal.mode is :normal and Signals.exit_signal == :term
 }
 
+test "--seed chooses the ocean" {
+  run_as_written()
+  Env.arguments = ["--seed", "4294967295"]
+  Stdin.after(1s, " ")
+  Stdin.after(2s, "qq")
+  Stdin.after(3s, "q")
+  expect main() == 0 and Stdout.out.contains("over ocean 4294967295")
+}
+
 test "a seed has to be a whole number" {
   Env.arguments = ["--seed", each("-1", "x", "4294967296")]
   Stdin.after(1s, "\x03")  // If the argument is damaged into a good one, a game starts.

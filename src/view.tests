@@ -181,6 +181,24 @@ test "a flight ends with its distance and its naps" {
   expect lines[22] == "right half: 1 nap, 0 forced, 0 h 24 min asleep"
 }
 
+test "a whole crossing tells of each storm that it meets, and ends in landfall" {
+  var player = Player.new((80, 12), :sketch), stormy_ticks = 0
+  player.game = Game.new(2)
+  while player.game.flight.outcome is none {
+    if player.game.flight.log.last()?.is_stormy == true {
+      stormy_ticks += 1
+      expect player.look().text().contains("STORM!")
+    }
+
+    Pilot {}.act(edit player.game.flight)
+    player.game.flight.tick()
+  }
+
+  expect stormy_ticks > 0
+  expect player.look().text().contains("Landfall!")
+  expect player.look().text().contains("2,370 km north")
+}
+
 test "the map stays up through late keys, and then R flies the same ocean again" {
   var player = Player.new((80, 12))
   while player.game.flight.outcome is none { player.wait(1) }
