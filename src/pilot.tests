@@ -1,4 +1,4 @@
-// A simple player for the tests. It knows only what the screen would show it, so it's fooled by old
+// A simple player for the tests. It steers by what each eye last saw, so it's fooled by old
 // weather just as a person is.
 import ./bird { Bird }
 import ./brain { Side }
