@@ -31,6 +31,32 @@ test "a side that fell asleep at noon is darker than an open eye at midnight" {
   }
 }
 
+test "every kind of mark is dimmed with its cell" {
+  sky = Sky {
+    tick: 100,
+    viewpoint: point(0.0, 1000.0),
+    clouds: [Cloud { center: point(-101.0, 1100.0), age: 0.5 }],
+    storms: [
+      Storm { center: point(100.0, 1050.0), radius: 60.0, east_speed: -2.0 },
+      Storm { center: point(-100.0, 1000.0), radius: 50.0, east_speed: 2.0 },
+    ],
+  }
+
+  var symbols = Set<Char>()
+  for row in 0..20 {
+    for column in 0..80 {
+      cell = paint(sky, Grid { columns: 80, rows: 20 }, column, row)
+      mark = cell.mark else continue
+      dim_mark = cell.tinted(dimmed).mark else panic("sleep keeps the mark")
+      expect dim_mark.symbol == mark.symbol
+      expect brightness(dim_mark.ink) < 0.25 * brightness(mark.ink)
+      symbols.add(mark.symbol)
+    }
+  }
+
+  expect symbols == Set.of(['«', '»', '*', '^', '~'])
+}
+
 test "weather is painted where it is" {
   sky = Sky {
     tick: 0,

@@ -1,6 +1,7 @@
 // A Session runs the view with no terminal.
 import extra/tui { Color, Frame }
 import ./brain { Side }
+import ./ocean { point }
 import ./pilot { Pilot }
 
 const left_arrow = "\x1b[D"
@@ -51,11 +52,14 @@ fn level(color: Color) -> Int {
   Int(red) + Int(green) + Int(blue)
 }
 
+fn is_dimmer(color: Color, than: Color) -> Bool { 10 * level(color) < 6 * level(than) }
+
 fn is_dimmed_copy(now: [(Char, Style)], last_seen: [(Char, Style)], medium: Medium) -> Bool {
   for at, (symbol, style) in now {
     (seen_symbol, seen_style) = last_seen[at]
     is_dimmed = match medium {
-      :painting => 10 * level(style.background) < 6 * level(seen_style.background)
+      :painting => is_dimmer(style.color, seen_style.color)
+        and is_dimmer(style.background, seen_style.background)
       :sketch => symbol == ' ' or (style.dim and not seen_style.dim)
     }
 
@@ -83,6 +87,51 @@ test "a side freezes on the last frame that was shown there, through a resize to
   player.session.resize((80, 24))
   expect cells_on(player.look(), side) == frozen
   expect cells_on(player.look(), side.other()) != cells_on(last_seen, side.other())
+}
+
+// Flies until a storm is in the middle of one side, and then opens both eyes.
+fn Player.find_storm(edit self, side: Side) {
+  middle = point(if side is :left { -100.0 } else { 100.0 }, 50.0)
+  @game = Game.new(2)
+  edit flight = @game.flight
+  while not flight.sky.is_stormy(flight.bird.position + middle) {
+    if flight.outcome is not none { panic("the flight met no such storm") }
+    Pilot {}.act(edit flight)
+    flight.tick()
+  }
+
+  for eye in Side.all {
+    if flight.brain.half(eye).is_asleep() { flight.obey(:toggle_eye(eye)) }
+  }
+
+  flight.tick()
+}
+
+fn has_rain(cells: [(Char, Style)]) -> Bool { cells.any(((symbol, _)) => symbol is '«' | '»') }
+
+test "a storm stands still on a sleeping side, and has moved on when the eye opens" {
+  (side, key) = each((Side.left, "a"), (Side.right, "d"), (Side.left, "s"), (Side.right, "s"))
+  var player = Player.new(medium: each(Medium.all))
+  player.find_storm(side)
+  last_seen = cells_on(player.look(), side)
+  expect has_rain(last_seen)
+
+  // This one flies the same way, and never closes an eye.
+  var watcher = Player.new(medium: player.medium)
+  watcher.game = player.game
+
+  player.press(key)
+  player.wait(1)
+  frozen = cells_on(player.look(), side)
+  expect is_dimmed_copy(frozen, last_seen, player.medium)
+  player.wait(10)
+  expect cells_on(player.look(), side) == frozen
+
+  player.press(key)
+  player.wait(1)
+  for _ in 0..12 { watcher.game.flight.tick() }
+  awake = cells_on(player.look(), side)
+  expect awake == cells_on(watcher.look(), side) and awake != last_seen
 }
 
 test "opening and closing an eye between two frames shows nothing new" {
