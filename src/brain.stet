@@ -90,18 +90,7 @@ pub fn Brain.set_eye(edit self, side: Side, is_closed: Bool) {
 }
 
 pub fn Brain.tick(edit self, effort: Effort) {
-  claim every side: Side { rests_only_asleep((old self).half(side), @half(side)) }
-  claim every side: Side {
-    is_fair_nap((old self).half(side), @half(side), @half(side.other()))
-  }
-
-  // Nobody stays awake by ignoring a warning.
-  claim every side: Side {
-    before = (old self).half(side)
-    if before.state is :awake and before.warned_ticks == warning_ticks {
-      if @half(side).energy < @half(side.other()).energy { @half(side).state is :forced }
-    }
-  }
+  claim keeps_sleep_rules(old self, self, effort)
 
   rest = if @is_fully_asleep() { deep_rest } else { light_rest }
   is_left_due = @left.has_ignored_warning()
@@ -120,9 +109,39 @@ pub fn Brain.tick(edit self, effort: Effort) {
   }
 }
 
+// All that one tick does to the brain. These rules take their numbers from NOTES.md, and not from
+// the constants above, so that a slip in a constant can't change them too.
+pub spec fn keeps_sleep_rules(before: Brain, after: Brain, effort: Effort) -> Bool {
+  keeps_half_rules(before.left, before.right, after.left, after.right, effort)
+    and keeps_half_rules(before.right, before.left, after.right, after.left, effort)
+    and enforces_warnings(before, after)
+}
+
+spec fn keeps_half_rules(
+  before: Half,
+  other_before: Half,
+  after: Half,
+  other_after: Half,
+  effort: Effort,
+) -> Bool {
+  rests_only_asleep(before, after)
+    and after.energy == next_energy(before, other_before, effort)
+    and is_fair_nap(before, after, other_after)
+    and counts_warning(before, after)
+    and wakes_on_time(before, after)
+}
+
+spec fn next_energy(half: Half, other: Half, effort: Effort) -> Int {
+  if half.state is :awake {
+    max(half.energy - if effort is :flapping { 10 } else { 2 }, 0)
+  } else {
+    min(half.energy + if other.state is :awake { 5 } else { 9 }, 1000)
+  }
+}
+
 // Over one tick, a sleeping half gains energy until it's full, and a waking one loses it until it's
 // empty.
-pub spec fn rests_only_asleep(before: Half, after: Half) -> Bool {
+spec fn rests_only_asleep(before: Half, after: Half) -> Bool {
   if before.state is :awake {
     after.energy < before.energy or after.energy == 0
   } else {
@@ -132,7 +151,7 @@ pub spec fn rests_only_asleep(before: Half, after: Half) -> Bool {
 
 // Over one tick, an open eye closes only for a forced nap. That takes a half that's at least as
 // tired as the other, once it has been warned for 40 ticks, which are counted one at a time.
-pub spec fn is_fair_nap(before: Half, after: Half, other: Half) -> Bool {
+spec fn is_fair_nap(before: Half, after: Half, other: Half) -> Bool {
   is_taken = after.state is not :awake and after.state != before.state
   after.warned_ticks <= before.warned_ticks + 1
     and if is_taken {
@@ -140,6 +159,43 @@ pub spec fn is_fair_nap(before: Half, after: Half, other: Half) -> Bool {
     } else {
       true
     }
+}
+
+// A warning counts the waking ticks at 120 energy or less. It's over once the half is above that,
+// or has been taken.
+spec fn counts_warning(before: Half, after: Half) -> Bool {
+  after.warned_ticks
+    == if after.energy > 120 or is_newly_forced(before, after) {
+      0
+    } else if before.state is :awake {
+      min(before.warned_ticks + 1, 40)
+    } else {
+      before.warned_ticks
+    }
+}
+
+// Nobody stays awake by ignoring a warning. Once it has run out, the half is taken unless the other
+// is more tired. In a tie, the right waits only if the left is taken on the same tick.
+spec fn enforces_warnings(before: Brain, after: Brain) -> Bool {
+  is_left_taken = is_newly_forced(before.left, after.left)
+  is_left_taken == (is_due(before.left) and after.left.energy <= after.right.energy)
+    and is_newly_forced(before.right, after.right)
+      == (is_due(before.right) and after.right.energy <= after.left.energy and not is_left_taken)
+}
+
+spec fn is_due(half: Half) -> Bool { half.state is :awake and half.warned_ticks == 40 }
+
+spec fn is_newly_forced(before: Half, after: Half) -> Bool {
+  before.state is not :forced and after.state is :forced
+}
+
+// A forced nap ends at 400 energy, no sooner and no later. Time never ends a chosen one.
+spec fn wakes_on_time(before: Half, after: Half) -> Bool {
+  match before.state {
+    :awake => true
+    :napping => after.state is :napping
+    :forced => after.state == if after.energy >= 400 { State.awake } else { State.forced }
+  }
 }
 
 // A half that has room for it earns more with both eyes closed than it does sleeping alone.

@@ -76,3 +76,27 @@ test "a half isn't taken while the sleeping one is more tired" {
   brain.soar(1)
   expect brain.right.state is :forced
 }
+
+test "a forced nap counts as a closed eye, so it speeds the other half's rest" {
+  var brain = Brain {
+    left: Half { energy: 40, state: :forced },
+    right: Half { energy: 500, state: :napping },
+  }
+
+  brain.soar(10)
+  expect (brain.left.energy, brain.right.energy) == (130, 590)
+}
+
+test "a warning is called off just past 120 energy" {
+  (energy, warned_ticks) = each((Energy(115), 30), (Energy(116), 0))
+  var brain = Brain { left: Half { energy, state: :napping, warned_ticks: 30 } }
+  brain.soar(1)
+  expect brain.left.warned_ticks == warned_ticks
+}
+
+test "two empty halves can't shield each other from a nap" {
+  spent = Half { energy: 0, warned_ticks: warning_ticks }
+  var brain = Brain { left: Half { energy: 0 }, right: spent }
+  brain.soar(1)
+  expect brain.left.state is :awake and brain.right.state is :forced
+}

@@ -1,6 +1,6 @@
 // One flight: the bird, its brain, the real weather, and what each eye last saw of it.
 import ./bird { Bird }
-import ./brain { Brain, Side, is_fair_nap, rests_only_asleep }
+import ./brain { Brain, Effort, Side, keeps_sleep_rules }
 import ./logbook { Entry }
 import ./ocean
 import ./weather { Seed, Sky }
@@ -87,11 +87,8 @@ pub fn Flight.tick(edit self) {
   }
 
   claim if old @outcome is none {
-    every side: Side {
-      before = (old @brain).half(side)
-      rests_only_asleep(before, @brain.half(side))
-        and is_fair_nap(before, @brain.half(side), @brain.half(side.other()))
-    }
+    effort: Effort = if old @bird.motion is :flapping(_) { :flapping } else { :soaring }
+    keeps_sleep_rules(old @brain, @brain, effort)
   }
 
   // The log gains one entry, which has where the bird got to and which halves slept on the way.
@@ -137,4 +134,18 @@ fn outcome_for(bird: Bird) -> Outcome? {
     some(:home) => :turned_back
     none => if bird.height == 0 { :ditched } else { none }
   }
+}
+
+// Of any two flights in which a half is equally tired, it earns most in the one with both eyes
+// closed, unless that fills it.
+pub fn both_eyes_rest_fastest(take both: Flight, take other: Flight, side: Side) -> Bool {
+  require both.outcome is none and both.brain.is_fully_asleep()
+  require not other.brain.is_fully_asleep()
+  require both.brain.half(side).energy == other.brain.half(side).energy
+  claim result
+
+  both.tick()
+  other.tick()
+  energy = both.brain.half(side).energy
+  energy > other.brain.half(side).energy or energy == 1000
 }
