@@ -35,7 +35,11 @@ pub type State = awake | napping | forced
 
 pub data Half { energy: Energy, state: State = :awake, warned_ticks: WarnedTicks = 0 }
 
-pub fn Half.is_asleep(self) -> Bool { @state is not :awake }
+pub fn Half.is_asleep(self) -> Bool {
+  claim result == (@state is :napping | :forced)
+
+  @state is not :awake
+}
 
 pub fn Half.is_warned(self) -> Bool { @warned_ticks > 0 }
 
@@ -66,6 +70,11 @@ pub type Brain {
 pub fn Brain.new() -> Brain { Brain {} }
 
 pub fn Brain.half(self, side: Side) -> Half {
+  claim result == match side {
+    :left => @left
+    :right => @right
+  }
+
   if side is :left { @left } else { @right }
 }
 

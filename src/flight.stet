@@ -1,6 +1,6 @@
 // One flight: the bird, its brain, the real weather, and what each eye last saw of it.
 import ./bird { Bird }
-import ./brain { Brain, Effort, Side, keeps_sleep_rules }
+import ./brain { Brain, Effort, Half, Side, State, keeps_sleep_rules }
 import ./logbook { Entry }
 import ./ocean
 import ./weather { Seed, Sky }
@@ -23,6 +23,13 @@ pub type Flight {
   claim @bird.height > 0 or @outcome is not none
 
 pub fn Flight.new(seed: Seed) -> Flight {
+  // A flight starts with both eyes open on the real weather, and no warning under way.
+  claim result.seed == seed and result.outcome is none and result.log.is_empty()
+  claim identical(result.sky, weather.sky_at(seed, 0, result.bird.position))
+  claim identical(result.left_sight, result.sky) and identical(result.right_sight, result.sky)
+  claim result.brain.left == Half { energy: 700, state: :awake, warned_ticks: 0 }
+  claim result.brain.right == Half { energy: 1000, state: :awake, warned_ticks: 0 }
+
   bird = Bird {}
   sky = weather.sky_at(seed, 0, bird.position)
   Flight { seed, bird, brain: Brain.new(), sky, left_sight: sky, right_sight: sky }
@@ -30,6 +37,11 @@ pub fn Flight.new(seed: Seed) -> Flight {
 
 // Returns the weather as this eye last saw it.
 pub fn Flight.sight(self, side: Side) -> read Sky {
+  claim identical(result, match side {
+    :left => @left_sight
+    :right => @right_sight
+  })
+
   if side is :left { @left_sight } else { @right_sight }
 }
 
@@ -49,6 +61,19 @@ pub fn Flight.obey(edit self, command: Command) {
       and (after.state is :forced) == (before.state is :forced)
   }
 
+  // An eye answers to its own key and the key for both, and to no other.
+  claim if old @outcome is none {
+    every side: Side {
+      before = (old @brain).half(side).state
+      @brain.half(side).state
+        == state_after(command, side, before, (old @brain).half(side.other()).state)
+    }
+  }
+
+  // No key moves the bird or changes the ocean.
+  claim identical(@bird.position, old @bird.position) and @bird.height == old @bird.height
+  claim @seed == old @seed
+
   if @outcome is not none { return }
   can_steer = not @brain.is_fully_asleep()
   match command {
@@ -64,6 +89,15 @@ pub fn Flight.obey(edit self, command: Command) {
   }
 
   if not can_flap(@brain) { @bird.stop_flapping() }
+}
+
+spec fn state_after(command: Command, side: Side, state: State, other: State) -> State {
+  if state is :forced { return :forced }
+  match command {
+    :toggle_eye(eye) if eye == side => if state is :awake { :napping } else { :awake }
+    :toggle_both_eyes => if state is :awake or other is :awake { :napping } else { :awake }
+    else => state
+  }
 }
 
 pub fn Flight.tick(edit self) {

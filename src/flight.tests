@@ -77,6 +77,31 @@ test "every tick of flapping is paid for, and a warning stops it" {
   expect flight.bird.motion is :gliding
 }
 
+test "a warning to either half stops the wings" {
+  side = each(Side.all)
+  var flight = Flight.new(1)
+  flight.obey(:toggle_eye(side.other()))
+  while not flight.brain.half(side).is_warned() { flight.brain.tick(:soaring) }
+  flight.obey(:toggle_eye(side.other()))
+  flight.obey(:flap)
+  expect flight.brain.is_fully_awake() and flight.bird.motion is :gliding
+}
+
+test "a chosen nap goes on after the half is full, until its own key ends it" {
+  side = each(Side.all)
+  var flight = Flight.new(1)
+  flight.obey(:toggle_eye(side))
+  flight.wait(80)
+  for command in [Command.toggle_eye(side.other()), :turn(side), :toggle_circling, :flap] {
+    flight.obey(command)
+    flight.tick()
+    expect flight.brain.half(side) == Half { energy: 1000, state: :napping }
+  }
+
+  flight.obey(:toggle_eye(side))
+  expect flight.brain.half(side).state is :awake
+}
+
 test "a flight ends at the sea or at either shore" {
   (bird, outcome) = each(
     (Bird { height: 3 }, Outcome.ditched),
