@@ -83,6 +83,12 @@ pub fn Bird.climb(self, sky: Sky, brain: Brain) -> Int {
   meters.round().to_int() else panic("the air's speed is finite")
 }
 
+// Claims name `fly` through this, since they can't call a function that edits.
+pub fn Bird.after_tick(take self, sky: Sky, brain: Brain) -> Bird {
+  @fly(sky, brain)
+  self
+}
+
 // With an eye open, a circling bird works its way to the middle of its cloud and follows it.
 pub fn Bird.fly(edit self, sky: Sky, brain: Brain) {
   @height = (@height + @climb(sky, brain)).clamp(0, ceiling)
@@ -98,4 +104,13 @@ pub fn Bird.fly(edit self, sky: Sky, brain: Brain) {
     :flapping(ticks_left) if ticks_left > 1 => :flapping(ticks_left - 1)
     :flapping(_) | :gliding => :gliding
   }
+}
+
+// Closing an eye by choice is no shelter from the air, and costs no lift.
+pub fn air_acts_unseen(bird: Bird, sky: Sky, one: Brain, other: Brain) -> Bool {
+  require (one.left.state is :forced) == (other.left.state is :forced)
+  require (one.right.state is :forced) == (other.right.state is :forced)
+  claim result
+
+  bird.after_tick(sky, one).height == bird.after_tick(sky, other).height
 }

@@ -41,10 +41,11 @@ test "it takes an open eye to find the middle of a cloud" {
 }
 
 test "a forced nap costs height, and a chosen one doesn't" {
+  side = each(Side.all)
   var sleeper = Brain.new()
-  sleeper.set_eye(:right, true)
+  sleeper.set_eye(side.other(), true)
   expect Bird {}.climb(still_air, sleeper) == -7
-  while sleeper.left.state is :awake { sleeper.tick(:soaring) }
+  while sleeper.half(side).state is :awake { sleeper.tick(:soaring) }
   expect Bird {}.climb(still_air, sleeper) == -11
 }
 

@@ -125,6 +125,12 @@ pub fn Flight.tick(edit self) {
     keeps_sleep_rules(old @brain, @brain, effort)
   }
 
+  // The real weather is what lifts, sinks and steers the bird.
+  claim if old @outcome is none {
+    moved = (old @bird).after_tick(old @sky, old @brain)
+    identical(@bird.position, moved.position) and @bird.height == moved.height
+  }
+
   // The log gains one entry, which has where the bird got to and which halves slept on the way.
   claim if old @outcome is none {
     @log.size == old @log.size + 1
@@ -182,4 +188,24 @@ pub fn both_eyes_rest_fastest(take both: Flight, take other: Flight, side: Side)
   other.tick()
   energy = both.brain.half(side).energy
   energy > other.brain.half(side).energy or energy == 1000
+}
+
+// Whatever the eyes hold, a tick does the same to everything else.
+pub fn sights_change_nothing(
+  take flight: Flight,
+  left_sight: Sky,
+  right_sight: Sky,
+) -> ProofOnly<Bool> {
+  claim result
+
+  var fooled = Flight { ..flight, left_sight, right_sight }
+  flight.tick()
+  fooled.tick()
+  proof_only(
+    identical(flight, Flight {
+      ..fooled,
+      left_sight: flight.left_sight,
+      right_sight: flight.right_sight,
+    })
+  )
 }

@@ -34,6 +34,20 @@ test "a storm that nobody sees drives the bird down just the same" {
   expect sleeper.bird == watcher.bird and sleeper.bird.height < 900
 }
 
+test "a cloud that nobody sees lifts the bird just the same" {
+  sky = weather.sky_at(1, 0, point(0.0, 150.0))
+  cloud = sky.clouds.max_by(cloud => cloud.strength()) else panic("there's a cloud")
+  var watcher = flight_from(Bird { position: cloud.center })
+
+  // The last that this one saw was an empty sky.
+  empty = Sky { ..watcher.sky, clouds: [], storms: [] }
+  var sleeper = Flight { ..watcher, left_sight: empty, right_sight: empty }
+  sleeper.obey(:toggle_both_eyes)
+  watcher.wait(10)
+  sleeper.wait(10)
+  expect sleeper.bird == watcher.bird and sleeper.bird.height > 1200
+}
+
 test "one key closes both eyes, and opens them only if both were closed" {
   var flight = Flight.new(1)
   flight.obey(:toggle_eye(:left))
