@@ -131,14 +131,26 @@ pub fn Flight.tick(edit self) {
     identical(@bird.position, moved.position) and @bird.height == moved.height
   }
 
-  // The log gains one entry, which has where the bird got to and which halves slept on the way.
+  // The log gains one entry, which has where the bird got to, whether a real storm is there, and
+  // which halves slept on the way.
   claim if old @outcome is none {
     @log.size == old @log.size + 1
       and identical(@log[..old @log.size], old @log[..])
       and identical(@log[old @log.size].position, @bird.position)
+      and @log[old @log.size].height == @bird.height
+      and @log[old @log.size].is_stormy == @sky.is_stormy(@bird.position)
       and every side: Side {
         @log[old @log.size].state(side) == (old @brain).half(side).state
       }
+  }
+
+  // A tick ends the flight only on land or on the sea, and always does there.
+  claim if old @outcome is none {
+    land = ocean.land_under(@bird.position)
+    (@outcome == :crossed) == (land == :far)
+      and (@outcome == :turned_back) == (land == :home)
+      and (@outcome == :ditched) == (land is none and @bird.height == 0)
+      and @outcome != :given_up
   }
 
   if @outcome is not none { return }

@@ -138,6 +138,24 @@ test "the log has each nap, and no blink that was over within a tick" {
   expect logbook.naps(flight.log, :right).is_empty()
 }
 
+test "the log has a storm that the bird flew into with its eyes closed" {
+  storm = weather.sky_at(1, 0, point(0.0, 2000.0)).storms.first() else panic("there's a storm")
+  start = flight_from(Bird { position: storm.center })
+  clear = Sky { ..start.sky, storms: [] }
+  var flight = Flight { ..start, left_sight: clear, right_sight: clear }
+  flight.obey(each(Command.toggle_eye(:left), :toggle_eye(:right), :toggle_both_eyes))
+  flight.wait(5)
+  expect flight.log.size == 5 and flight.log.all(entry => entry.is_stormy)
+  expect flight.log[4].height == flight.bird.height
+}
+
+test "a flight goes on a meter above the sea" {
+  var flight = flight_from(Bird { position: point(0.0, 30.0), height: 8 })
+  flight.sky.clouds.clear()
+  flight.tick()
+  expect flight.bird.height == 1 and flight.outcome is none
+}
+
 fn crossings(pilot: Pilot) -> Int {
   seeds = List.filled_by(20, seed => Seed(seed))
   seeds.count(seed => pilot.fly(seed).outcome == :crossed)

@@ -7,6 +7,11 @@ import ./ocean { Point }
 pub data Entry { position: Point, height: Height, is_stormy: Bool, left: State, right: State }
 
 pub fn Entry.state(self, side: Side) -> State {
+  claim result == match side {
+    :left => @left
+    :right => @right
+  }
+
   if side is :left { @left } else { @right }
 }
 
@@ -17,9 +22,16 @@ pub data Nap { side: Side, first: Size, ticks: Size, is_forced: Bool }
 pub fn naps(entries: [Entry], side: Side) -> List<Nap> {
   // Each tick of sleep is in a nap, and each tick of a nap was slept.
   claim result.sum(nap => nap.ticks) == entries.count(entry => entry.state(side) is not :awake)
+  claim every nap in result { nap.side == side and is_whole_nap(entries, nap) }
+  claim every at in 1..result.size { result[at - 1].end() <= result[at].first }
 
   var found = List<Nap>(), previous = State.awake
   for at, entry in entries {
+    invariant previous == if at == 0 { State.awake } else { entries[at - 1].state(side) }
+    invariant every nap in found { nap.side == side and is_whole_nap(entries[..at], nap) }
+    invariant every i in 1..found.size { found[i - 1].end() <= found[i].first }
+    invariant if previous is not :awake { found.size > 0 and found[found.size - 1].end() == at }
+
     state = entry.state(side)
     if state is not :awake {
       if state == previous and found.pop() is some(nap) {
@@ -33,6 +45,18 @@ pub fn naps(entries: [Entry], side: Side) -> List<Nap> {
   }
 
   found
+}
+
+spec fn Nap.end(self) -> Int { @first + @ticks }
+
+// The half slept in this way on each tick of the nap, and not on the ticks just before and after.
+spec fn is_whole_nap(entries: [Entry], nap: Nap) -> Bool {
+  state: State = if nap.is_forced { :forced } else { :napping }
+  nap.ticks > 0
+    and nap.end() <= entries.size
+    and (nap.first == 0 or entries[nap.first - 1].state(nap.side) != state)
+    and (nap.end() == entries.size or entries[nap.end()].state(nap.side) != state)
+    and every at in nap.first..nap.end() { entries[at].state(nap.side) == state }
 }
 
 // Returns the length of the track, leaving out the circles.
