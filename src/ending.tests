@@ -1,0 +1,121 @@
+import ./brain { State }
+import ./ocean { point }
+import ./pilot { Pilot }
+
+fn screen_of(flight: Flight) -> List<Text> {
+  var session = ui.Session.new((80, 24))
+  frame = session.render((edit provider) => with ui.View = edit provider {
+    show(flight, flight.outcome else panic("the flight has ended"))
+  })
+
+  frame.text().lines().map(line => line.trim())
+}
+
+// Turns by this many points of the compass, and then glides for as long as it's told to.
+fn Flight.glide(edit self, points: Int, ticks: Int) {
+  for _ in 0..points { @obey(:turn(:right)) }
+  for _ in 0..ticks { @tick() }
+}
+
+fn flight_that_ends(outcome: Outcome) -> Flight {
+  if outcome is :crossed { return Pilot {}.fly(2) }
+  var flight = Flight.new(1)
+  flight.glide(
+    if outcome is :turned_back { 8 } else { 0 },
+    if outcome is :given_up { 100 } else { 999 },
+  )
+  flight.give_up()
+  flight
+}
+
+test "every ending says what happened, and has a map with the bird's last place" {
+  (outcome, words, end) = each(
+    (Outcome.crossed, "Landfall!", "@"),
+    (Outcome.ditched, "You touched the sea", "X"),
+    (Outcome.turned_back, "You came back", "@"),
+    (Outcome.given_up, "You gave up", "@"),
+  )
+  lines = screen_of(flight_that_ends(outcome))
+  expect lines[0].starts_with(words)
+  map = lines[2..17].join("\n")
+  expect map.count(end) == 1 and map.contains("▒") and map.contains("2,000 km")
+}
+
+test "a flight that ends before its first tick has a map too" {
+  var flight = Flight.new(1)
+  flight.give_up()
+  lines = screen_of(flight)
+  expect lines[1] == "0 km north, 0 km flown, 0 h 0 min aloft over ocean 1"
+  expect lines[2..17].join("\n").count("@") == 1
+}
+
+test "the distance flown counts a detour, and the distance north doesn't" {
+  var flight = Flight.new(1)
+  flight.glide(0, 21)
+  flight.glide(4, 20)
+  flight.give_up()
+  expect screen_of(flight)[1].starts_with("32 km north, 62 km flown")
+}
+
+test "the ending counts the forced naps that a flight really had" {
+  // This pilot chooses naps for a while, and then leaves them to be forced.
+  var flight = Flight.new(2), chosen = [0, 0], forced = [0, 0]
+  while flight.outcome is none and flight.sky.tick < 1400 {
+    before = flight.brain
+    Pilot { naps: flight.sky.tick < 300 }.act(edit flight)
+    for at, side in Side.all {
+      if flight.sky.tick == 300 and flight.brain.half(side).is_asleep() {
+        flight.obey(:toggle_eye(side))
+      }
+
+      if flight.brain.half(side).is_asleep() and not before.half(side).is_asleep() {
+        chosen[at] += 1
+      }
+    }
+
+    ready = flight.brain
+    flight.tick()
+    for at, side in Side.all {
+      if flight.brain.half(side).is_asleep() and not ready.half(side).is_asleep() {
+        forced[at] += 1
+      }
+    }
+  }
+
+  flight.give_up()
+  lines = screen_of(flight)
+  for at, side in Side.all {
+    expect chosen[at] > 0 and forced[at] > 0
+    expect lines[22 + at].starts_with(
+      "{side.name} half: {chosen[at] + forced[at]} naps, {forced[at]} forced"
+    )
+  }
+}
+
+// Makes a log from a letter for each tick: z for a chosen nap of the left half, ! for a forced one.
+fn log_of(ticks: Str) -> List<Entry> {
+  ticks.char_list().map(letter => {
+    left: State = match letter {
+      'z' => :napping
+      '!' => :forced
+      else => :awake
+    }
+
+    Entry { position: point(0.0, 30.0), height: 0, is_stormy: false, left, right: :awake }
+  })
+}
+
+test "each half's naps are summed up apart" {
+  log = log_of("zz..!!!z.!")
+  expect nap_summary(log, :left) == "left half: 4 naps, 2 forced, 0 h 16 min asleep"
+  expect nap_summary(log, :right) == "right half: 0 naps, 0 forced, 0 h 0 min asleep"
+}
+
+test "the timeline shows the height, and even one tick of a nap" {
+  var log = log_of("zzz" + "..z" + "..." + "zz!")
+  for at, height in [bird.Height(2000), 1100, 600, 0] { log[3 * at].height = height }
+  var frame = Frame.new((13, 4))
+  draw_timeline(edit frame, log)
+  lines = frame.text().lines()
+  expect lines[0] == " height █▅▃▁" and lines[1] == " left   Zz·!" and lines[2] == " right  ····"
+}
