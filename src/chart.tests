@@ -1,3 +1,4 @@
+import ./brain { State }
 import ./pilot { Pilot }
 
 fn chart_of(flight: Flight) -> List<List<Char>> {
@@ -49,4 +50,55 @@ test "the whole track is on the map, and its end shows how far the bird got" {
   [(end, _)] = places(chart_of(flight), if flight.outcome == :ditched { 'X' } else { '@' })
     else panic("there's one end")
   expect (F64(end) * 31.75 - 70.0 - flight.bird.position.y).abs() < 31.75
+}
+
+// A stretch of a track that goes straight up the middle of the map, a kilometer on each tick.
+fn stretch(from: Int, to: Int, left: State, right: State) -> List<Entry> {
+  List.filled_by(to - from, step => {
+    Entry { position: point(0.0, F64(from + step)), height: 100, is_stormy: false, left, right }
+  })
+}
+
+test "the track has no gaps, and its color tells which halves slept" {
+  log = stretch(30, 500, :awake, :awake)
+    + stretch(500, 1000, :napping, :awake)
+    + stretch(1000, 1500, :awake, :forced)
+    + stretch(1500, 2000, :forced, :napping)
+  var frame = Frame.new((80, 13))
+  draw_track(edit frame, Projection.new(log, frame), log)
+  runs = frame.runs()[6].filter(run => not run.text.is_blank())
+  expect runs.map(run => run.style.color)
+    == [awake_color, nap_color(:left), nap_color(:right), both_color]
+  expect runs.map(run => run.text.char_count()) == [14, 16, 16, 17]
+  expect frame.text().trim() == "{"⠤".repeat(62)}⠄"
+}
+
+test "a forced nap is marked over a chosen one in the same place" {
+  log = stretch(510, 511, :napping, :awake)
+    + stretch(511, 512, :forced, :awake)
+    + stretch(512, 513, :napping, :awake)
+  var frame = Frame.new((80, 13))
+  draw_naps(edit frame, Projection.new(log, frame), log)
+  expect frame.text().trim() == "!"
+}
+
+test "the scale counts from the start" {
+  expect places(chart_of(Flight.new(1)), '╷') == [(18, 12), (34, 12), (50, 12), (66, 12)]
+}
+
+test "a storm is marked where the bird met it, though one eye never saw it" {
+  side = each(Side.all)
+  var flight = Flight.new(4), met = Set<(Int, Int)>(), track = List<Point>()
+  flight.obey(:toggle_eye(side))
+  while flight.outcome is none and flight.sky.tick < 900 {
+    Pilot { naps: false, dodges: false }.act(edit flight)
+    flight.tick()
+    if flight.sky.is_stormy(flight.bird.position) { track.push(flight.bird.position) }
+  }
+
+  projection = Projection.new(flight.log, Frame.new((80, 13)))
+  for position in track { met.add(projection.cell_of(position)) }
+  met.swap_remove(projection.cell_of(flight.bird.position))
+  expect flight.sight(side).storms.is_empty() and not met.is_empty()
+  expect Set.of(places(chart_of(flight), '*')) == met
 }
