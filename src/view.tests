@@ -214,6 +214,40 @@ test "a forced nap follows four seconds of warning on the screen, even a small o
   expect warned_frames == 40
 }
 
+// Flies with no naps until this half is warned. The other sleeps, so that it isn't warned too.
+fn Player.get_drowsy(edit self, side: Side) {
+  edit flight = @game.flight
+  flight.obey(:toggle_eye(side.other()))
+  while not flight.brain.half(side).is_warned() {
+    if flight.outcome is not none { panic("the flight ended before its warning") }
+    Pilot { naps: false }.act(edit flight)
+    flight.tick()
+  }
+}
+
+fn Player.notice(edit self) -> Text {
+  lines = @look().text().lines()
+  lines[lines.size - 2].words().list().join(" ")
+}
+
+test "a warning counts down, and the key that it names calls it off" {
+  (side, key) = each((Side.left, "A"), (Side.right, "D"))
+  var player = Player.new((80, 6))
+  player.get_drowsy(side)
+  for seconds in reverse 1..=4 {
+    expect player.notice().starts_with("Forced {side.name} nap in {seconds}s: press {key}")
+    player.wait(if seconds > 1 { 10 } else { 8 })
+  }
+
+  player.press(key)
+  player.wait(1)
+  expect player.notice().starts_with("Keep the {side.name} eye shut")
+  player.wait(15)
+  half = player.game.flight.brain.half(side)
+  expect half.state is :napping and not half.is_warned()
+  expect not player.notice().contains("Keep") and not player.notice().contains("Forced")
+}
+
 test "a flight ends with its distance and its naps" {
   var player = Player.new()
   for keys in ["a", "d", "s", "a"] {

@@ -1,0 +1,30 @@
+import ./pilot { Pilot }
+
+// Returns the two rows below the picture.
+fn rows_of(flight: Flight, columns: Int = 80) -> List<Text> {
+  var session = ui.Session.new((columns, 2))
+  frame = session.render((edit provider) => with ui.View = edit provider { show_progress(flight) })
+  frame.text().lines().map(line => line.words().list().join(" "))
+}
+
+test "the gauges tell what the bird feels, and not what a closed eye holds" {
+  var flight = Flight.new(4), notices = Set<Text>()
+  flight.obey(:toggle_eye(each(Side.all)))
+  while flight.outcome is none {
+    Pilot { naps: false, dodges: false }.act(edit flight)
+    rows = rows_of(flight)
+    (before, air) = (flight.bird, flight.sky.updraft(flight.bird.position))
+    expect rows[1].contains("STORM!") == (air < 0.0)
+    expect rows[1].contains("The sea is close!") == (air >= 0.0 and before.height < 350)
+    if rows[1].starts_with("Rising air!") { expect air > 12.0 }
+    if rows[1].starts_with("Gliding.") { expect air <= 12.0 or before.height > 1800 }
+    notices.add(rows[1])
+
+    flight.tick()
+    expect rows[0].contains("↑") == (flight.bird.height > before.height)
+    expect rows[0].contains("↓") == (flight.bird.height < before.height)
+  }
+
+  kinds = ["STORM!", "The sea is close!", "Rising air!", "Gliding."]
+  expect kinds.filter(kind => notices.any(notice => notice.contains(kind))) == kinds[..]
+}
