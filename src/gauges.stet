@@ -3,7 +3,7 @@
 import extra/term_ui as ui
 import extra/tui { Color, Run, Style }
 import ./bird
-import ./brain { Half, Side, full_energy, warning_ticks }
+import ./brain { Brain, Half, Side, full_energy, warning_ticks }
 import ./calendar
 import ./flight { Flight }
 import ./ocean
@@ -55,7 +55,9 @@ pub fn show_progress(flight: Flight) {
     ui.label("{to_go.with_commas()} km to go   {calendar.day_and_hour(flight.sky.tick)} ")
   })
 
-  ui.styled_text(notices(flight), wraps: false)
+  ui.with_size(height: :fixed(1), (columns, _) => {
+    ui.styled_text(notices(flight, columns), wraps: false)
+  })
 }
 
 fn bar(amount: Int, limit: Int, width: Int, color: Color) -> List<Run> {
@@ -67,15 +69,8 @@ fn bar(amount: Int, limit: Int, width: Int, color: Color) -> List<Run> {
 }
 
 // Warnings of naps come first, so that nothing can push one off the screen.
-fn notices(flight: Flight) -> List<Run> {
-  var runs = List<Run>()
-  for side in Side.all {
-    half = flight.brain.half(side)
-    if half.is_warned() {
-      runs.push(Run { text: nap_warning(side, half), style: caution })
-    }
-  }
-
+fn notices(flight: Flight, columns: Size) -> List<Run> {
+  var runs = nap_warnings(flight.brain, columns).map(text => Run { text, style: caution })
   if flight.sky.is_stormy(flight.bird.position) {
     runs.push(Run { text: " STORM! It's driving you down ", style: alarm })
   } else if flight.bird.height < low_height {
@@ -86,10 +81,25 @@ fn notices(flight: Flight) -> List<Run> {
   runs
 }
 
+// Two warnings are shortened if they don't fit, so that the left one can't hide the right.
+fn nap_warnings(brain: Brain, columns: Size) -> List<Text> {
+  sides = Side.all.filter(side => brain.half(side).is_warned())
+  in_full = sides.map(side => nap_warning(side, brain.half(side)))
+  if sides.size < 2 or in_full.sum(text => text.size) <= columns { return in_full }
+  sides.map(side => short_nap_warning(side, brain.half(side)))
+}
+
 fn nap_warning(side: Side, half: Half) -> Text {
   if half.is_asleep() { return " Keep the {side.name} eye shut " }
-  seconds = max((warning_ticks - half.warned_ticks).ceil_div(calendar.ticks_per_second), 1)
-  " Forced {side.name} nap in {seconds}s: press {eye_key(side)} "
+  " Forced {side.name} nap in {seconds_left(half)}s: press {eye_key(side)} "
+}
+
+fn short_nap_warning(side: Side, half: Half) -> Text {
+  if half.is_asleep() { " Stay asleep " } else { " Nap in {seconds_left(half)}s: {eye_key(side)} " }
+}
+
+fn seconds_left(half: Half) -> Int {
+  max((warning_ticks - half.warned_ticks).ceil_div(calendar.ticks_per_second), 1)
 }
 
 fn advice(flight: Flight) -> Str {

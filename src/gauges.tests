@@ -28,3 +28,21 @@ test "the gauges tell what the bird feels, and not what a closed eye holds" {
   kinds = ["STORM!", "The sea is close!", "Rising air!", "Gliding."]
   expect kinds.filter(kind => notices.any(notice => notice.contains(kind))) == kinds[..]
 }
+
+test "two warnings at once are both shown, even on a narrow screen" {
+  // A first nap leaves the halves about equally tired.
+  var flight = Flight.new(2)
+  flight.obey(:toggle_eye(:left))
+  while not flight.brain.right.is_warned() {
+    expect flight.outcome is none
+    if flight.sky.tick == 42 { flight.obey(:toggle_eye(:left)) }
+    Pilot { naps: false }.act(edit flight)
+    flight.tick()
+  }
+
+  expect rows_of(flight, 65)[1] == "Forced left nap in 4s: press A Forced right nap in 4s: press D"
+  expect rows_of(flight, each(28, 40, 64))[1] == "Nap in 4s: A Nap in 4s: D"
+
+  flight.obey(:toggle_eye(:left))
+  expect rows_of(flight, 28)[1] == "Stay asleep Nap in 4s: D"
+}
