@@ -6,7 +6,7 @@ import shading { Rgb, gray, noise, smoothstep, srgb, vec2 }
 import extra/tui { Color, Frame, Style }
 import ./brain { Side }
 import ./calendar
-import ./flight { Flight }
+import ./flight { Command, Flight }
 import ./ocean { Point, point }
 import ./sprite
 import ./weather { Cloud, Sky, Storm, sight_north, sight_sideways, sight_south }
@@ -64,17 +64,35 @@ fn Grid.offset_of(self, column: Int, row: Int) -> Point {
 pub type Medium = painting | sketch
 
 pub fn draw(edit frame: Frame, flight: Flight, medium: Medium) {
+  // The rules at the end of this file are about `shown_at`, so each cell has to come from there.
+  claim before Frame.put(_, column, row, text, style) {
+    whole = Grid { columns: old frame.columns, rows: old frame.rows }
+    part = sprite.symbol_at(flight.bird, column - whole.seam(), row - whole.bird_row())
+    shown = shown_at(flight, medium, whole, column, row, part)
+    text == "{shown.0}" and identical(style, shown.1)
+  }
+
   grid = Grid { columns: frame.columns, rows: frame.rows }
   for row in 0..grid.rows {
     for column in 0..grid.columns {
       bird_part = sprite.symbol_at(flight.bird, column - grid.seam(), row - grid.bird_row())
-      (symbol, style) = match medium {
-        :painting => painted(seen_cell(flight, grid, column, row), bird_part)
-        :sketch => sketched(flight, grid, column, row, bird_part)
-      }
-
+      (symbol, style) = shown_at(flight, medium, grid, column, row, bird_part)
       frame.put(column, row, "{symbol}", style)
     }
+  }
+}
+
+fn shown_at(
+  flight: Flight,
+  medium: Medium,
+  grid: Grid,
+  column: Int,
+  row: Int,
+  bird_part: Char?,
+) -> (Char, Style) {
+  match medium {
+    :painting => painted(seen_cell(flight, grid, column, row), bird_part)
+    :sketch => sketched(flight, grid, column, row, bird_part)
   }
 }
 
@@ -248,3 +266,64 @@ fn is_in_cell(offset: Point, cell_size: Point) -> Bool {
 
 // Returns smooth noise from 0 to 1, with bumps that are about `scale` kilometers apart.
 fn texture(at: Point, scale: F64) -> F32 { noise(vec2(F32(at.x / scale), F32(at.y / scale))) }
+
+// From one frame to the next, whatever keys come between, a side that sleeps keeps each of its
+// cells. If it has just fallen asleep, they're the cells of the frame before, dimmed.
+pub fn sleeping_side_is_frozen(
+  take flight: Flight,
+  commands: [Command],
+  medium: Medium,
+  size: (Size, Size),
+  column: Int,
+  row: Int,
+) -> ProofOnly<Bool> {
+  claim result
+
+  grid = Grid { columns: size.0, rows: size.1 }
+  side: Side = if column < size.0 / 2 { :left } else { :right }
+  was_asleep = flight.brain.half(side).is_asleep()
+  last_cell = seen_cell(flight, grid, column, row)
+  last_shown = shown_at(flight, medium, grid, column, row, none)
+  expected = match medium {
+    _ if was_asleep => last_shown
+    :painting => painted(
+      Cell {
+        top: dimmed(last_cell.top),
+        bottom: dimmed(last_cell.bottom),
+        mark: last_cell.mark.map(mark => Mark { ..mark, ink: dimmed(mark.ink) }),
+      },
+      none,
+    )
+    :sketch => (last_shown.0, Style { dim: true })
+  }
+
+  for command in commands { flight.obey(command) }
+  flight.tick()
+  shown = shown_at(flight, medium, grid, column, row, none)
+  proof_only(not flight.brain.half(side).is_asleep() or identical(shown, expected))
+}
+
+// After a tick, a side that's awake shows the real weather, and isn't dimmed.
+pub fn open_side_is_live(
+  take flight: Flight,
+  medium: Medium,
+  size: (Size, Size),
+  column: Int,
+  row: Int,
+) -> ProofOnly<Bool> {
+  require flight.outcome is none
+  claim result
+
+  flight.tick()
+  grid = Grid { columns: size.0, rows: size.1 }
+  side: Side = if column < size.0 / 2 { :left } else { :right }
+  at = flight.sky.viewpoint + grid.offset_of(column, row)
+  (symbol, color) = sketch_at(flight.sky, at, grid.cell_size())
+  expected = match medium {
+    :painting => painted(paint(flight.sky, grid, column, row), none)
+    :sketch => (symbol, Style { color, bold: true })
+  }
+
+  shown = shown_at(flight, medium, grid, column, row, none)
+  proof_only(flight.brain.half(side).is_asleep() or identical(shown, expected))
+}
