@@ -77,3 +77,67 @@ test "weather is painted where it is" {
 
   expect rainy_columns.size > 5 and rainy_columns.all(column => 24 <= column <= 36)
 }
+
+const cell_size = point(5.0, 10.0)
+const mid_ocean = point(0.0, 1000.0)
+const clear_noon = Sky { tick: 100, viewpoint: mid_ocean, clouds: [], storms: [] }
+
+fn cloud_of_age(age: F64) -> Sky {
+  Sky { ..clear_noon, clouds: [Cloud { center: mid_ocean, age }] }
+}
+
+test "a storm can be seen wherever it blows, and not far outside that" {
+  sky = Sky { ..clear_noon, storms: [Storm { center: mid_ocean, radius: 60.0, east_speed: 2.0 }] }
+  for east in -80..=80 by 4 {
+    for north in -80..=80 by 4 {
+      at = mid_ocean + point(F64(east), F64(north))
+      distance = (at - mid_ocean).length()
+      (symbol, color) = sketch_at(sky, at, cell_size)
+      expect (color is :magenta and symbol is '#' | '»' | '*') == (distance < 60.0)
+
+      // The sea has far more green than red, and a storm doesn't.
+      paint = color_at(sky, at)
+      if distance < 55.0 { expect paint.r > paint.g }
+      if distance > 67.0 {
+        expect paint == color_at(clear_noon, at) and paint.r < paint.g
+      }
+    }
+  }
+}
+
+test "the whitest clouds lift best" {
+  (weak, strong) = (cloud_of_age(each(0.1, 0.9)), cloud_of_age(0.5))
+  at = mid_ocean + point(4.0, 0.0)
+  expect weak.updraft(at) < 0.5 * strong.updraft(at)
+  expect brightness(color_at(weak, at)) < 0.5 * brightness(color_at(strong, at))
+  expect sketch_at(weak, at, cell_size).0 == '.' and sketch_at(strong, at, cell_size).0 == 'o'
+}
+
+test "a cloud is marked only while it has lift and a third of its life left" {
+  (age, is_marked) = each((0.1, false), (0.2, true), (0.64, true), (0.67, false))
+  expect (mark_at(cloud_of_age(age), mid_ocean, cell_size)?.symbol == '^') == is_marked
+}
+
+test "both shores are drawn as land" {
+  at = point(0.0, each(-40.0, 2440.0))
+  expect sketch_at(clear_noon, at, cell_size).0 == '▒'
+  paint = color_at(clear_noon, at)
+  expect paint.g > paint.b and color_at(clear_noon, mid_ocean).g < color_at(clear_noon, mid_ocean).b
+}
+
+test "every size of screen shows the same stretch of ocean, give or take a cell" (
+  columns: u8,
+  rows: u8,
+) {
+  screen = Grid { columns: Size(columns) + 1, rows: Size(rows) + 1 }
+  cell = screen.cell_size()
+  half_cell = point(-cell.x, cell.y) * 0.5
+  northwest = screen.offset_of(0, 0) + half_cell
+  southeast = screen.offset_of(Int(columns), Int(rows)) - half_cell
+  (width, height) = (southeast.x - northwest.x, northwest.y - southeast.y)
+  expect (400.0 - width).abs() < 1.001 * cell.x and (200.0 - height).abs() < 1.001 * cell.y
+
+  // The bird is midway across, with 135 parts in 200 ahead of it, to the nearest cell.
+  expect (southeast.x - width / 2.0).abs() < cell.x
+  expect (northwest.y - 0.675 * height).abs() < 1.001 * cell.y
+}

@@ -55,3 +55,43 @@ test "the first stretch is free of storms" (seed: Seed, tick: u16) {
 }
 
 test "each seed has its own weather" { expect sky_at(1, 0, mid_ocean) != sky_at(2, 0, mid_ocean) }
+
+test "storms keep 280 km from the home shore" (seed: Seed, tick: u16, x: i16) {
+  for storm in sky_at(seed, Size(tick), point(F64(x), 280.0)).storms {
+    expect storm.center.y - storm.radius > 280.0 + ocean.Shore.home.north_at(storm.center.x)
+  }
+}
+
+test "a storm moves the way that its rain points" (seed: Seed, tick: u16) {
+  next = sky_at(seed, Size(tick) + 1, mid_ocean)
+  for storm in sky_at(seed, Size(tick), mid_ocean).storms {
+    if storm.center.x.abs() > sight_sideways { continue }
+    expect next.storms.any(
+      moved => (moved.center.x - storm.center.x - storm.east_speed).abs() < 0.001
+    )
+  }
+}
+
+test "the last storms are faster and closer together than the first" (seed: Seed) {
+  (first, last) = (storms_along(seed, first_lane), storms_along(seed, last_lane))
+  expect last[0].east_speed.abs() > first[0].east_speed.abs()
+  expect last.size > first.size
+}
+
+// Returns the storms in 10,000 km of one lane.
+fn storms_along(seed: Seed, lane: Int) -> List<Storm> {
+  var storms = List<Storm>()
+  for x in 0..10_000 by 400 {
+    for storm in storms_in_lane(seed, 0, lane, F64(x)) { storms.push_unique(storm) }
+  }
+
+  storms
+}
+
+test "clouds drift west" {
+  sky = sky_at(1, 0, mid_ocean)
+  cloud =
+    sky.clouds.min_by(cloud => (cloud.center - mid_ocean).length()) else panic("there's a cloud")
+  drifted = cloud.center + point(-0.25, 0.0)
+  expect sky_at(1, 1, mid_ocean).clouds.any(moved => (moved.center - drifted).length() < 0.001)
+}
