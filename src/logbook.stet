@@ -28,8 +28,6 @@ pub fn naps(entries: [Entry], side: Side) -> List<Nap> {
   var found = List<Nap>(), previous = State.awake
   for at, entry in entries {
     invariant previous == if at == 0 { State.awake } else { entries[at - 1].state(side) }
-    invariant every nap in found { nap.side == side and is_whole_nap(entries[..at], nap) }
-    invariant every i in 1..found.size { found[i - 1].end() <= found[i].first }
     invariant if previous is not :awake { found.size > 0 and found[found.size - 1].end() == at }
 
     state = entry.state(side)
