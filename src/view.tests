@@ -291,6 +291,14 @@ test "the map stays up through late keys, and then R flies the same ocean again"
   expect player.game == Game.new(1)
 }
 
+test "a Q that was meant to pause, just as the bird touched the sea, doesn't quit" {
+  var player = Player.new((80, 12), :sketch)
+  while player.game.flight.outcome is none { player.wait(1) }
+  player.wait(1)
+  player.press("q")
+  expect not player.session.has_quit()
+}
+
 test "nothing moves or rests during a pause" {
   var player = Player.new()
   player.press("a")
