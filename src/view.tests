@@ -299,6 +299,35 @@ test "a Q that was meant to pause, just as the bird touched the sea, doesn't qui
   expect not player.session.has_quit()
 }
 
+test "no key that worked before a flight ended can close its map in the first second" {
+  var player = Player.new((80, 12), :sketch)
+
+  // The map of an earlier flight has had its second already.
+  player.wait(1)
+  player.press("qq")
+  player.wait(10)
+  player.press("r")
+  player.wait(1)
+
+  gives_up = each(false, true)
+  if gives_up { player.press("p") }
+  late_keys = player.session.active_events()
+  if gives_up { player.press("q") }
+  while player.game.flight.outcome is none { player.game.flight.tick() }
+
+  map = player.look().text()
+  for _ in 0..9 {
+    for key in late_keys { player.session.send_event(key) }
+    player.wait(1)
+    expect not player.session.has_quit() and player.look().text() == map
+  }
+
+  player.wait(1)
+  expect player.look().text().contains("Q quit")
+  player.press("q")
+  expect player.session.has_quit()
+}
+
 test "nothing moves or rests during a pause" {
   var player = Player.new()
   player.press("a")
