@@ -11,9 +11,15 @@ import ./weather { Seed }
 
 const tick_length = 1s / calendar.ticks_per_second
 const flight_keys = " A D eyes   S both   ← → steer   Space circle   ↑ flap   P pause"
-const ending_keys = " R fly this ocean again   N new ocean   Q quit"
+const ending_keys = " R fly this ocean again   N new ocean"
+const time_to_notice_map = 1s
 
-pub data Game { flight: Flight, commands: List<Command> = [], is_paused: Bool = false }
+pub data Game {
+  flight: Flight,
+  commands: List<Command> = [],
+  is_paused: Bool = false,
+  has_seen_map: Bool = false,
+}
 
 pub fn Game.new(seed: Seed) -> Game { Game { flight: Flight.new(seed) } }
 
@@ -60,13 +66,15 @@ fn show_pause(edit game: Game) {
   })
 }
 
-// None of these keys is used to fly, so one that was pressed too late can't close the map.
+// A key that was meant for the flight mustn't close the map. Q is used in both, so here it waits.
 fn show_ending(edit game: Game, outcome: Outcome) {
   ending.show(game.flight, outcome)
-  ui.label(ending_keys, style: Style { dim: true })
+  if ui.after("map", time_to_notice_map) { game.has_seen_map = true }
+  quit_key = if game.has_seen_map { "   Q quit" } else { "" }
+  ui.label("{ending_keys}{quit_key}", style: Style { dim: true })
   if is_typed('r') { game = Game.new(game.flight.seed) }
   if is_typed('n') { game = Game.new(weather.random_seed()) }
-  if is_typed('q') { ui.quit() }
+  if is_typed('q') and game.has_seen_map { ui.quit() }
 }
 
 // Keys wait for the next tick. A tick and a key can arrive with no frame between them, and an eye

@@ -34,6 +34,7 @@ fn main() {
   wait_for(terminal, edit screen, "asleep, view 1s old")
   terminal.add("qq".bytes)
   wait_for(terminal, edit screen, "You gave up")
+  wait_for(terminal, edit screen, "Q quit")
   terminal.add("q".bytes)
 
   // Read to the end, since it can't end while the terminal's buffer is full.
