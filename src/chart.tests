@@ -33,6 +33,19 @@ test "naps are marked where they began, on their own side of the track" {
   expect places(chart, 'L') == [(5, 5)] and places(chart, 'R') == [(6, 7)]
 }
 
+test "on a flight to the east, the right half's naps don't hide the track or the left's" {
+  var flight = Flight.new(1)
+  for _ in 0..4 { flight.obey(:turn(:right)) }
+  for tick in 0..140 {
+    if tick % 10 == 0 { flight.obey(:toggle_both_eyes) }
+    flight.tick()
+  }
+
+  chart = chart_of(flight)
+  expect places(chart, 'L').size == 7 and places(chart, 'R').size == 7
+  expect places(chart, '⡇').size == 6
+}
+
 test "a bird that never chose a nap has only forced ones" {
   chart = chart_of(Pilot { naps: false }.fly(1))
   expect not places(chart, '!').is_empty()
