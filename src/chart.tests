@@ -46,6 +46,60 @@ test "on a flight to the east, the right half's naps don't hide the track or the
   expect places(chart, '⡇').size == 6
 }
 
+// On each leg the bird turns, opens or closes an eye, and flies on.
+fn flight_of(seed: u32, legs: [(bird.Course, Side)]) -> Flight {
+  var flight = Flight.new(seed)
+  for (points, side) in legs {
+    for _ in 0..points { flight.obey(:turn(:right)) }
+    flight.obey(:toggle_eye(side))
+    for _ in 0..15 { flight.tick() }
+  }
+
+  flight
+}
+
+fn steps_between(from: (Int, Int), to: (Int, Int)) -> Int {
+  max((from.0 - to.0).abs(), (from.1 - to.1).abs())
+}
+
+// Each place that the bird passed shows its track, and each nap has a mark beside its start, or
+// else no further off than the nearest open sea.
+fn expect_whole_story(flight: Flight, rows: Int) {
+  var frame = Frame.new((80, rows))
+  draw(edit frame, flight, :given_up)
+  chart = frame.text().lines().map(line => line.pad_end(80).char_list())
+  projection = Projection.new(flight.log, frame)
+  for entry in flight.log {
+    (column, row) = projection.cell_of(entry.position)
+    symbol = chart[row][column]
+    expect symbol is 'o' | '@' | '*' or (symbol is '⠁'..='⣿' and not entry.is_stormy)
+  }
+
+  open_sea = places(chart, ' ')
+  for nap in logbook.naps(flight.log, :left) + logbook.naps(flight.log, :right) {
+    start = projection.cell_of(flight.log[nap.first].position)
+    var marks = places(chart, '!')
+    if not nap.is_forced {
+      marks.append(places(chart, if nap.side is :left { 'L' } else { 'R' }))
+    }
+
+    reach = open_sea.map(cell => steps_between(start, cell)).min() else panic("there's open sea")
+    expect marks.any(cell => steps_between(start, cell) <= reach)
+  }
+}
+
+test "the map of any wandering flight shows all of its track and naps" (
+  seed: u32,
+  legs: List<(bird.Course, Side)>,
+) {
+  expect_whole_story(flight_of(seed, legs), each(3, 13))
+}
+
+test "the map of a long flight shows all of its track, storms and naps" {
+  flight = Pilot { naps: each(true, false) }.fly(each(1, 2, 4))
+  for rows in [3, 13, 40] { expect_whole_story(flight, rows) }
+}
+
 test "a bird that never chose a nap has only forced ones" {
   chart = chart_of(Pilot { naps: false }.fly(1))
   expect not places(chart, '!').is_empty()
