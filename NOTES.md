@@ -36,5 +36,6 @@
 - Lift gives out at 2,000 m. Storms keep 280 km from the home shore, and later ones are faster and closer
   together.
 - Reaching the far shore anywhere wins. Returning to the home shore ends the flight too.
+- The map marks a nap in a free cell beside where it began. One half's naps may share a mark.
 - Q quits from the map only after its first second, so one that was meant to pause can't close it.
 - Ctrl-C or a signal leaves at once, with no map. Nothing is saved.

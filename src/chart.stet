@@ -1,5 +1,5 @@
 // The map of a finished flight. It lies on its side to suit a terminal, with north to the right,
-// so that the bird's left is above its track and its right is below.
+// so that the left eye's side is above the track and the right's is below.
 import extra/tui { Color, Frame, Run, Style }
 import ./bird { Bird }
 import ./brain { Side }
@@ -131,16 +131,49 @@ fn track_color(entry: Entry) -> Color {
   }
 }
 
-// Marks where each nap began. Forced ones go on top, where several share a cell.
+// Marks each nap beside where it began, clear of the track and of the other half's marks. Forced
+// ones go on top, where several share a cell.
 fn draw_naps(edit frame: Frame, projection: Projection, entries: [Entry]) {
+  var track = Set.of(entries.map(entry => projection.cell_of(entry.position)))
+  track.add(projection.cell_of(Bird {}.position))
+
+  var marked = Map<(Int, Int), Side>()
   naps = logbook.naps(entries, :left) + logbook.naps(entries, :right)
-  for nap in naps.sorted_by(nap => nap.is_forced) {
-    (column, row) = projection.cell_of(entries[nap.first].position)
-    beside = (column, if nap.side is :left { row - 1 } else { row + 1 })
+  for nap in naps.sorted_by(nap => (nap.is_forced, nap.first)) {
+    start = projection.cell_of(entries[nap.first].position)
+    beside = nearest_cell(frame, start, nap.side, cell => {
+      not track.has(cell) and marked.get(cell) != nap.side.other()
+    }) else continue  // A tiny map can be full.
+
+    marked[beside] = nap.side
     if nap.is_forced {
       mark(edit frame, beside, "!", forced_color)
     } else {
       mark(edit frame, beside, nap_letter(nap.side), nap_color(nap.side))
     }
   }
+}
+
+// Searches ever larger squares. The left half gets the highest free cell, and the right the lowest.
+fn nearest_cell(
+  frame: Frame,
+  start: (Int, Int),
+  side: Side,
+  is_free: fn((Int, Int)) -> Bool,
+) -> (Int, Int)? {
+  (x, y) = start
+  order = if side is :left { 1 } else { -1 }
+  for reach in 1..max(frame.columns, frame.rows) {
+    var free = List<(Int, Int)>()
+    for row in max(y - reach, 0)..min(y + reach + 1, frame.rows) {
+      for column in max(x - reach, 0)..min(x + reach + 1, frame.columns) {
+        if is_free((column, row)) { free.push((column, row)) }
+      }
+    }
+
+    nearest = free.min_by(((column, row)) => (order * row, (column - x).abs(), order * column))
+    if nearest is some(cell) { return cell }
+  }
+
+  none
 }

@@ -41,9 +41,10 @@ test "on a flight to the east, the right half's naps don't hide the track or the
     flight.tick()
   }
 
+  // The last two of each half's seven naps begin in the same cell.
   chart = chart_of(flight)
-  expect places(chart, 'L').size == 7 and places(chart, 'R').size == 7
-  expect places(chart, '⡇').size == 6
+  expect places(chart, 'L').size == 6 and places(chart, 'R').size == 6
+  expect places(chart, '⡇').size == 5
 }
 
 // On each leg the bird turns, opens or closes an eye, and flies on.
