@@ -351,6 +351,13 @@ test "N flies a new ocean" {
   expect player.game == Game.new(77)
 }
 
+test "a flight in a pane of nine rows ends with a map" {
+  var player = Player.new((80, 9))
+  player.wait(1)
+  player.press("qq")
+  expect player.look().text().contains("@")
+}
+
 test "a screen of any size can be drawn" (columns: u8, rows: u8) {
   var player = Player.new((Int(columns), Int(rows) / 4), each(Medium.all))
   player.press("a")
