@@ -358,6 +358,20 @@ test "a flight in a pane of nine rows ends with a map" {
   expect player.look().text().contains("@")
 }
 
+test "any screen that's tall enough to show the ocean ends with a map of the flight" {
+  var player = Player.new((each(40, 80), each(5..=24)), :sketch)
+  player.press("a")
+  player.wait(1)
+  for _ in 0..100 { player.game.flight.tick() }
+  player.press("qq")
+
+  // Each row of the map begins on the home shore.
+  lines = player.look().text().lines()
+  map = lines.filter(line => line.starts_with("▒")).join("\n")
+  expect map.contains("o") and map.contains("@") and map.contains("L")
+  expect lines[1].contains("km north") and lines[lines.size - 1].contains("N new ocean")
+}
+
 test "a screen of any size can be drawn" (columns: u8, rows: u8) {
   var player = Player.new((Int(columns), Int(rows) / 4), each(Medium.all))
   player.press("a")
