@@ -23,12 +23,21 @@ pub fn show(flight: Flight, outcome: Outcome) {
   color = if outcome is :crossed { tui.Color.green } else { :yellow }
   ui.label(" {headline(outcome)}", style: Style { color, bold: true })
   ui.label(" {distance_summary(flight)}")
-  ui.canvas((edit frame) => chart.draw(edit frame, flight, outcome))
-  ui.styled_text(chart.legend, wraps: false)
-  ui.canvas(height: :fixed(4), (edit frame) => draw_timeline(edit frame, flight.log))
-  for side in Side.all {
-    ui.label(" {nap_summary(flight.log, side)}", style: Style { color: chart.nap_color(side) })
-  }
+
+  // On a short screen, the rest gives way so that the map keeps three rows.
+  ui.with_size((_, rows) => {
+    ui.canvas((edit frame) => chart.draw(edit frame, flight, outcome))
+    if rows >= 6 { ui.styled_text(chart.legend, wraps: false) }
+    if rows >= 10 {
+      ui.canvas(height: :fixed(4), (edit frame) => draw_timeline(edit frame, flight.log))
+    }
+
+    if rows >= 5 {
+      for side in Side.all {
+        ui.label(" {nap_summary(flight.log, side)}", style: Style { color: chart.nap_color(side) })
+      }
+    }
+  })
 }
 
 fn distance_summary(flight: Flight) -> Text {
