@@ -57,6 +57,13 @@ test "the distance flown counts a detour, and the distance north doesn't" {
   expect screen_of(flight)[1].starts_with("32 km north, 62 km flown")
 }
 
+test "ten ticks of gliding are 15 km flown, on any course" {
+  var flight = Flight.new(1)
+  flight.glide(each(0..16), 10)
+  flight.give_up()
+  expect screen_of(flight)[1].contains(", 15 km flown")
+}
+
 test "the ending counts the forced naps that a flight really had" {
   // This pilot chooses naps for a while, and then leaves them to be forced.
   var flight = Flight.new(2), chosen = [0, 0], forced = [0, 0]
