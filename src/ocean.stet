@@ -21,11 +21,12 @@ pub fn distance_offshore(at: Point) -> F64 {
   min(at.y - Shore.home.north_at(at.x), Shore.far.north_at(at.x) - at.y)
 }
 
-pub fn kilometers_to_go(from: Point) -> Int { whole(Shore.far.north_at(from.x) - from.y) }
+// This rounds up, so that it's 0 only on arrival.
+pub fn kilometers_to_go(from: Point) -> Int { whole((Shore.far.north_at(from.x) - from.y).ceil()) }
 
-// Rounds a distance up, for showing. Past a shore there's none left, so it's never negative.
+// Rounds a distance, for showing. Past a shore there's none left, so it's never negative.
 pub fn whole(kilometers: F64) -> Int {
-  max(kilometers.ceil().to_int() else panic("a distance is finite"), 0)
+  max(kilometers.round().to_int() else panic("a distance is finite"), 0)
 }
 
 // Returns the land that's under a point, or none over the sea.
