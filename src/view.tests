@@ -248,6 +248,12 @@ test "a warning counts down, and the key that it names calls it off" {
   expect not player.notice().contains("Keep") and not player.notice().contains("Forced")
 }
 
+test "a lone warning names its key on a screen where two would" {
+  var player = Player.new((28, 6))
+  player.get_drowsy(:right)
+  expect player.notice().words().has("D")
+}
+
 test "a flight ends with its distance and its naps" {
   var player = Player.new()
   for keys in ["a", "d", "s", "a"] {
