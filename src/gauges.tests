@@ -46,3 +46,26 @@ test "two warnings at once are both shown, even on a narrow screen" {
   flight.obey(:toggle_eye(:left))
   expect rows_of(flight, 28)[1] == "Stay asleep Nap in 4s: D"
 }
+
+test "from 28 columns up, every warning is shown to its end" {
+  // With a first nap of 42 ticks the warnings overlap, and with the others each half is first once.
+  first_nap = each(0, 42, 100)
+  var flight = Flight.new(2), warnings = 0
+  flight.obey(:toggle_eye(:left))
+  while flight.outcome is none and flight.sky.tick < 500 {
+    if flight.sky.tick == first_nap { flight.obey(:toggle_eye(:left)) }
+    Pilot { naps: false }.act(edit flight)
+    flight.tick()
+    if flight.sky.tick % 10 != 0 { continue }
+
+    for (side, key) in [(Side.left, "A"), (Side.right, "D")] {
+      if not flight.brain.half(side).is_warned() { continue }
+      warnings += 1
+      for columns in 28..=80 {
+        expect rows_of(flight, columns)[1].replace("…", " ").words().has(key)
+      }
+    }
+  }
+
+  expect warnings >= 4
+}
