@@ -24,7 +24,7 @@
 - A half holds 1,000 energy. The left starts at 700 and the right full. On each tick a waking half
   spends 2, or 10 while flapping, and a sleeping one earns 5, or 9 if both sleep.
 - A warning starts at 120 energy, and counts only waking ticks. Sleeping past 120 calls it off.
-- If both halves are warned and the screen is too narrow for both warnings, each is shortened.
+- Warnings are shortened if the screen is too narrow for them.
 - A forced nap lasts until 400 energy, and the eye then opens by itself. The bird sinks faster
   meanwhile. A chosen nap lasts until the player ends it, even when the half is full.
 - The bird can't flap during a warning.

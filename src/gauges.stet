@@ -81,11 +81,11 @@ fn notices(flight: Flight, columns: Size) -> List<Run> {
   runs
 }
 
-// Two warnings are shortened if they don't fit, so that the left one can't hide the right.
+// Warnings are shortened if they don't fit, so that none loses its key.
 fn nap_warnings(brain: Brain, columns: Size) -> List<Text> {
   sides = Side.all.filter(side => brain.half(side).is_warned())
   in_full = sides.map(side => nap_warning(side, brain.half(side)))
-  if sides.size < 2 or in_full.sum(text => text.size) <= columns { return in_full }
+  if in_full.sum(text => text.size) <= columns { return in_full }
   sides.map(side => short_nap_warning(side, brain.half(side)))
 }
 

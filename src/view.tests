@@ -199,13 +199,16 @@ test "the gauges show height, distance, time, and how old each view is" {
 
 test "a forced nap follows four seconds of warning on the screen, even a small one" {
   side = each(Side.all)
-  var player = Player.new((each(80, 30), 6))
+  (columns, is_shortened) = each((80, false), (33, false), (30, true))
+  key = if side is :left { "A" } else { "D" }
+  warning: Text = if is_shortened { "s: {key}" } else { "Forced {side.name} nap in" }
+  var player = Player.new((columns, 6))
   if side is :right { player.press("a") }
 
   var warned_frames = 0
   while player.game.flight.brain.half(side).state is :awake {
     expect player.game.flight.outcome is none
-    is_warned = player.look().text().contains("Forced {side.name} nap in")
+    is_warned = player.look().text().contains(warning)
     warned_frames = if is_warned { warned_frames + 1 } else { 0 }
     Pilot { naps: false }.act(edit player.game.flight)
     player.wait(1)
