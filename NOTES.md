@@ -7,6 +7,18 @@
 - **Which half is "more tired" in a tie?** The left is taken first. The right is then the more
   tired one, and follows on the next tick if its own warning has run out.
 - **What is "energy"?** Each half has its own, and rest is what refills it. There's no third store.
+- **Should flapping be able to replace circling?** The spec has no flapping, and today it can. A
+  pilot that flaps for 1.2 s, closes both eyes for 1.2 s and never circles crosses 192 of oceans 100
+  to 299, against 112 for the tests' circling pilot. Without even steering it crosses 54. Cutting
+  the flap's lift from 13 to 8 still leaves 121, so flapping would have to be rationed, or go.
+- **Should a nap take time to start paying?** It pays from its first tick, so a player who blinks
+  quickly stays rested with a view that's hardly old. Opening the eyes, steering and closing them
+  within one tick costs no rest at all.
+- **Should a stalled terminal pause the flight?** It doesn't, so a warning can come and go unseen.
+  A painting sends about 350 KB a second at 80 by 24, and pausing at each late tick could keep
+  interrupting a player on a slow link.
+- **Should a small screen be refused?** Any size plays. The height is cut off under 65 columns, a
+  second warning under 28, and there's no ocean under 5 rows.
 
 ## Rules that must always hold
 1. A sleeping side shows exactly what I last saw there, clearly dimmed. An open eye shows what's

@@ -116,7 +116,7 @@ fn storms_near(seed: Seed, tick: Size, viewpoint: Point) -> List<Storm> {
   storms
 }
 
-// Each lane is faster and more crowded than the one before it.
+// Each lane is more crowded than the one before it, and faster on average.
 fn storms_in_lane(seed: Seed, tick: Size, lane: Int, near_x: F64) -> List<Storm> {
   var lane_dice = dice(seed, [lane])
   direction = if lane_dice.chance(0.5) { 1.0 } else { -1.0 }
