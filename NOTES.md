@@ -1,24 +1,13 @@
 # Notes
 
 ## Open questions about the spec
-- **Which way is "that side"?** North is always up, so the left eye is the left half of the screen,
-  whichever way the bird points. A view that turned with the bird would let one eye sweep the whole
-  sky on each circle, and nothing could creep up on a sleeper.
-- **Which half is "more tired" in a tie?** The left is taken first. The right is then the more
-  tired one, and follows on the next tick if its own warning has run out.
-- **What is "energy"?** Each half has its own, and rest is what refills it. There's no third store.
 - **Should flapping be able to replace circling?** The spec has no flapping, and today it can. A
   pilot that flaps for 1.2 s, closes both eyes for 1.2 s and never circles crosses 192 of oceans 100
   to 299, against 112 for the tests' circling pilot. Without even steering it crosses 54. Cutting
   the flap's lift from 13 to 8 still leaves 121, so flapping would have to be rationed, or go.
-- **Should a nap take time to start paying?** It pays from its first tick, so a player who blinks
-  quickly stays rested with a view that's hardly old. Opening the eyes, steering and closing them
-  within one tick costs no rest at all.
 - **Should a stalled terminal pause the flight?** It doesn't, so a warning can come and go unseen.
   A painting sends about 350 KB a second at 80 by 24, and pausing at each late tick could keep
   interrupting a player on a slow link.
-- **Should a small screen be refused?** Any size plays. The height is cut off under 65 columns, a
-  second warning under 28, and there's no ocean under 5 rows.
 
 ## Rules that must always hold
 1. A sleeping side shows exactly what I last saw there, clearly dimmed. An open eye shows what's
@@ -31,10 +20,15 @@
 7. The ocean can be crossed. Circling, choosing my naps and dodging storms each make that likelier.
 
 ## Other rules
+- "That side" is the screen's side. North is always up, so the left eye is the left half of the
+  screen, whichever way the bird points.
 - There are ten ticks a second, and the bird's day lasts a minute. A key takes effect on the next
   tick, so opening and closing an eye within one tick shows nothing new.
-- A half holds 1,000 energy. The left starts at 700 and the right full. On each tick a waking half
-  spends 2, or 10 while flapping, and a sleeping one earns 5, or 9 if both sleep.
+- Each half has its own energy, up to 1,000. The left starts at 700 and the right full. On each tick
+  a waking half spends 2, or 10 while flapping, and a sleeping one earns 5, or 9 if both sleep.
+- A nap pays from its first tick, and blinking is allowed.
+- If the halves are equally tired, a forced nap takes the left first. The right follows on the next
+  tick if its own warning has run out.
 - A warning starts at 120 energy, and counts only waking ticks. Sleeping past 120 calls it off.
 - Warnings are shortened if the screen is too narrow for them.
 - A forced nap lasts until 400 energy, and the eye then opens by itself. The bird sinks faster
@@ -44,7 +38,8 @@
   the cloud drifts away.
 - The bird and its course arrow are drawn live, over a sleeping side too. The gauges tell what the
   bird feels where it is, such as lift or a storm, even with both eyes closed.
-- Every size of terminal shows the same stretch of ocean, give or take a cell.
+- No size of screen is refused, and each shows the same stretch of ocean, give or take a cell. A
+  second warning is cut off under 28 columns, and there's no ocean under 5 rows.
 - Lift gives out at 2,000 m. Storms keep 280 km from the home shore, and later ones are faster and closer
   together.
 - Reaching the far shore anywhere wins. Returning to the home shore ends the flight too.
