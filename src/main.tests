@@ -1,7 +1,10 @@
 // These tests run the real main on a fake terminal. Time is simulated, so waiting takes no time.
+import sim
 import sockets { FakeSignals }
 import system { FakeEnv, FakeLog, FakeStdin, FakeStdout }
+import tasks
 import unix { FakeTerminal }
+import extra/tui
 
 with Env = FakeEnv.new(),
   Log = FakeLog.new(),
@@ -66,4 +69,53 @@ test "a seed has to be a whole number" {
 test "it says so if there's no terminal" {
   Terminal.attached = false
   expect main() == 1 and Log.lines.any(line => line.contains("can't use the terminal"))
+}
+
+// An 80 by 24 screen that can stop taking output.
+shared type StallingScreen { pane: tui.Pane = tui.Pane.new(80, 24, 0), stall: Duration = 0s }
+
+StallingScreen is Stdout {
+  forward write, flush
+
+  fn write_unbuffered(edit self, data: [u8], _more_ms: Int) -> Stdout.write_unbuffered {
+    Sim.delay(replace(edit @stall, 0s).ms())
+    _ = @pane.push(data)
+    :done
+  }
+}
+
+fn StallingScreen.stall_for(edit self, time: Duration) { @stall = time }
+
+fn StallingScreen.shows(self, words: Str) -> Bool { @pane.frame(0).text().contains(words) }
+
+test "a stall just before a warning loses none of it" with Stdout = StallingScreen {} {
+  run_as_written()
+  set_time_limit(120s)
+  Env.arguments = ["--seed", "2"]
+  Env.vars = Map.of_pairs([("TERM", "xterm-256color"), ("COLORTERM", "truecolor")])
+
+  // After three flaps, the left half's warning is due 17 seconds into the flight.
+  Stdin.after(1s, " ")
+  for time in [1050ms, 2150ms, 3250ms] { Stdin.after(time, "\x1b[A") }
+  Stdin.after(28s, " ")
+  Stdin.after(35s, "\x03")
+  _ = tasks.all(
+    () => main(),
+    () => {
+      _ = tasks.sleep(15950ms)
+      Stdout.stall_for(11s)
+      _ = tasks.sleep(12s)
+      expect not Stdout.shows("FORCED")
+      expect Stdout.shows("Paused") and Stdout.shows("terminal fell behind")
+
+      var warned_ticks = 0
+      for _ in 0..65 {
+        _ = tasks.sleep(100ms)
+        if Stdout.shows("Forced left nap in") { warned_ticks += 1 }
+        if Stdout.shows("FORCED") { break }
+      }
+
+      expect warned_ticks == 40 and Stdout.shows("FORCED")
+    },
+  )
 }
