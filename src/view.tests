@@ -352,6 +352,42 @@ test "nothing moves or rests during a pause" {
   expect player.game.flight.sky.tick == 4 and player.game.flight.bird.motion is :gliding
 }
 
+fn Player.has_fallen_behind(edit self) -> Bool { @look().text().contains("terminal fell behind") }
+
+type Gap = Int where 100 <= it <= 700
+
+// Each step is a key that the flight listens for, and then the milliseconds until the next frame.
+type Steps = List<(u8, Gap)> where it.size <= 16
+
+test "a tick is played if it's on time, and else nothing happens until I fly on" (steps: Steps) {
+  keys = [
+    ("a", Command.toggle_eye(:left)),
+    ("d", Command.toggle_eye(:right)),
+    ("s", Command.toggle_both_eyes),
+    (" ", Command.toggle_circling),
+    (left_arrow, Command.turn(:left)),
+    (right_arrow, Command.turn(:right)),
+    (up_arrow, Command.flap),
+  ]
+
+  var player = Player.new((40, 6), :sketch), expected = Flight.new(1)
+  for (choice, gap) in steps {
+    (key, command) = keys[choice % keys.size]
+    player.press(key)
+    player.session.advance(Duration.from_ms(gap))
+    expect player.has_fallen_behind() == (gap >= 400)
+    if gap >= 400 {
+      player.wait(5)
+      player.press(" ")
+    } else {
+      expected.obey(command)
+      expected.tick()
+    }
+
+    expect player.game.flight == expected
+  }
+}
+
 test "N flies a new ocean" {
   var player = Player.new()
   Random.below.answer_next(77)
