@@ -5,9 +5,10 @@
   pilot that flaps for 1.2 s, closes both eyes for 1.2 s and never circles crosses 192 of oceans 100
   to 299, against 112 for the tests' circling pilot. Without even steering it crosses 54. Cutting
   the flap's lift from 13 to 8 still leaves 121, so flapping would have to be rationed, or go.
-- **Should a stalled terminal pause the flight?** It doesn't, so a warning can come and go unseen.
-  A painting sends about 350 KB a second at 80 by 24, and pausing at each late tick could keep
-  interrupting a player on a slow link.
+- **Should keys that were typed during a stall answer its pause?** They arrive when the terminal
+  comes back, and it works like any other pause, so they do. A Space or P that was typed at the
+  frozen screen flies on at once, and a Q that was meant to pause gives up. Ignoring them would take
+  a second rule.
 
 ## Rules that must always hold
 1. A sleeping side shows exactly what I last saw there, clearly dimmed. An open eye shows what's
@@ -18,12 +19,15 @@
 5. I can't settle on the sea. Touching it ends the flight, and a flight that has ended stays ended.
 6. Every flight ends with a map of the distance that I covered and the naps that I took.
 7. The ocean can be crossed. Circling, choosing my naps and dodging storms each make that likelier.
+8. Once the game can tell that my terminal has stalled, nothing happens to the bird until I fly on.
 
 ## Other rules
 - "That side" is the screen's side. North is always up, so the left eye is the left half of the
   screen, whichever way the bird points.
 - There are ten ticks a second, and the bird's day lasts a minute. A key takes effect on the next
   tick, so opening and closing an eye within one tick shows nothing new.
+- A stall drops the flight keys that were waiting for the late tick. Taking off or flying on starts
+  its count of 0.4 seconds afresh.
 - Each half has its own energy, up to 1,000. The left starts at 700 and the right full. On each tick
   a waking half spends 2, or 10 while flapping, and a sleeping one earns 5, or 9 if both sleep.
 - A nap pays from its first tick, and blinking is allowed.

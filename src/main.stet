@@ -37,7 +37,7 @@ fn run_on_screen(edit game: Game) -> ui.Ending {
 
 fn main() -> u8 {
   options = cli.read<Options>("aloft") catch e { return cli.report(e) }
-  var game = Game { ..Game.new(options.seed else weather.random_seed()), is_paused: true }
+  var game = Game { ..Game.new(options.seed else weather.random_seed()), pause: :ordinary }
   ending = run_on_screen(edit game) catch e {
     return io.report(1, "aloft: can't use the terminal: {e}")
   }

@@ -10,18 +10,52 @@ import ./picture { Medium }
 import ./weather { Seed }
 
 const tick_length = 1s / calendar.ticks_per_second
+const stall_length = 400ms
 const flight_keys = " A D eyes   S both   ← → steer   Space circle   ↑ flap   P pause"
 const ending_keys = " R fly this ocean again   N new ocean"
 const time_to_notice_map = 1s
 
+pub type Pause = ordinary | stalled
+
+// `beat` is when the last tick was played, or when the bird took off or flew on if that was later.
 pub data Game {
   flight: Flight,
   commands: List<Command> = [],
-  is_paused: Bool = false,
+  beat: Duration = 0s,
+  pause: Pause? = none,
   has_seen_map: Bool = false,
 }
 
-pub fn Game.new(seed: Seed) -> Game { Game { flight: Flight.new(seed) } }
+pub fn Game.new(seed: Seed, now: Duration = 0s) -> Game {
+  Game { flight: Flight.new(seed), beat: now }
+}
+
+fn Game.fly_on(edit self, now: Duration) {
+  @pause = none
+  @beat = now
+}
+
+// A stalled terminal holds up the UI's timers for half a second, and they then run with nothing
+// drawn. So one late tick is the only sign of it, and `stall_length` has to be shorter than that.
+fn Game.tick(edit self, now: Duration) {
+  claim if now - old @beat >= 400ms {
+    identical(@flight, old @flight) and @pause == :stalled
+  } else {
+    @beat == now and @pause == old @pause
+  }
+
+  claim @commands.is_empty()
+
+  if now - @beat >= stall_length {
+    @pause = :stalled
+  } else {
+    for command in @commands { @flight.obey(command) }
+    @flight.tick()
+    @beat = now
+  }
+
+  @commands.clear()
+}
 
 // This runs again after every key or timer, so the game changes only inside a handler.
 pub fn show(edit game: Game, medium: Medium) {
@@ -36,19 +70,23 @@ fn show_flight(edit game: Game, medium: Medium) {
   ui.canvas((edit frame) => picture.draw(edit frame, game.flight, medium))
   gauges.show_progress(game.flight)
   ui.label(flight_keys, style: Style { dim: true })
-  if game.is_paused {
+  if game.pause is not none {
     show_pause(edit game)
   } else {
     fly(edit game)
 
     // Q is next to A, so it only pauses, and it takes a second one to give up.
-    if is_typed('p') or is_typed('q') or ui.is_pressed(:escape) { game.is_paused = true }
+    if is_typed('p') or is_typed('q') or ui.is_pressed(:escape) { game.pause = :ordinary }
   }
 }
 
 fn show_pause(edit game: Game) {
   has_started = not game.flight.log.is_empty()
   ui.dialog("pause", "Half Asleep Aloft", width: :fixed(66), gap: 1, () => {
+    if game.pause == :stalled {
+      ui.text("The terminal fell behind.", style: Style { color: :red, bold: true })
+    }
+
     guide.show(
       if has_started {
         "Paused. Space flies on, and Q gives up."
@@ -57,7 +95,7 @@ fn show_pause(edit game: Game) {
       }
     )
     if ui.is_pressed(:char(' ')) or ui.is_pressed(:enter) or is_typed('p') {
-      game.is_paused = false
+      game.fly_on(ui.elapsed())
     }
 
     if is_typed('q') {
@@ -72,8 +110,8 @@ fn show_ending(edit game: Game, outcome: Outcome) {
   if ui.after("map", time_to_notice_map) { game.has_seen_map = true }
   quit_key = if game.has_seen_map { "   Q quit" } else { "" }
   ui.label("{ending_keys}{quit_key}", style: Style { dim: true })
-  if is_typed('r') { game = Game.new(game.flight.seed) }
-  if is_typed('n') { game = Game.new(weather.random_seed()) }
+  if is_typed('r') { game = Game.new(game.flight.seed, ui.elapsed()) }
+  if is_typed('n') { game = Game.new(weather.random_seed(), ui.elapsed()) }
   if is_typed('q') and game.has_seen_map { ui.quit() }
 }
 
@@ -87,11 +125,7 @@ fn fly(edit game: Game) {
   if ui.is_pressed(:right) { game.commands.push(:turn(:right)) }
   if ui.is_pressed(:up) { game.commands.push(:flap) }
   if ui.is_pressed(:char(' ')) { game.commands.push(:toggle_circling) }
-  if ui.every("tick", tick_length) {
-    for command in game.commands { game.flight.obey(command) }
-    game.commands.clear()
-    game.flight.tick()
-  }
+  if ui.every("tick", tick_length) { game.tick(ui.elapsed()) }
 }
 
 // Caps Lock shouldn't drown anyone.

@@ -296,8 +296,9 @@ test "the map stays up through late keys, and then R flies the same ocean again"
   while player.game.flight.outcome is none { player.wait(1) }
   player.press("asd {up_arrow}{left_arrow}")
   expect player.look().text().contains("You touched the sea")
+  now = 100ms * player.game.flight.log.size
   player.press("r")
-  expect player.game == Game.new(1)
+  expect player.game == Game.new(1, now)
 }
 
 test "a Q that was meant to pause, just as the bird touched the sea, doesn't quit" {
@@ -388,12 +389,49 @@ test "a tick is played if it's on time, and else nothing happens until I fly on"
   }
 }
 
+test "ticks that come 0.3 seconds apart never pause the game" {
+  var player = Player.new((80, 6), :sketch)
+  for tick in 1..=20 {
+    player.session.advance(300ms)
+    expect not player.has_fallen_behind() and player.game.flight.sky.tick == tick
+  }
+}
+
+test "taking off or flying on starts the count afresh, after a minute on any screen" {
+  (before, after) = each(("", " "), ("p", " "), ("p", "p"), ("q", "\r"), ("qq", "r"), ("qq", "n"))
+  var player = Player.new((80, 6), :sketch)
+  if before == "" { player.game.pause = :ordinary } else { player.wait(1) }
+  player.press(before)
+  player.session.advance(1m)
+  _ = player.look()
+  player.press(after)
+
+  start = player.game.flight.sky.tick
+  (gap, ticks) = each((100ms, 1), (399ms, 1), (400ms, 0))
+  player.session.advance(gap)
+  expect player.has_fallen_behind() == (ticks == 0)
+  expect player.game.flight.sky.tick == start + ticks
+}
+
+test "a key that was waiting for a late tick is dropped, and the next pause is an ordinary one" {
+  var player = Player.new()
+  player.wait(1)
+  player.press("a")
+  player.session.advance(400ms)
+  expect player.has_fallen_behind() and player.look().text().contains("Space flies on")
+  player.press(" ")
+  player.wait(1)
+  expect player.game.flight.sky.tick == 2 and player.game.flight.brain.is_fully_awake()
+  player.press("p")
+  expect player.look().text().contains("Paused") and not player.has_fallen_behind()
+}
+
 test "N flies a new ocean" {
   var player = Player.new()
   Random.below.answer_next(77)
   player.wait(1)
   player.press("qqn")
-  expect player.game == Game.new(77)
+  expect player.game == Game.new(77, 100ms)
 }
 
 test "a flight in a pane of nine rows ends with a map" {

@@ -22,6 +22,11 @@ fn main() {
     output: :terminal,
     rows: 24,
     columns: 80,
+    settings: [
+      exec.EnvVar { name: "TERM", value: "xterm-256color" },
+      exec.EnvVar { name: "COLORTERM", value: "truecolor" },
+      exec.EnvVar { name: "NO_COLOR", value: "" },
+    ],
     input_permit: exec.any_input(),
   }
 
@@ -32,7 +37,11 @@ fn main() {
   wait_for(terminal, edit screen, "Space takes off")
   terminal.add(" a".bytes)
   wait_for(terminal, edit screen, "asleep, view 1s old")
-  terminal.add("qq".bytes)
+
+  // A painting soon fills the terminal's buffer, so reading nothing stalls it.
+  _ = tasks.sleep(2s)
+  wait_for(terminal, edit screen, "The terminal fell behind")
+  terminal.add("q".bytes)
   wait_for(terminal, edit screen, "You gave up")
   wait_for(terminal, edit screen, "Q quit")
   terminal.add("q".bytes)
