@@ -170,3 +170,27 @@ test "the ocean can be crossed, and circling, napping and dodging each pay" {
   expect crossings(Pilot { naps: false }) < careful
   expect crossings(Pilot { dodges: false }) < careful
 }
+
+// Flaps for 1.2 seconds and closes both eyes for 1.2, by turns, and never circles.
+fn flap_and_sleep(seed: Seed, steers: Bool) -> Flight {
+  var flight = Flight.new(seed)
+  while flight.outcome is none and flight.sky.tick < 6000 {
+    wants_sleep = flight.sky.tick / 12 % 2 == 1
+    if wants_sleep != flight.brain.is_fully_asleep() { flight.obey(:toggle_both_eyes) }
+    if steers { Pilot { naps: false, circles: false }.act(edit flight) }
+    flight.obey(:flap)
+    flight.tick()
+  }
+
+  flight
+}
+
+test "flapping and sleeping by turns ends in the sea" {
+  expect flap_and_sleep(each(3, 4, 5, 8, 10), steers: false).outcome == :ditched
+}
+
+test "flapping and sleeping by turns crosses at most 5 of 200 oceans, even with steering" {
+  set_time_limit(120s)
+  seeds = List.filled_by(200, index => Seed(100 + index))
+  expect seeds.count(seed => flap_and_sleep(seed, steers: true).outcome == :crossed) <= 5
+}
