@@ -221,3 +221,23 @@ pub fn sights_change_nothing(
     })
   )
 }
+
+// Whatever keys and ticks follow takeoff, the bird starts no more flaps than its first three, and
+// one for every 30 ticks on which it circled and gained height. A step with no command is a tick.
+pub fn flaps_are_earned(seed: Seed, steps: [Command?]) -> Bool {
+  claim result
+
+  var flight = Flight.new(seed), started = 0, climbs = 0
+  for step in steps {
+    before = flight.bird
+    if step is some(command) { flight.obey(command) } else { flight.tick() }
+    if flap_ticks_left(flight.bird) > flap_ticks_left(before) { started += 1 }
+    if before.motion is :circling(_) and flight.bird.height > before.height { climbs += 1 }
+  }
+
+  started <= 3 + climbs / 30
+}
+
+fn flap_ticks_left(bird: Bird) -> Int {
+  if bird.motion is :flapping(ticks_left) { ticks_left } else { 0 }
+}
