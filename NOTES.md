@@ -1,10 +1,6 @@
 # Notes
 
 ## Open questions about the spec
-- **Should flapping be able to replace circling?** The spec has no flapping, and today it can. A
-  pilot that flaps for 1.2 s, closes both eyes for 1.2 s and never circles crosses 192 of oceans 100
-  to 299, against 112 for the tests' circling pilot. Without even steering it crosses 54. Cutting
-  the flap's lift from 13 to 8 still leaves 121, so flapping would have to be rationed, or go.
 - **Should keys that were typed during a stall answer its pause?** They arrive when the terminal
   comes back, and it works like any other pause, so they do. A Space or P that was typed at the
   frozen screen flies on at once, and a Q that was meant to pause gives up. Ignoring them would take
@@ -20,6 +16,7 @@
 6. Every flight ends with a map of the distance that I covered and the naps that I took.
 7. The ocean can be crossed. Circling, choosing my naps and dodging storms each make that likelier.
 8. Once the game can tell that my terminal has stalled, nothing happens to the bird until I fly on.
+9. I never start more flaps than my first three plus those that I've earned by circling.
 
 ## Other rules
 - "That side" is the screen's side. North is always up, so the left eye is the left half of the
@@ -37,7 +34,10 @@
 - Warnings are shortened if the screen is too narrow for them.
 - A forced nap lasts until 400 energy, and the eye then opens by itself. The bird sinks faster
   meanwhile. A chosen nap lasts until the player ends it, even when the half is full.
-- The bird can't flap during a warning.
+- Starting a flap uses one, even if it's then cut short. ↑ does nothing and uses none during a flap
+  or a warning, with an eye closed, or with none left.
+- Every 30 ticks on which the bird circles and gains height give one flap back. They needn't be in a
+  row, and count whichever eyes are closed. Nothing is saved up while it holds three.
 - With an eye open, a circling bird follows the middle of its cloud. With both closed it doesn't, so
   the cloud drifts away.
 - The bird and its course arrow are drawn live, over a sleeping side too. The gauges tell what the

@@ -23,6 +23,12 @@ const gliding_share = 0.3
 const ticks_per_circle = 24
 const ticks_per_flap = 10
 
+// Flaps are for emergencies. A used one is earned back by ticks of circling that gain height.
+const max_flaps = 3
+const climbs_per_flap = 30
+
+pub type Flaps = Int where 0 <= it <= max_flaps
+pub type Climbs = Int where 0 <= it < climbs_per_flap
 pub type Height = Int where 0 <= it <= ceiling
 
 // One of the 16 points of the compass, clockwise from north.
@@ -31,12 +37,14 @@ pub type Course = Int where 0 <= it < 16
 pub type Motion = gliding | circling(ticks: Size) | flapping(ticks_left: Size)
 
 // While the bird circles, `position` is the middle of its circle, and `course` is the way that it
-// will leave.
+// will leave. `climbs` counts the ticks that it has earned toward its next flap.
 pub data Bird {
   position: Point = point(0.0, 30.0),
   height: Height = 1200,
   course: Course = 0,
   motion: Motion = :gliding,
+  flaps: Flaps = max_flaps,
+  climbs: Climbs = 0,
 }
 
 pub fn Bird.turn(edit self, toward: Side) {
@@ -47,7 +55,11 @@ pub fn Bird.toggle_circling(edit self) {
   @motion = if @motion is :circling(_) { :gliding } else { :circling(0) }
 }
 
-pub fn Bird.start_flapping(edit self) { @motion = :flapping(ticks_per_flap) }
+pub fn Bird.start_flapping(edit self) {
+  if @flaps == 0 or @motion is :flapping(_) { return }
+  @flaps -= 1
+  @motion = :flapping(ticks_per_flap)
+}
 
 pub fn Bird.stop_flapping(edit self) {
   if @motion is :flapping(_) { @motion = :gliding }
@@ -91,7 +103,9 @@ pub fn Bird.after_tick(take self, sky: Sky, brain: Brain) -> Bird {
 
 // With an eye open, a circling bird works its way to the middle of its cloud and follows it.
 pub fn Bird.fly(edit self, sky: Sky, brain: Brain) {
-  @height = (@height + @climb(sky, brain)).clamp(0, ceiling)
+  height = (@height + @climb(sky, brain)).clamp(0, ceiling)
+  if @motion is :circling(_) and height > @height { @count_climb() }
+  @height = height
   if @motion is not :circling(_) {
     @position = @position + @course_direction() * glide_speed
   } else if not brain.is_fully_asleep() and sky.cloud_over(@position) is some(cloud) {
@@ -104,6 +118,12 @@ pub fn Bird.fly(edit self, sky: Sky, brain: Brain) {
     :flapping(ticks_left) if ticks_left > 1 => :flapping(ticks_left - 1)
     :flapping(_) | :gliding => :gliding
   }
+}
+
+fn Bird.count_climb(edit self) {
+  if @flaps == max_flaps { return }
+  @climbs = (@climbs + 1) % climbs_per_flap
+  if @climbs == 0 { @flaps += 1 }
 }
 
 // Closing an eye by choice is no shelter from the air, and costs no lift.

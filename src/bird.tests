@@ -53,7 +53,7 @@ test "flapping climbs for a second" {
   var bird = Bird {}
   bird.start_flapping()
   expect bird.after(9, still_air).effort() is :flapping
-  expect bird.after(10, still_air) == Bird { position: point(0.0, 45.0), height: 1260 }
+  expect bird.after(10, still_air) == Bird { position: point(0.0, 45.0), height: 1260, flaps: 2 }
 }
 
 test "nothing climbs in the heart of a storm" (motion: Motion, height: Height) {

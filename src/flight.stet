@@ -29,6 +29,7 @@ pub fn Flight.new(seed: Seed) -> Flight {
   claim identical(result.left_sight, result.sky) and identical(result.right_sight, result.sky)
   claim result.brain.left == Half { energy: 700, state: :awake, warned_ticks: 0 }
   claim result.brain.right == Half { energy: 1000, state: :awake, warned_ticks: 0 }
+  claim result.bird.flaps == 3 and result.bird.climbs == 0
 
   bird = Bird {}
   sky = weather.sky_at(seed, 0, bird.position)
@@ -74,6 +75,14 @@ pub fn Flight.obey(edit self, command: Command) {
   claim identical(@bird.position, old @bird.position) and @bird.height == old @bird.height
   claim @seed == old @seed
 
+  // Starting a flap uses one, a refused one uses none, and no key earns one.
+  claim @bird.climbs == old @bird.climbs
+  claim if command is :flap and is_ready_to_flap(old self) {
+    @bird.flaps == old @bird.flaps - 1 and @bird.motion == :flapping(10)
+  } else {
+    @bird.flaps == old @bird.flaps and flap_ticks_left(@bird) <= flap_ticks_left(old @bird)
+  }
+
   if @outcome is not none { return }
   can_steer = not @brain.is_fully_asleep()
   match command {
@@ -89,6 +98,14 @@ pub fn Flight.obey(edit self, command: Command) {
   }
 
   if not can_flap(@brain) { @bird.stop_flapping() }
+}
+
+spec fn is_ready_to_flap(flight: Flight) -> Bool {
+  flight.outcome is none
+    and flight.bird.flaps > 0
+    and flight.bird.motion is not :flapping(_)
+    and flight.brain.left is Half { state: :awake, warned_ticks: 0, .. }
+    and flight.brain.right is Half { state: :awake, warned_ticks: 0, .. }
 }
 
 spec fn state_after(command: Command, side: Side, state: State, other: State) -> State {
@@ -131,6 +148,13 @@ pub fn Flight.tick(edit self) {
     identical(@bird.position, moved.position) and @bird.height == moved.height
   }
 
+  // Every 30 ticks of circling that gain height give a flap back, unless the bird holds three.
+  claim {
+    is_earning =
+      old @bird.motion is :circling(_) and @bird.height > old @bird.height and old @bird.flaps < 3
+    flap_savings(@bird) == flap_savings(old @bird) + if is_earning { 1 } else { 0 }
+  }
+
   // The log gains one entry, which has where the bird got to, whether a real storm is there, and
   // which halves slept on the way.
   claim if old @outcome is none {
@@ -168,6 +192,8 @@ pub fn Flight.tick(edit self) {
   @log.push(Entry { position: @bird.position, height: @bird.height, is_stormy, left, right })
   @outcome = outcome_for(@bird)
 }
+
+spec fn flap_savings(bird: Bird) -> Int { 30 * bird.flaps + bird.climbs }
 
 pub fn Flight.give_up(edit self) {
   claim identical(self, Flight { ..old self, outcome: old @outcome else Outcome.given_up })
@@ -229,6 +255,8 @@ pub fn flaps_are_earned(seed: Seed, steps: [Command?]) -> Bool {
 
   var flight = Flight.new(seed), started = 0, climbs = 0
   for step in steps {
+    invariant 30 * started + flap_savings(flight.bird) <= 90 + climbs
+
     before = flight.bird
     if step is some(command) { flight.obey(command) } else { flight.tick() }
     if flap_ticks_left(flight.bird) > flap_ticks_left(before) { started += 1 }

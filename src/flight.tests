@@ -81,14 +81,60 @@ test "every tick of flapping is paid for, and a warning stops it" {
   flight.wait(10)
   expect flight.brain.right.energy == 900
 
-  for _ in 0..48 {
-    flight.obey(:flap)
-    flight.tick()
-  }
-
+  while flight.brain.left.energy > 150 { flight.brain.tick(:soaring) }
+  flight.obey(:flap)
+  flight.wait(3)
   expect flight.brain.left.is_warned() and flight.bird.motion is :gliding
   flight.obey(:flap)
-  expect flight.bird.motion is :gliding
+  expect flight.bird.motion is :gliding and flight.bird.flaps == 1
+}
+
+test "a refused flap uses none, and one that's cut short uses one" {
+  var flight = Flight.new(1)
+  flight.obey(:toggle_eye(each(Side.all)))
+  flight.obey(:flap)
+  flight.tick()
+  expect flight.bird.flaps == 3
+
+  flight = Flight.new(1)
+  flight.obey(:flap)
+  flight.wait(3)
+  flight.obey(each(Command.toggle_eye(:left), :toggle_circling))
+  flight.tick()
+  expect flight.bird.flaps == 2 and flight.bird.effort() is :soaring
+}
+
+// Flies in the middle of a strong cloud, or else in still air.
+fn Flight.soar(edit self, ticks: Int, circles: Bool = true, has_lift: Bool = true) {
+  if circles != (@bird.motion is :circling(_)) { @obey(:toggle_circling) }
+  for _ in 0..ticks {
+    @sky.clouds = if has_lift { [weather.Cloud { center: @bird.position, age: 0.5 }] } else { [] }
+    height = @bird.height
+    @tick()
+    expect (@bird.height > height) == has_lift
+  }
+}
+
+test "30 ticks of circling and climbing earn a flap, in a row or not, with any eyes closed" {
+  var flight = flight_from(Bird { height: 500, flaps: 1 })
+  flight.soar(29)
+  flight.soar(5, circles: false)
+  flight.soar(50, has_lift: false)
+  expect flight.bird.flaps == 1
+  flight.obey(each(Command.toggle_both_eyes, :toggle_eye(:left), :toggle_eye(:right)))
+  flight.soar(1)
+  expect flight.bird.flaps == 2
+}
+
+test "nothing is saved up while the bird holds three flaps" {
+  var flight = flight_from(Bird { height: 100 })
+  flight.soar(20)
+  flight.obey(:flap)
+  flight.wait(10)
+  flight.soar(29)
+  expect flight.bird.flaps == 2
+  flight.soar(1)
+  expect flight.bird.flaps == 3
 }
 
 test "a warning to either half stops the wings" {
@@ -169,6 +215,19 @@ test "the ocean can be crossed, and circling, napping and dodging each pay" {
   expect crossings(Pilot { circles: false, flaps: true }) < careful / 2
   expect crossings(Pilot { naps: false }) < careful
   expect crossings(Pilot { dodges: false }) < careful
+}
+
+test "the circling pilot crosses these 112 of oceans 100 to 299, with no flaps" {
+  set_time_limit(120s)
+  marks = List.filled_by(200, index => {
+    if Pilot {}.fly(Seed(100 + index)).outcome == :crossed { "x" } else { "." }
+  })
+
+  expect marks.join("")
+    == ".x.x...x...xx.x.xx..xx.x.....xx....xx.....xxxxx.xx"
+      + "xxxx.xxxxxxxx..xx..x.xxxxxx..xxx..xxx.xx..x.xx.x.x"
+      + ".xxxxx..xxx..x.....xx.xxxxx..x...xx.xxxx.xxx...xx."
+      + "xx.x....x.x..x.xx...x.xx..x.xx..xxxx..xxxxxxxx.x.x"
 }
 
 // Flaps for 1.2 seconds and closes both eyes for 1.2, by turns, and never circles.

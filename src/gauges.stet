@@ -41,7 +41,7 @@ fn state_of(flight: Flight, side: Side) -> Text {
   }
 }
 
-// Shows the bird's height and progress, and then what most needs saying.
+// Shows the bird's height, flaps and progress, and then what most needs saying.
 pub fn show_progress(flight: Flight) {
   flier = flight.bird
   climb = flier.climb(flight.sky, flight.brain)
@@ -51,6 +51,7 @@ pub fn show_progress(flight: Flight) {
     height_runs: List<Run> = [Run { text: " height " }]
       + bar(flier.height, bird.ceiling, 16, if flier.height < low_height { :red } else { :cyan })
       + [Run { text: " {flier.height.with_commas().pad_start(5)} m {trend}" }]
+      + [Run { text: "   {flier.flaps.with_noun("flap", "flaps")}" }]
     ui.styled_text(height_runs, wraps: false, width: :fill)
     ui.label("{to_go.with_commas()} km to go   {calendar.day_and_hour(flight.sky.tick)} ")
   })

@@ -13,7 +13,8 @@ const keys: List<(Text, Text)> = [
   ("S", "both eyes: the fastest rest, but no steering"),
   ("← →", "steer"),
   ("Space", "circle, or glide on"),
-  ("↑", "flap, with both eyes open: it's very tiring"),
+  ("↑", "flap, with both eyes open: it's very tiring. You hold"),
+  ("", "three, and 3 seconds of circling upward earn one back"),
 ]
 
 pub fn show(prompt: Str) {

@@ -178,6 +178,27 @@ test "the arrows steer and flap, and Space circles" {
   expect player.game.flight.bird.motion is :flapping(_)
 }
 
+test "holding ↑ from takeoff gives three flaps, which the gauge counts down" {
+  var player = Player.new((80, 6), :sketch)
+  for tick in 1..=40 {
+    energy = player.game.flight.brain.left.energy
+    player.press(up_arrow)
+    player.wait(1)
+    expect energy - player.game.flight.brain.left.energy == if tick <= 30 { 10 } else { 2 }
+    gauge = if tick <= 10 { " 2 flaps " } else if tick <= 20 { " 1 flap " } else { " 0 flaps " }
+    expect player.look().text().contains(gauge)
+  }
+
+  halves = player.game.flight.brain
+  expect halves.left.energy == 380 and halves.right.energy == 680
+}
+
+test "the guide says how to earn flaps, and has room to after a stall too" {
+  var player = Player.new()
+  player.game.pause = each(Pause.all)
+  expect player.look().text().contains("3 seconds of circling upward earn one back")
+}
+
 test "time moves ten ticks a second, however many keys are pressed" {
   var player = Player.new()
   for _ in 0..10 {
@@ -194,7 +215,7 @@ test "the gauges show height, distance, time, and how old each view is" {
   player.wait(30)
   lines = player.look().text().lines().map(line => line.words().list().join(" "))
   expect lines[0] == "left ███████░░░ awake right ██████████ rested, view 3s old"
-  expect lines[21] == "height █████████░░░░░░░ 1,080 m ↓ 2,322 km to go day 1, 09:00"
+  expect lines[21] == "height █████████░░░░░░░ 1,080 m ↓ 3 flaps 2,322 km to go day 1, 09:00"
 }
 
 test "a forced nap follows four seconds of warning on the screen, even a small one" {
