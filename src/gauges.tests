@@ -69,3 +69,14 @@ test "from 28 columns up, every warning is shown to its end" {
 
   expect warnings >= 4
 }
+
+fn after_four_ticks() -> Flight {
+  var flight = Flight.new(2)
+  for _ in 0..4 { flight.tick() }
+  flight
+}
+
+test "a narrow screen shows the height and the flaps" {
+  row = rows_of(after_four_ticks(), each(28..=80))[0]
+  expect row.contains("1,172 m ↓") and row.contains("3 flaps")
+}
