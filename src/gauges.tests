@@ -80,3 +80,32 @@ test "a narrow screen shows the height and the flaps" {
   row = rows_of(after_four_ticks(), each(28..=80))[0]
   expect row.contains("1,172 m ↓") and row.contains("3 flaps")
 }
+
+test "every gauge is whole or gone, and the clock, the bar and the distance give way in turn" {
+  // This flight has heights and distances of several lengths, and every count of flaps.
+  var flight = Flight.new(2)
+  while flight.outcome is none {
+    if flight.sky.tick % 200 == 0 or flight.sky.tick is 5 | 15 | 25 { expect_whole_gauges(flight) }
+    if flight.sky.tick < 30 { flight.obey(:flap) } else { Pilot {}.act(edit flight) }
+    flight.tick()
+  }
+
+  expect flight.outcome == :crossed
+}
+
+fn expect_whole_gauges(flight: Flight) {
+  flier = flight.bird
+  trend = [" ↓", "", " ↑"][flier.climb(flight.sky, flight.brain).sign() + 1]
+  vital = "{flier.height.with_commas()} m{trend} {flier.flaps.with_noun("flap", "flaps")}"
+  distance = "{ocean.kilometers_to_go(flier.position).with_commas()} km to go"
+  blocks = "█".repeat(flier.height.ceil_div(125)) + "░".repeat(16 - flier.height.ceil_div(125))
+
+  var layouts = List.filled_by(53, extra => rows_of(flight, 28 + extra)[0])
+  layouts.dedup()
+  expect layouts == [
+    "height {vital}",
+    "height {vital} {distance}",
+    "height {blocks} {vital} {distance}",
+    "height {blocks} {vital} {distance} {calendar.day_and_hour(flight.sky.tick)}",
+  ]
+}
