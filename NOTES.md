@@ -31,6 +31,8 @@
 - If the halves are equally tired, a forced nap takes the left first. The right follows on the next
   tick if its own warning has run out.
 - A warning starts at 120 energy, and counts only waking ticks. Sleeping past 120 calls it off.
+- From 28 columns up, the height's number and arrow and the flaps left show whole. The clock, the
+  bar and the distance give way, in that order.
 - Warnings are shortened if the screen is too narrow for them.
 - A forced nap lasts until 400 energy, and the eye then opens by itself. The bird sinks faster
   meanwhile. A chosen nap lasts until the player ends it, even when the half is full.

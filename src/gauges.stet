@@ -43,23 +43,40 @@ fn state_of(flight: Flight, side: Side) -> Text {
 
 // Shows the bird's height, flaps and progress, and then what most needs saying.
 pub fn show_progress(flight: Flight) {
-  flier = flight.bird
-  climb = flier.climb(flight.sky, flight.brain)
-  trend = if climb > 0 { "↑" } else if climb < 0 { "↓" } else { " " }
-  to_go = ocean.kilometers_to_go(flier.position)
-  ui.row(() => {
-    height_runs: List<Run> = [Run { text: " height " }]
-      + bar(flier.height, bird.ceiling, 16, if flier.height < low_height { :red } else { :cyan })
-      + [Run { text: " {flier.height.with_commas().pad_start(5)} m {trend}" }]
-      + [Run { text: "   {flier.flaps.with_noun("flap", "flaps")}" }]
-    ui.styled_text(height_runs, wraps: false, width: :fill)
-    ui.label("{to_go.with_commas()} km to go   {calendar.day_and_hour(flight.sky.tick)} ")
-  })
-
-  ui.with_size(height: :fixed(1), (columns, _) => {
+  ui.with_size(height: :fixed(2), (columns, _) => {
+    ui.styled_text(progress(flight, columns), wraps: false)
     ui.styled_text(notices(flight, columns), wraps: false)
   })
 }
+
+// The clock, the bar and the distance give way, in that order. Numbers are padded, so that a gauge
+// doesn't come and go as they change.
+fn progress(flight: Flight, columns: Size) -> List<Run> {
+  flier = flight.bird
+  climb = flier.climb(flight.sky, flight.brain)
+  trend = if climb > 0 { "↑" } else if climb < 0 { "↓" } else { " " }
+  flaps = flier.flaps.with_noun("flap", "flaps").pad_end(7)
+  to_go = ocean.kilometers_to_go(flier.position).with_commas().pad_start(5)
+  color: Color = if flier.height < low_height { :red } else { :cyan }
+
+  title = plain(" height ")
+  height_bar = bar(flier.height, bird.ceiling, 16, color) + plain(" ")
+  vitals = plain("{flier.height.with_commas().pad_start(5)} m {trend}   {flaps}")
+  distance = plain("   {to_go} km to go ")
+  clock = plain("  {calendar.day_and_hour(flight.sky.tick)} ")
+  spread(title + height_bar + vitals, distance + clock, columns)
+    else spread(title + height_bar + vitals, distance, columns)
+    else spread(title + vitals, distance, columns)
+    else (title + vitals)
+}
+
+// Puts two parts at the ends of a row, or returns none if they don't fit.
+fn spread(left: List<Run>, right: List<Run>, columns: Size) -> List<Run>? {
+  gap = try Size.of(columns - tui.row_width(left) - tui.row_width(right))
+  left + plain(" ".repeat(gap)) + right
+}
+
+fn plain(text: Str) -> List<Run> { [Run { text }] }
 
 fn bar(amount: Int, limit: Int, width: Int, color: Color) -> List<Run> {
   filled = (amount * width).ceil_div(limit)

@@ -82,11 +82,18 @@ test "a narrow screen shows the height and the flaps" {
 }
 
 test "every gauge is whole or gone, and the clock, the bar and the distance give way in turn" {
-  // This flight has heights and distances of several lengths, and every count of flaps.
   var flight = Flight.new(2)
+  for _ in 0..3 {
+    flight.obey(:flap)
+    expect_whole_gauges(flight)
+    for _ in 0..10 { flight.tick() }
+  }
+
+  // A crossing has heights and distances of several lengths.
+  flight = Flight.new(2)
   while flight.outcome is none {
-    if flight.sky.tick % 200 == 0 or flight.sky.tick is 5 | 15 | 25 { expect_whole_gauges(flight) }
-    if flight.sky.tick < 30 { flight.obey(:flap) } else { Pilot {}.act(edit flight) }
+    if flight.sky.tick % 200 == 0 { expect_whole_gauges(flight) }
+    Pilot {}.act(edit flight)
     flight.tick()
   }
 
