@@ -1,3 +1,7 @@
+import colors { ColorSupport }
+import ./legibility { contrast }
+import ./pilot { Pilot }
+
 const grid = Grid { columns: 40, rows: 10 }
 
 fn cells_on(flight: Flight, side: Side) -> List<Cell> {
@@ -140,4 +144,26 @@ test "every size of screen shows the same stretch of ocean, give or take a cell"
   // The bird is midway across, with 135 parts in 200 ahead of it, to the nearest cell.
   expect (southeast.x - width / 2.0).abs() < cell.x
   expect (northwest.y - 0.675 * height).abs() < 1.001 * cell.y
+}
+
+test "the arrows of the storms on a sleeping side can be read all across oceans 2 and 4" {
+  set_time_limit(120s)
+  var flight = Flight.new(each(2, 4)), arrows = 0
+  palette = each(ColorSupport.true_color, :ansi256)
+  while flight.outcome is none {
+    Pilot {}.act(edit flight)
+    flight.tick()
+    if flight.sky.tick % 25 != 0 { continue }
+    for row in 0..grid.rows {
+      for column in 0..grid.columns {
+        if not flight.brain.half(grid.side_of(column)).is_asleep() { continue }
+        (symbol, style) = shown_at(flight, :painting, grid, column, row, none)
+        if symbol is not '«' | '»' { continue }
+        arrows += 1
+        expect contrast(style.color, style.background, palette) >= 3.0
+      }
+    }
+  }
+
+  expect arrows > 100
 }
