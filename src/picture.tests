@@ -167,3 +167,73 @@ test "the arrows of the storms on a sleeping side can be read all across oceans 
 
   expect arrows > 100
 }
+
+fn shown_asleep(sky: Sky, screen: Grid, column: Int, row: Int) -> (Char, Style) {
+  painted(paint(sky, screen, column, row).tinted(dimmed), none)
+}
+
+// Returns the ticks of a day's 24 hours, one in each run of a test.
+fn each_hour() -> Size { Size(25 * each(0..24)) }
+
+test "a sleeping storm's arrows have 3 to 1 at every hour, whatever lies under them" {
+  set_time_limit(120s)
+  center = point(0.0, each(1000.0, 2390.0))
+  clouds = List.filled_by(8, index => {
+    Cloud { center: center + point(F64(index).sin(), F64(index).cos()) * 55.0, age: 0.5 }
+  })
+
+  tick = each_hour()
+  for radius in [45.0, 52.0, 58.0, 64.0] {
+    sky = Sky { tick, viewpoint: center, clouds, storms: [Storm { center, radius }] }
+    var arrows = 0
+    for row in 6..20 {
+      for column in 26..54 {
+        (symbol, style) = shown_asleep(sky, Grid { columns: 80, rows: 20 }, column, row)
+        if symbol != '«' { continue }
+        arrows += 1
+        for palette in [ColorSupport.true_color, :ansi256] {
+          expect contrast(style.color, style.background, palette) >= 3.0
+        }
+      }
+    }
+
+    expect arrows >= 6
+  }
+}
+
+// Half of a cell. It has no color of its own if the cell has a mark.
+data Pixel { is_stormy: Bool, color: Color? }
+
+fn pixel_asleep(sky: Sky, screen: Grid, x: Int, y: Int) -> Pixel {
+  (symbol, style) = shown_asleep(sky, screen, x, y / 2)
+  (north, color) = if y % 2 == 0 { (0.25, style.color) } else { (-0.25, style.background) }
+  at = sky.viewpoint + screen.offset_of(x, y / 2) + point(0.0, north * screen.cell_size().y)
+  Pixel { is_stormy: sky.is_stormy(at), color: if symbol == '▀' { color } else { none } }
+}
+
+test "all around a sleeping storm, its edge has 2 to 1 against the sea at every hour" {
+  set_time_limit(120s)
+  screen = each(Grid { columns: 80, rows: 20 }, Grid { columns: 28, rows: 8 })
+  calm = Sky { ..clear_noon, tick: each_hour() }
+  sky = Sky { ..calm, storms: [Storm { center: point(7.0, 1031.0), radius: 55.0 }] }
+  pixels = List.filled_by(2 * screen.rows, y => {
+    List.filled_by(screen.columns, x => pixel_asleep(sky, screen, x, y))
+  })
+
+  var edges = 0
+  for y in 1..pixels.size {
+    for x in 1..screen.columns {
+      for neighbor in [pixels[y][x - 1], pixels[y - 1][x]] {
+        if neighbor.is_stormy == pixels[y][x].is_stormy { continue }
+        (some(one), some(other)) = (pixels[y][x].color, neighbor.color) else continue
+        sea = shown_asleep(calm, screen, x, y / 2).1.background
+        edges += 1
+        for palette in [ColorSupport.true_color, :ansi256] {
+          expect max(contrast(one, sea, palette), contrast(other, sea, palette)) >= 2.0
+        }
+      }
+    }
+  }
+
+  expect edges >= screen.columns / 2
+}
