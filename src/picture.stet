@@ -2,6 +2,7 @@
 //
 // A picture depends on a Sky and nothing else, so one that was seen before a nap can be painted
 // again exactly, down to its lightning. Every size of screen shows the same stretch of ocean.
+import arrays
 import shading { Rgb, gray, noise, smoothstep, srgb, vec2 }
 import extra/tui { Color, Frame, Style }
 import ./brain { Side }
@@ -22,13 +23,17 @@ const cloud_shade = srgb(0xb4c8e0)
 const thermal = srgb(0xe06a10)
 const storm_rim = srgb(0x8a6496)
 const storm_heart = srgb(0x2a1640)
-const rain = srgb(0xf4e6ff)
+const storm_outline = srgb(0xf0d8ff)
+const rain = srgb(0xffffff)
 const lightning = srgb(0xfff27a)
 const moonlight = srgb(0xb2c0f0)
 const twilight = srgb(0xffc4a8)
 
 // The share of its light that a sleeping side keeps.
 const sleeping_light: F32 = 0.17
+
+// On anything brighter, a storm's arrow would have less than 3 to 1 once both are dimmed.
+const brightest_behind_arrow: F32 = 0.11
 
 // A cell is two pixels, one above the other, unless it has a mark on it.
 data Cell { top: Rgb, bottom: Rgb, mark: Mark? }
@@ -155,17 +160,33 @@ fn color_of(color: Rgb) -> Color {
 
 fn byte_of(level: F32) -> u8 { u8(F64(level * 255).round().to_int_clamped(0, 255)) }
 
+// Night doesn't darken a storm's arrows or its outline, since sleep would then hide them.
 fn paint(sky: Sky, grid: Grid, column: Int, row: Int) -> Cell {
   at = sky.viewpoint + grid.offset_of(column, row)
-  quarter = point(0.0, grid.cell_size().y / 4.0)
-  cell = Cell {
-    top: color_at(sky, at + quarter),
-    bottom: color_at(sky, at - quarter),
-    mark: mark_at(sky, at, grid.cell_size()),
+  size = grid.cell_size()
+  quarter = point(0.0, size.y / 4.0)
+  light = daylight(sky.tick)
+  [top, bottom] = arrays.map([at + quarter, at - quarter], pixel => {
+    if is_beside_storm(sky, pixel, size) { storm_outline } else { color_at(sky, pixel) * light }
+  })
+
+  mark = mark_at(sky, at, size)
+  if mark?.symbol is some('«' | '»') {
+    return Cell { top: behind_arrow(top), bottom: behind_arrow(bottom), mark }
   }
 
-  light = daylight(sky.tick)
-  cell.tinted(color => color * light)
+  Cell { top, bottom, mark: mark.map(unlit => Mark { ..unlit, ink: unlit.ink * light }) }
+}
+
+// The outline is one pixel wide on any screen, and lies just outside the storm.
+fn is_beside_storm(sky: Sky, pixel: Point, cell_size: Point) -> Bool {
+  (east, north) = (point(cell_size.x, 0.0), point(0.0, cell_size.y / 2.0))
+  not sky.is_stormy(pixel)
+    and [pixel + east, pixel - east, pixel + north, pixel - north].any(at => sky.is_stormy(at))
+}
+
+fn behind_arrow(color: Rgb) -> Rgb {
+  color * (brightest_behind_arrow / max(brightness(color), brightest_behind_arrow))
 }
 
 fn daylight(tick: Size) -> Rgb {
