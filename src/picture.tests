@@ -1,5 +1,5 @@
 import colors { ColorSupport }
-import ./legibility { contrast }
+import ./legibility { as_shown, contrast }
 import ./pilot { Pilot }
 
 const grid = Grid { columns: 40, rows: 10 }
@@ -236,4 +236,31 @@ test "all around a sleeping storm, its edge has 2 to 1 against the sea at every 
   }
 
   expect edges >= screen.columns / 2
+}
+
+// Returns the colors that a terminal with 256 shows in a cell, apart from its mark.
+fn colors_in(shown: (Char, Style)) -> List<(Int, Int, Int)> {
+  (symbol, style) = shown
+  top = if symbol == '▀' { style.color } else { style.background }
+  [as_shown(top, :ansi256), as_shown(style.background, :ansi256)]
+}
+
+fn is_dark_green(color: (Int, Int, Int)) -> Bool {
+  (red, green, blue) = color
+  red < green and blue <= green and red < 128
+}
+
+test "in 256 colors, nothing in the middle of the ocean is green at 18:00" {
+  var flight = Flight.new(2)
+  for _ in 0..250 {
+    Pilot { naps: false }.act(edit flight)
+    flight.tick()
+  }
+
+  expect calendar.hour_at(flight.sky.tick) == 18.0
+  for row in 0..grid.rows {
+    for column in 0..grid.columns {
+      expect not colors_in(shown_at(flight, :painting, grid, column, row, none)).any(is_dark_green)
+    }
+  }
 }
