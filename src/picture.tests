@@ -264,3 +264,25 @@ test "in 256 colors, nothing in the middle of the ocean is green at 18:00" {
     }
   }
 }
+
+test "in 256 colors all open water is one blue, and no cloud is green, at any time of day" {
+  set_time_limit(120s)
+  tick = Size(5 * each(0..120))
+  sky = weather.sky_at(2, tick, point(0.0, 85.0))  // This is close enough to see the shallows.
+  var awake = Set<(Int, Int, Int)>(), asleep = Set<(Int, Int, Int)>()
+  for row in 0..grid.rows {
+    for column in 0..grid.columns {
+      shown = colors_in(painted(paint(sky, grid, column, row), none))
+      expect not shown.any(is_dark_green)
+
+      at = sky.viewpoint + grid.offset_of(column, row)
+      if sky.clouds.all(cloud => (at - cloud.center).length() > 1.25 * cloud.radius() + 5.0) {
+        awake.extend(shown)
+        asleep.extend(colors_in(shown_asleep(sky, grid, column, row)))
+      }
+    }
+  }
+
+  expect awake.size == 1 and asleep.size == 1
+  expect awake.all(((red, green, blue)) => red < green < blue)
+}
