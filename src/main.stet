@@ -6,7 +6,7 @@ import io
 import screen_io { ScreenIo }
 import terminal
 import extra/term_ui as ui
-import ./picture { Medium }
+import ./picture
 import ./view { Game }
 import ./weather { Seed }
 
@@ -23,7 +23,7 @@ const time_to_stop = 5s
 // Takes over the terminal, runs the view until it ends, and then puts the terminal back.
 fn run_on_screen(edit game: Game) -> ui.Ending {
   (ending, received) = terminal.full_screen(time_to_stop, screen => with ScreenIo = screen.io() {
-    medium: Medium = if ScreenIo.palette() is :ansi256 | :true_color { :painting } else { :sketch }
+    medium = picture.medium_for(ScreenIo.palette())
     options = ui.Options { uses_mouse: false }
     ui.run(edit game, options, (edit draft, edit provider) => with ui.View = edit provider {
       view.show(edit draft, medium)

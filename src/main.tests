@@ -5,6 +5,7 @@ import system { FakeEnv, FakeLog, FakeStdin, FakeStdout }
 import tasks
 import unix { FakeTerminal }
 import extra/tui
+import ./legibility
 
 with Env = FakeEnv.new(),
   Log = FakeLog.new(),
@@ -36,6 +37,30 @@ test "the ocean is painted only if the terminal has the colors for it" {
   Env.vars = Map.of_pairs([("TERM", term), ("NO_COLOR", no_color)])
   Stdin.after(1s, "q")
   expect main() == 0 and Stdout.out.contains("▀") == is_painted
+}
+
+test "the shallows are painted in true color, and left out of the flat sea of 256 colors" {
+  run_as_written()
+  (color_term, has_shallows) = each(("truecolor", true), ("", false))
+  Env.arguments = ["--seed", "2"]
+  Env.vars = Map.of_pairs([("TERM", "xterm-256color"), ("COLORTERM", color_term)])
+  Stdin.after(1s, " ")
+  Stdin.after(1200ms, "\x03")
+  var pane = tui.Pane.new(80, 24, 0)
+  (_, output) = tasks.all(
+    () => main(),
+    () => {
+      _ = tasks.sleep(1050ms)
+      Stdout.out
+    },
+  )
+
+  _ = pane.push(output)
+  runs = pane.frame(0).runs()[1..21].flat_map(row => row)
+  expect has_shallows == runs.any(run => {
+    (red, green, blue) = legibility.as_shown(run.style.background, :true_color)
+    red < 100 and green > 170 and blue > 170
+  })
 }
 
 test "Ctrl-C isn't a success" {

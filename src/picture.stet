@@ -3,6 +3,7 @@
 // A picture depends on a Sky and nothing else, so one that was seen before a nap can be painted
 // again exactly, down to its lightning. Every size of screen shows the same stretch of ocean.
 import arrays
+import colors { ColorSupport }
 import shading { Rgb, gray, noise, smoothstep, srgb, vec2 }
 import extra/tui { Color, Frame, Style }
 import ./brain { Side }
@@ -28,6 +29,9 @@ const rain = srgb(0xffffff)
 const lightning = srgb(0xfff27a)
 const moonlight = srgb(0xb2c0f0)
 const twilight = srgb(0xffc4a8)
+
+// With less blue or more green, 256 colors would round this or its faint clouds to green at dusk.
+const flat_sea = srgb(0x1450c2)
 
 // The share of its light that a sleeping side keeps.
 const sleeping_light: F32 = 0.17
@@ -65,8 +69,15 @@ fn Grid.offset_of(self, column: Int, row: Int) -> Point {
   point((F64(column - @seam()) + 0.5) * size.x, (F64(@bird_row() - row) - 0.5) * size.y)
 }
 
-// A painting needs 256 colors. With fewer, or none, the weather is sketched in characters.
-pub type Medium = painting | sketch
+// A poster is a painting whose sea is one flat color, since 256 colors would break any shading on
+// it into patches. A sketch is drawn in characters.
+pub type Medium = painting | poster | sketch
+
+pub table medium_for(palette: ColorSupport) -> Medium {
+  :true_color                    => :painting
+  :ansi256                       => :poster
+  :ansi16 or :no_color or :plain => :sketch
+}
 
 pub fn draw(edit frame: Frame, flight: Flight, medium: Medium) {
   // The rules at the end of this file are about `shown_at`, so each cell has to come from there.
@@ -96,7 +107,7 @@ fn shown_at(
   bird_part: Char?,
 ) -> (Char, Style) {
   match medium {
-    :painting => painted(seen_cell(flight, grid, column, row), bird_part)
+    :painting | :poster => painted(seen_cell(flight, medium, grid, column, row), bird_part)
     :sketch => sketched(flight, grid, column, row, bird_part)
   }
 }
@@ -135,9 +146,9 @@ fn ink_against(backdrop: Rgb) -> Rgb {
 }
 
 // Returns the weather that the player sees in one cell.
-fn seen_cell(flight: Flight, grid: Grid, column: Int, row: Int) -> Cell {
+fn seen_cell(flight: Flight, medium: Medium, grid: Grid, column: Int, row: Int) -> Cell {
   side = grid.side_of(column)
-  cell = paint(flight.sight(side), grid, column, row)
+  cell = paint(flight.sight(side), medium, grid, column, row)
   if flight.brain.half(side).is_asleep() { cell.tinted(dimmed) } else { cell }
 }
 
@@ -161,13 +172,17 @@ fn color_of(color: Rgb) -> Color {
 fn byte_of(level: F32) -> u8 { u8(F64(level * 255).round().to_int_clamped(0, 255)) }
 
 // Night doesn't darken a storm's arrows or its outline, since sleep would then hide them.
-fn paint(sky: Sky, grid: Grid, column: Int, row: Int) -> Cell {
+fn paint(sky: Sky, medium: Medium, grid: Grid, column: Int, row: Int) -> Cell {
   at = sky.viewpoint + grid.offset_of(column, row)
   size = grid.cell_size()
   quarter = point(0.0, size.y / 4.0)
   light = daylight(sky.tick)
   [top, bottom] = arrays.map([at + quarter, at - quarter], pixel => {
-    if is_beside_storm(sky, pixel, size) { storm_outline } else { color_at(sky, pixel) * light }
+    if is_beside_storm(sky, pixel, size) {
+      storm_outline
+    } else {
+      color_at(sky, medium, pixel) * light
+    }
   })
 
   mark = mark_at(sky, at, size)
@@ -196,24 +211,25 @@ fn daylight(tick: Size) -> Rgb {
     .mix(moonlight, smoothstep(6.5, 8, hours_from_noon))
 }
 
-fn color_at(sky: Sky, at: Point) -> Rgb {
-  var color = surface_color(at)
-  for cloud in sky.clouds { color = with_cloud(color, cloud, at) }
+fn color_at(sky: Sky, medium: Medium, at: Point) -> Rgb {
+  var color = surface_color(medium, at)
+  for cloud in sky.clouds { color = with_cloud(color, cloud, medium, at) }
   for storm in sky.storms { color = with_storm(color, storm, at, sky.tick) }
   color
 }
 
-fn surface_color(at: Point) -> Rgb {
+fn surface_color(medium: Medium, at: Point) -> Rgb {
   offshore = F32(ocean.distance_offshore(at))
   if offshore <= 0 {
     return sand.mix(forest * (0.5 + texture(at, 12.0)), smoothstep(4, 11, -offshore))
   }
 
+  if medium is :poster { return flat_sea }
   deep_sea.mix(swell, texture(at, 45.0)).mix(shallows, smoothstep(24, 0, offshore))
 }
 
 // A cloud is as solid as its lift is strong. It's lit from the northwest, and casts a shadow.
-fn with_cloud(below: Rgb, cloud: Cloud, at: Point) -> Rgb {
+fn with_cloud(below: Rgb, cloud: Cloud, medium: Medium, at: Point) -> Rgb {
   offset = at - cloud.center
   if offset.length() > 1.6 * cloud.radius() { return below }
 
@@ -222,7 +238,7 @@ fn with_cloud(below: Rgb, cloud: Cloud, at: Point) -> Rgb {
   cover = smoothstep(1, 0.75, F32(offset.length() / cloud.radius()) + 0.5 * (puffs - 0.5))
   shadow = smoothstep(1, 0.7, F32((offset - point(7.0, -7.0)).length() / cloud.radius()))
   shade = smoothstep(-0.4, 1, F32((offset.x - offset.y) / cloud.radius()) + puffs - 0.5)
-  shadowed = below * (1 - 0.45 * shadow * strength)
+  shadowed = if medium is :poster { below } else { below * (1 - 0.45 * shadow * strength) }
   shadowed.mix(cloud_top.mix(cloud_shade, shade), cover * strength * strength)
 }
 
@@ -303,11 +319,11 @@ pub fn sleeping_side_is_frozen(
   grid = Grid { columns: size.0, rows: size.1 }
   side: Side = if column < size.0 / 2 { :left } else { :right }
   was_asleep = flight.brain.half(side).is_asleep()
-  last_cell = seen_cell(flight, grid, column, row)
+  last_cell = seen_cell(flight, medium, grid, column, row)
   last_shown = shown_at(flight, medium, grid, column, row, none)
   expected = match medium {
     _ if was_asleep => last_shown
-    :painting => painted(
+    :painting | :poster => painted(
       Cell {
         top: dimmed(last_cell.top),
         bottom: dimmed(last_cell.bottom),
@@ -341,7 +357,7 @@ pub fn open_side_is_live(
   at = flight.sky.viewpoint + grid.offset_of(column, row)
   (symbol, color) = sketch_at(flight.sky, at, grid.cell_size())
   expected = match medium {
-    :painting => painted(paint(flight.sky, grid, column, row), none)
+    :painting | :poster => painted(paint(flight.sky, medium, grid, column, row), none)
     :sketch => (symbol, Style { color, bold: true })
   }
 

@@ -8,7 +8,7 @@ fn cells_on(flight: Flight, side: Side) -> List<Cell> {
   first = if side is :left { 0 } else { 20 }
   var cells = List<Cell>()
   for row in 0..10 {
-    for column in first..first + 20 { cells.push(seen_cell(flight, grid, column, row)) }
+    for column in first..first + 20 { cells.push(seen_cell(flight, :painting, grid, column, row)) }
   }
 
   cells
@@ -49,7 +49,7 @@ test "every kind of mark is dimmed with its cell" {
   var symbols = Set<Char>()
   for row in 0..20 {
     for column in 0..80 {
-      cell = paint(sky, Grid { columns: 80, rows: 20 }, column, row)
+      cell = paint(sky, :painting, Grid { columns: 80, rows: 20 }, column, row)
       mark = cell.mark else continue
       dim_mark = cell.tinted(dimmed).mark else panic("sleep keeps the mark")
       expect dim_mark.symbol == mark.symbol
@@ -69,13 +69,13 @@ test "weather is painted where it is" {
     storms: [Storm { center: point(100.0, 1000.0), radius: 60.0, east_speed: -2.0 }],
   }
 
-  expect paint(sky, grid, 9, 0).mark?.symbol == '^'
-  expect brightness(paint(sky, grid, 9, 0).bottom) > 0.8
+  expect paint(sky, :painting, grid, 9, 0).mark?.symbol == '^'
+  expect brightness(paint(sky, :painting, grid, 9, 0).bottom) > 0.8
 
   var rainy_columns = List<Int>()
   for row in 0..10 {
     for column in 0..40 {
-      if paint(sky, grid, column, row).mark?.symbol == '«' { rainy_columns.push(column) }
+      if paint(sky, :painting, grid, column, row).mark?.symbol == '«' { rainy_columns.push(column) }
     }
   }
 
@@ -100,10 +100,10 @@ test "a storm can be seen wherever it blows, and not far outside that" {
       expect (color is :magenta and symbol is '#' | '»' | '*') == (distance < 60.0)
 
       // The sea has far more green than red, and a storm doesn't.
-      paint = color_at(sky, at)
+      paint = color_at(sky, :painting, at)
       if distance < 55.0 { expect paint.r > paint.g }
       if distance > 67.0 {
-        expect paint == color_at(clear_noon, at) and paint.r < paint.g
+        expect paint == color_at(clear_noon, :painting, at) and paint.r < paint.g
       }
     }
   }
@@ -113,7 +113,8 @@ test "the whitest clouds lift best" {
   (weak, strong) = (cloud_of_age(each(0.1, 0.9)), cloud_of_age(0.5))
   at = mid_ocean + point(4.0, 0.0)
   expect weak.updraft(at) < 0.5 * strong.updraft(at)
-  expect brightness(color_at(weak, at)) < 0.5 * brightness(color_at(strong, at))
+  expect brightness(color_at(weak, :painting, at))
+    < 0.5 * brightness(color_at(strong, :painting, at))
   expect sketch_at(weak, at, cell_size).0 == '.' and sketch_at(strong, at, cell_size).0 == 'o'
 }
 
@@ -125,8 +126,9 @@ test "a cloud is marked only while it has lift and a third of its life left" {
 test "both shores are drawn as land" {
   at = point(0.0, each(-40.0, 2440.0))
   expect sketch_at(clear_noon, at, cell_size).0 == '▒'
-  paint = color_at(clear_noon, at)
-  expect paint.g > paint.b and color_at(clear_noon, mid_ocean).g < color_at(clear_noon, mid_ocean).b
+  paint = color_at(clear_noon, :painting, at)
+  expect paint.g > paint.b
+    and color_at(clear_noon, :painting, mid_ocean).g < color_at(clear_noon, :painting, mid_ocean).b
 }
 
 test "every size of screen shows the same stretch of ocean, give or take a cell" (
@@ -157,7 +159,7 @@ test "the arrows of the storms on a sleeping side can be read all across oceans 
     for row in 0..grid.rows {
       for column in 0..grid.columns {
         if not flight.brain.half(grid.side_of(column)).is_asleep() { continue }
-        (symbol, style) = shown_at(flight, :painting, grid, column, row, none)
+        (symbol, style) = shown_at(flight, medium_for(palette), grid, column, row, none)
         if symbol is not '«' | '»' { continue }
         arrows += 1
         expect contrast(style.color, style.background, palette) >= 3.0
@@ -168,8 +170,8 @@ test "the arrows of the storms on a sleeping side can be read all across oceans 
   expect arrows > 100
 }
 
-fn shown_asleep(sky: Sky, screen: Grid, column: Int, row: Int) -> (Char, Style) {
-  painted(paint(sky, screen, column, row).tinted(dimmed), none)
+fn shown_asleep(sky: Sky, medium: Medium, screen: Grid, column: Int, row: Int) -> (Char, Style) {
+  painted(paint(sky, medium, screen, column, row).tinted(dimmed), none)
 }
 
 // Returns the ticks of a day's 24 hours, one in each run of a test.
@@ -183,17 +185,17 @@ test "a sleeping storm's arrows have 3 to 1 at every hour, whatever lies under t
   })
 
   tick = each_hour()
+  palette = each(ColorSupport.true_color, :ansi256)
+  screen = Grid { columns: 80, rows: 20 }
   for radius in [45.0, 52.0, 58.0, 64.0] {
     sky = Sky { tick, viewpoint: center, clouds, storms: [Storm { center, radius }] }
     var arrows = 0
     for row in 6..20 {
       for column in 26..54 {
-        (symbol, style) = shown_asleep(sky, Grid { columns: 80, rows: 20 }, column, row)
+        (symbol, style) = shown_asleep(sky, medium_for(palette), screen, column, row)
         if symbol != '«' { continue }
         arrows += 1
-        for palette in [ColorSupport.true_color, :ansi256] {
-          expect contrast(style.color, style.background, palette) >= 3.0
-        }
+        expect contrast(style.color, style.background, palette) >= 3.0
       }
     }
 
@@ -204,8 +206,8 @@ test "a sleeping storm's arrows have 3 to 1 at every hour, whatever lies under t
 // Half of a cell. It has no color of its own if the cell has a mark.
 data Pixel { is_stormy: Bool, color: Color? }
 
-fn pixel_asleep(sky: Sky, screen: Grid, x: Int, y: Int) -> Pixel {
-  (symbol, style) = shown_asleep(sky, screen, x, y / 2)
+fn pixel_asleep(sky: Sky, medium: Medium, screen: Grid, x: Int, y: Int) -> Pixel {
+  (symbol, style) = shown_asleep(sky, medium, screen, x, y / 2)
   (north, color) = if y % 2 == 0 { (0.25, style.color) } else { (-0.25, style.background) }
   at = sky.viewpoint + screen.offset_of(x, y / 2) + point(0.0, north * screen.cell_size().y)
   Pixel { is_stormy: sky.is_stormy(at), color: if symbol == '▀' { color } else { none } }
@@ -214,10 +216,12 @@ fn pixel_asleep(sky: Sky, screen: Grid, x: Int, y: Int) -> Pixel {
 test "all around a sleeping storm, its edge has 2 to 1 against the sea at every hour" {
   set_time_limit(120s)
   screen = each(Grid { columns: 80, rows: 20 }, Grid { columns: 28, rows: 8 })
+  palette = each(ColorSupport.true_color, :ansi256)
+  medium = medium_for(palette)
   calm = Sky { ..clear_noon, tick: each_hour() }
   sky = Sky { ..calm, storms: [Storm { center: point(7.0, 1031.0), radius: 55.0 }] }
   pixels = List.filled_by(2 * screen.rows, y => {
-    List.filled_by(screen.columns, x => pixel_asleep(sky, screen, x, y))
+    List.filled_by(screen.columns, x => pixel_asleep(sky, medium, screen, x, y))
   })
 
   var edges = 0
@@ -226,11 +230,9 @@ test "all around a sleeping storm, its edge has 2 to 1 against the sea at every 
       for neighbor in [pixels[y][x - 1], pixels[y - 1][x]] {
         if neighbor.is_stormy == pixels[y][x].is_stormy { continue }
         (some(one), some(other)) = (pixels[y][x].color, neighbor.color) else continue
-        sea = shown_asleep(calm, screen, x, y / 2).1.background
+        sea = shown_asleep(calm, medium, screen, x, y / 2).1.background
         edges += 1
-        for palette in [ColorSupport.true_color, :ansi256] {
-          expect max(contrast(one, sea, palette), contrast(other, sea, palette)) >= 2.0
-        }
+        expect max(contrast(one, sea, palette), contrast(other, sea, palette)) >= 2.0
       }
     }
   }
@@ -245,7 +247,7 @@ fn colors_in(shown: (Char, Style)) -> List<(Int, Int, Int)> {
   [as_shown(top, :ansi256), as_shown(style.background, :ansi256)]
 }
 
-fn is_dark_green(color: (Int, Int, Int)) -> Bool {
+fn is_greenish(color: (Int, Int, Int)) -> Bool {
   (red, green, blue) = color
   red < green and blue <= green and red < 128
 }
@@ -260,7 +262,7 @@ test "in 256 colors, nothing in the middle of the ocean is green at 18:00" {
   expect calendar.hour_at(flight.sky.tick) == 18.0
   for row in 0..grid.rows {
     for column in 0..grid.columns {
-      expect not colors_in(shown_at(flight, :painting, grid, column, row, none)).any(is_dark_green)
+      expect not colors_in(shown_at(flight, :poster, grid, column, row, none)).any(is_greenish)
     }
   }
 }
@@ -272,13 +274,13 @@ test "in 256 colors all open water is one blue, and no cloud is green, at any ti
   var awake = Set<(Int, Int, Int)>(), asleep = Set<(Int, Int, Int)>()
   for row in 0..grid.rows {
     for column in 0..grid.columns {
-      shown = colors_in(painted(paint(sky, grid, column, row), none))
-      expect not shown.any(is_dark_green)
+      shown = colors_in(painted(paint(sky, :poster, grid, column, row), none))
+      expect not shown.any(is_greenish)
 
       at = sky.viewpoint + grid.offset_of(column, row)
       if sky.clouds.all(cloud => (at - cloud.center).length() > 1.25 * cloud.radius() + 5.0) {
         awake.extend(shown)
-        asleep.extend(colors_in(shown_asleep(sky, grid, column, row)))
+        asleep.extend(colors_in(shown_asleep(sky, :poster, grid, column, row)))
       }
     }
   }

@@ -58,7 +58,7 @@ fn is_dimmed_copy(now: [(Char, Style)], last_seen: [(Char, Style)], medium: Medi
   for at, (symbol, style) in now {
     (seen_symbol, seen_style) = last_seen[at]
     is_dimmed = match medium {
-      :painting => is_dimmer(style.color, seen_style.color)
+      :painting | :poster => is_dimmer(style.color, seen_style.color)
         and is_dimmer(style.background, seen_style.background)
       :sketch => symbol == ' ' or (style.dim and not seen_style.dim)
     }
