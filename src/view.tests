@@ -1,6 +1,8 @@
 // A Session runs the view with no terminal.
-import extra/tui { Color, Frame }
+import colors { ColorSupport }
+import extra/tui { Color, Frame, Run }
 import ./brain { Side }
+import ./legibility { as_shown, contrast }
 import ./ocean { point }
 import ./pilot { Pilot }
 
@@ -482,4 +484,26 @@ test "a screen of any size can be drawn" (columns: u8, rows: u8) {
   player.wait(2)
   player.press("q")
   player.press("q")
+}
+
+// Returns all that's drawn on the map of an 80 by 24 screen, apart from land and open sea.
+fn marks_on_map(frame: Frame) -> List<Run> {
+  frame.runs()[2..16]
+    .flat_map(row => row.filter(run => { not run.text.is_blank() and not run.text.contains("▒") }))
+}
+
+// A mark needs WCAG's 4.5 to 1. Even with that, the owner can't read one on the blue of 16 colors.
+fn is_easy_to_read(style: Style, palette: ColorSupport) -> Bool {
+  contrast(style.color, style.background, palette) >= 4.5
+    and as_shown(style.background, palette) != as_shown(:blue, :ansi16)
+}
+
+test "the map's scale and left naps are easy to read in 16 colors" {
+  var player = Player.new(medium: :sketch)
+  player.press("a")
+  player.wait(1)
+  player.press("qq")
+  words = each("500 km", "L")
+  marks = marks_on_map(player.look()).filter(run => run.text.contains(words))
+  expect not marks.is_empty() and marks.all(run => is_easy_to_read(run.style, :ansi16))
 }
