@@ -507,3 +507,26 @@ test "the map's scale and left naps are easy to read in 16 colors" {
   marks = marks_on_map(player.look()).filter(run => run.text.contains(words))
   expect not marks.is_empty() and marks.all(run => is_easy_to_read(run.style, :ansi16))
 }
+
+// Has each kind of sleep for a stretch, and then flies on through storms and forced naps.
+fn Player.fly_eventfully(edit self) {
+  edit flight = @game.flight
+  for side in [Side.left, :right, :left, :right] {
+    for _ in 0..25 { flight.tick() }
+    flight.obey(:toggle_eye(side))
+  }
+
+  while flight.outcome is none {
+    Pilot { naps: false, dodges: false }.act(edit flight)
+    flight.tick()
+  }
+}
+
+test "everything on the map is easy to read, in each palette" {
+  palette = each(ColorSupport.true_color, :ansi256, :ansi16)
+  var player = Player.new(medium: picture.medium_for(palette))
+  player.fly_eventfully()
+  marks = marks_on_map(player.look())
+  for words in ["km", "o", "L", "R", "!", "*"] { expect marks.any(run => run.text.contains(words)) }
+  for run in marks { expect is_easy_to_read(run.style, palette) }
+}
