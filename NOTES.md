@@ -54,6 +54,7 @@
   together.
 - Reaching the far shore anywhere wins. Returning to the home shore ends the flight too.
 - The map marks a nap in a free cell beside where it began. One half's naps may share a mark.
+- In 16 colors the map's sea is black, so that its scale and marks are easy to read.
 - To leave room for the map, the last screen drops its timeline under 13 rows, its legend under 9,
   and its counts of naps under 8.
 - Q quits from the map only after its first second, so one that was meant to pause can't close it.

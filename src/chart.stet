@@ -7,8 +7,8 @@ import ./dots
 import ./flight { Flight, Outcome }
 import ./logbook { Entry }
 import ./ocean { Point, point }
+import ./picture { Medium }
 
-const sea: Color = :numbered(17)
 const land = Style { color: :numbered(71), background: :numbered(22) }
 const awake_color: Color = :numbered(255)
 const both_color: Color = :numbered(213)
@@ -17,6 +17,15 @@ pub const forced_color: Color = :numbered(203)
 // How much land is shown at each end, and the least sea that's shown from west to east.
 const land_margin = 70.0
 const min_breadth = 400.0
+
+// Little can be read on the blue of 16 colors, so a sketch has a black sea.
+fn sea_color(medium: Medium) -> Color {
+  if medium is :sketch { :black } else { :numbered(17) }
+}
+
+fn scale_color(medium: Medium) -> Color {
+  if medium is :sketch { :white } else { :numbered(67) }
+}
 
 pub table nap_color(side: Side) -> Color {
   :left  => :numbered(45)
@@ -74,25 +83,25 @@ fn Projection.middle_of(self, column: Int, row: Int) -> Point {
   @southwest + point(east, north).times(@extent)
 }
 
-pub fn draw(edit frame: Frame, flight: Flight, outcome: Outcome) {
+pub fn draw(edit frame: Frame, flight: Flight, outcome: Outcome, medium: Medium) {
   projection = Projection.new(flight.log, frame)
-  draw_ocean(edit frame, projection)
-  draw_track(edit frame, projection, flight.log)
-  draw_naps(edit frame, projection, flight.log)
-  mark(edit frame, projection.cell_of(Bird {}.position), "o", awake_color)
+  draw_ocean(edit frame, medium, projection)
+  draw_track(edit frame, medium, projection, flight.log)
+  draw_naps(edit frame, medium, projection, flight.log)
+  mark(edit frame, medium, projection.cell_of(Bird {}.position), "o", awake_color)
   end = if outcome is :ditched { "X" } else { "@" }
-  mark(edit frame, projection.cell_of(flight.bird.position), end, awake_color)
+  mark(edit frame, medium, projection.cell_of(flight.bird.position), end, awake_color)
 }
 
-fn mark(edit frame: Frame, cell: (Int, Int), symbol: Str, color: Color) {
-  frame.put(cell.0, cell.1, symbol, Style { color, background: sea, bold: true })
+fn mark(edit frame: Frame, medium: Medium, cell: (Int, Int), symbol: Str, color: Color) {
+  frame.put(cell.0, cell.1, symbol, Style { color, background: sea_color(medium), bold: true })
 }
 
-fn draw_ocean(edit frame: Frame, projection: Projection) {
+fn draw_ocean(edit frame: Frame, medium: Medium, projection: Projection) {
   for row in 0..frame.rows {
     for column in 0..frame.columns {
       if ocean.land_under(projection.middle_of(column, row)) is none {
-        frame.put(column, row, " ", Style { background: sea })
+        frame.put(column, row, " ", Style { background: sea_color(medium) })
       } else {
         frame.put(column, row, "▒", land)
       }
@@ -101,23 +110,23 @@ fn draw_ocean(edit frame: Frame, projection: Projection) {
 
   for kilometers in 500..=2000 by 500 {
     (column, _) = projection.cell_of(point(0.0, Bird {}.position.y + F64(kilometers)))
-    style = Style { color: :numbered(67), background: sea }
+    style = Style { color: scale_color(medium), background: sea_color(medium) }
     frame.put(column, frame.rows - 1, "╷{kilometers.with_commas()} km", style)
   }
 }
 
-fn draw_track(edit frame: Frame, projection: Projection, entries: [Entry]) {
+fn draw_track(edit frame: Frame, medium: Medium, projection: Projection, entries: [Entry]) {
   track = Set.of(entries.map(entry => projection.dot_of(entry.position)))
   for entry in entries {
     cell = projection.cell_of(entry.position)
     if dots.cell(cell.0, cell.1, (x, y) => track.has((x, y))) is some(symbol) {
-      mark(edit frame, cell, "{symbol}", track_color(entry))
+      mark(edit frame, medium, cell, "{symbol}", track_color(entry))
     }
   }
 
   for entry in entries {
     if entry.is_stormy {
-      mark(edit frame, projection.cell_of(entry.position), "*", awake_color)
+      mark(edit frame, medium, projection.cell_of(entry.position), "*", awake_color)
     }
   }
 }
@@ -133,7 +142,7 @@ fn track_color(entry: Entry) -> Color {
 
 // Marks each nap beside where it began, clear of the track and of the other half's marks. Forced
 // ones go on top, where several share a cell.
-fn draw_naps(edit frame: Frame, projection: Projection, entries: [Entry]) {
+fn draw_naps(edit frame: Frame, medium: Medium, projection: Projection, entries: [Entry]) {
   var track = Set.of(entries.map(entry => projection.cell_of(entry.position)))
   track.add(projection.cell_of(Bird {}.position))
 
@@ -147,9 +156,9 @@ fn draw_naps(edit frame: Frame, projection: Projection, entries: [Entry]) {
 
     marked[beside] = nap.side
     if nap.is_forced {
-      mark(edit frame, beside, "!", forced_color)
+      mark(edit frame, medium, beside, "!", forced_color)
     } else {
-      mark(edit frame, beside, nap_letter(nap.side), nap_color(nap.side))
+      mark(edit frame, medium, beside, nap_letter(nap.side), nap_color(nap.side))
     }
   }
 }

@@ -3,7 +3,7 @@ import ./pilot { Pilot }
 
 fn chart_of(flight: Flight) -> List<List<Char>> {
   var frame = Frame.new((80, 13))
-  draw(edit frame, flight, flight.outcome else Outcome.given_up)
+  draw(edit frame, flight, flight.outcome else Outcome.given_up, :painting)
   frame.text().lines().map(line => line.char_list())
 }
 
@@ -67,7 +67,7 @@ fn steps_between(from: (Int, Int), to: (Int, Int)) -> Int {
 // else no further off than the nearest open sea.
 fn expect_whole_story(flight: Flight, rows: Int) {
   var frame = Frame.new((80, rows))
-  draw(edit frame, flight, :given_up)
+  draw(edit frame, flight, :given_up, :painting)
   chart = frame.text().lines().map(line => line.pad_end(80).char_list())
   projection = Projection.new(flight.log, frame)
   for entry in flight.log {
@@ -133,7 +133,7 @@ test "the track has no gaps, and its color tells which halves slept" {
     + stretch(1000, 1500, :awake, :forced)
     + stretch(1500, 2000, :forced, :napping)
   var frame = Frame.new((80, 13))
-  draw_track(edit frame, Projection.new(log, frame), log)
+  draw_track(edit frame, :painting, Projection.new(log, frame), log)
   runs = frame.runs()[6].filter(run => not run.text.is_blank())
   expect runs.map(run => run.style.color)
     == [awake_color, nap_color(:left), nap_color(:right), both_color]
@@ -146,7 +146,7 @@ test "a forced nap is marked over a chosen one in the same place" {
     + stretch(511, 512, :forced, :awake)
     + stretch(512, 513, :napping, :awake)
   var frame = Frame.new((80, 13))
-  draw_naps(edit frame, Projection.new(log, frame), log)
+  draw_naps(edit frame, :painting, Projection.new(log, frame), log)
   expect frame.text().trim() == "!"
 }
 

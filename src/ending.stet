@@ -8,6 +8,7 @@ import ./chart
 import ./flight { Flight, Outcome }
 import ./logbook { Entry }
 import ./ocean
+import ./picture { Medium }
 
 const label_width = 8
 const height_bars = ['▁', '▂', '▃', '▄', '▅', '▆', '▇', '█']
@@ -19,14 +20,14 @@ table headline(outcome: Outcome) -> Str {
   :given_up    => "You gave up the crossing."
 }
 
-pub fn show(flight: Flight, outcome: Outcome) {
+pub fn show(flight: Flight, outcome: Outcome, medium: Medium) {
   color = if outcome is :crossed { tui.Color.green } else { :yellow }
   ui.label(" {headline(outcome)}", style: Style { color, bold: true })
   ui.label(" {distance_summary(flight)}")
 
   // On a short screen, the rest gives way so that the map keeps three rows.
   ui.with_size((_, rows) => {
-    ui.canvas((edit frame) => chart.draw(edit frame, flight, outcome))
+    ui.canvas((edit frame) => chart.draw(edit frame, flight, outcome, medium))
     if rows >= 6 { ui.styled_text(chart.legend, wraps: false) }
     if rows >= 10 {
       ui.canvas(height: :fixed(4), (edit frame) => draw_timeline(edit frame, flight.log))

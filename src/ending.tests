@@ -5,7 +5,7 @@ import ./pilot { Pilot }
 fn screen_of(flight: Flight) -> List<Text> {
   var session = ui.Session.new((80, 24))
   frame = session.render((edit provider) => with ui.View = edit provider {
-    show(flight, flight.outcome else panic("the flight has ended"))
+    show(flight, flight.outcome else panic("the flight has ended"), :painting)
   })
 
   frame.text().lines().map(line => line.trim())

@@ -60,7 +60,7 @@ fn Game.tick(edit self, now: Duration) {
 // This runs again after every key or timer, so the game changes only inside a handler.
 pub fn show(edit game: Game, medium: Medium) {
   match game.flight.outcome {
-    some(outcome) => show_ending(edit game, outcome)
+    some(outcome) => show_ending(edit game, outcome, medium)
     none => show_flight(edit game, medium)
   }
 }
@@ -105,8 +105,8 @@ fn show_pause(edit game: Game) {
 }
 
 // A key that was meant for the flight mustn't close the map. Q is used in both, so here it waits.
-fn show_ending(edit game: Game, outcome: Outcome) {
-  ending.show(game.flight, outcome)
+fn show_ending(edit game: Game, outcome: Outcome, medium: Medium) {
+  ending.show(game.flight, outcome, medium)
   if ui.after("map", time_to_notice_map) { game.has_seen_map = true }
   quit_key = if game.has_seen_map { "   Q quit" } else { "" }
   ui.label("{ending_keys}{quit_key}", style: Style { dim: true })
