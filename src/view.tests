@@ -530,3 +530,17 @@ test "everything on the map is easy to read, in each palette" {
   for words in ["km", "o", "L", "R", "!", "*"] { expect marks.any(run => run.text.contains(words)) }
   for run in marks { expect is_easy_to_read(run.style, palette) }
 }
+
+// Returns the symbols that the legend of an 80 by 24 screen gives for a meaning.
+fn legend_for(frame: Frame, meaning: Str) -> Set<Char> {
+  entries = frame.text().lines()[16].split_text("   ").map(entry => entry.trim().cut(' '))
+  (symbols, _) = entries.first_where(((_, words)) => words == meaning) else panic("no {meaning}")
+  Set.of(symbols.char_list())
+}
+
+test "without color, the legend tells awake from both" {
+  var player = Player.new(medium: :sketch)
+  player.wait(1)
+  player.press("qq")
+  expect legend_for(player.look(), "awake") != legend_for(player.look(), "both")
+}
