@@ -544,3 +544,24 @@ test "without color, the legend tells awake from both" {
   player.press("qq")
   expect legend_for(player.look(), "awake") != legend_for(player.look(), "both")
 }
+
+test "without color, each stretch of the track matches its own entry of the legend, and no other" {
+  (keys, meaning) = each(("", "awake"), ("a", "left nap"), ("d", "right nap"), ("s", "both"))
+  var player = Player.new(medium: picture.medium_for(:no_color))
+  player.press(right_arrow.repeat(each(0, 2, 4)) + keys)
+  player.wait(1)
+  for _ in 0..140 { player.game.flight.tick() }
+  player.press("qq")
+
+  // Any pattern of dots counts as the legend's dots.
+  screen = player.look()
+  marks = marks_on_map(screen).filter(run => not run.text.contains("km"))
+  track = marks
+    .flat_map(run => run.text.char_list())
+    .filter(symbol => symbol is not 'o' | '@' | 'L' | 'R')
+    .map(symbol => if symbol is '⠁'..='⣿' { '⠒' } else { symbol })
+  expect track.size >= 4
+  for entry in ["awake", "left nap", "right nap", "both", "forced", "storm"] {
+    expect track.all(symbol => legend_for(screen, entry).has(symbol) == (entry == meaning))
+  }
+}
