@@ -37,15 +37,18 @@ table nap_letter(side: Side) -> Str {
   :right => "R"
 }
 
-pub const legend: List<Run> = [
-  Run { text: " north →   " },
-  Run { text: "⠒⠒ awake   " },
-  Run { text: "L left nap   ", style: Style { color: nap_color(:left) } },
-  Run { text: "R right nap   ", style: Style { color: nap_color(:right) } },
-  Run { text: "⠒⠒ both   ", style: Style { color: both_color } },
-  Run { text: "! forced   ", style: Style { color: forced_color } },
-  Run { text: "* storm" },
-]
+pub fn legend(medium: Medium) -> List<Run> {
+  (left, right, both) = if medium is :sketch { ("Ll", "Rr", "zz") } else { ("L", "R", "⠒⠒") }
+  [
+    Run { text: " north →   " },
+    Run { text: "⠒⠒ awake   " },
+    Run { text: "{left} left nap   ", style: Style { color: nap_color(:left) } },
+    Run { text: "{right} right nap   ", style: Style { color: nap_color(:right) } },
+    Run { text: "{both} both   ", style: Style { color: both_color } },
+    Run { text: "! forced   ", style: Style { color: forced_color } },
+    Run { text: "* storm" },
+  ]
+}
 
 // The part of the ocean that the map shows, and the map's size in dots.
 data Projection { southwest: Point, extent: Point, across: Int, down: Int }
@@ -119,8 +122,10 @@ fn draw_track(edit frame: Frame, medium: Medium, projection: Projection, entries
   track = Set.of(entries.map(entry => projection.dot_of(entry.position)))
   for entry in entries {
     cell = projection.cell_of(entry.position)
-    if dots.cell(cell.0, cell.1, (x, y) => track.has((x, y))) is some(symbol) {
-      mark(edit frame, medium, cell, "{symbol}", track_color(entry))
+    if dots.cell(cell.0, cell.1, (x, y) => track.has((x, y))) is some(pattern) {
+      (color, letter) = track_look(entry)
+      symbol = if medium is :sketch { letter else pattern } else { pattern }
+      mark(edit frame, medium, cell, "{symbol}", color)
     }
   }
 
@@ -131,12 +136,13 @@ fn draw_track(edit frame: Frame, medium: Medium, projection: Projection, entries
   }
 }
 
-fn track_color(entry: Entry) -> Color {
+// A sketch may have no color, so it draws the stretches of sleep in letters.
+fn track_look(entry: Entry) -> (Color, Char?) {
   match (entry.left, entry.right) {
-    (:awake, :awake) => awake_color
-    (_, :awake) => nap_color(:left)
-    (:awake, _) => nap_color(:right)
-    else => both_color
+    (:awake, :awake) => (awake_color, none)
+    (_, :awake) => (nap_color(:left), 'l')
+    (:awake, _) => (nap_color(:right), 'r')
+    else => (both_color, 'z')
   }
 }
 

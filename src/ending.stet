@@ -28,7 +28,7 @@ pub fn show(flight: Flight, outcome: Outcome, medium: Medium) {
   // On a short screen, the rest gives way so that the map keeps three rows.
   ui.with_size((_, rows) => {
     ui.canvas((edit frame) => chart.draw(edit frame, flight, outcome, medium))
-    if rows >= 6 { ui.styled_text(chart.legend, wraps: false) }
+    if rows >= 6 { ui.styled_text(chart.legend(medium), wraps: false) }
     if rows >= 10 {
       ui.canvas(height: :fixed(4), (edit frame) => draw_timeline(edit frame, flight.log))
     }
