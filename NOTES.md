@@ -55,8 +55,8 @@
 - Reaching the far shore anywhere wins. Returning to the home shore ends the flight too.
 - The map marks a nap in a free cell beside where it began. One half's naps may share a mark.
 - In 16 colors the map's sea is black, so that its scale and marks are easy to read.
-- In 16 colors or none, the map's track is dotted only where the bird was awake. It's drawn in l, r
-  or z where the left half, the right or both slept, as the legend says.
+- In 16 colors or none, the map's track is dotted only where the bird was awake. It's drawn in ┴, ┬
+  or ┼ where the left half, the right or both slept. A cell goes by the bird's last tick there.
 - To leave room for the map, the last screen drops its timeline under 13 rows, its legend under 9,
   and its counts of naps under 8.
 - Q quits from the map only after its first second, so one that was meant to pause can't close it.

@@ -38,7 +38,7 @@ table nap_letter(side: Side) -> Str {
 }
 
 pub fn legend(medium: Medium) -> List<Run> {
-  (left, right, both) = if medium is :sketch { ("Ll", "Rr", "zz") } else { ("L", "R", "⠒⠒") }
+  (left, right, both) = if medium is :sketch { ("L┴", "R┬", "┼┼") } else { ("L", "R", "⠒⠒") }
   [
     Run { text: " north →   " },
     Run { text: "⠒⠒ awake   " },
@@ -123,8 +123,8 @@ fn draw_track(edit frame: Frame, medium: Medium, projection: Projection, entries
   for entry in entries {
     cell = projection.cell_of(entry.position)
     if dots.cell(cell.0, cell.1, (x, y) => track.has((x, y))) is some(pattern) {
-      (color, letter) = track_look(entry)
-      symbol = if medium is :sketch { letter else pattern } else { pattern }
+      (color, line) = track_look(entry)
+      symbol = if medium is :sketch { line else pattern } else { pattern }
       mark(edit frame, medium, cell, "{symbol}", color)
     }
   }
@@ -136,13 +136,13 @@ fn draw_track(edit frame: Frame, medium: Medium, projection: Projection, entries
   }
 }
 
-// A sketch may have no color, so it draws the stretches of sleep in letters.
+// A sketch may have no color, so it draws sleep as a line with a spur on each sleeping side.
 fn track_look(entry: Entry) -> (Color, Char?) {
   match (entry.left, entry.right) {
     (:awake, :awake) => (awake_color, none)
-    (_, :awake) => (nap_color(:left), 'l')
-    (:awake, _) => (nap_color(:right), 'r')
-    else => (both_color, 'z')
+    (_, :awake) => (nap_color(:left), '┴')
+    (:awake, _) => (nap_color(:right), '┬')
+    else => (both_color, '┼')
   }
 }
 
