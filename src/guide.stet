@@ -17,8 +17,15 @@ const keys: List<(Text, Text)> = [
   ("", "three, and 3 seconds of circling upward earn one back"),
 ]
 
-pub fn show(prompt: Str) {
-  ui.label(prompt, style: Style { color: :yellow, bold: true })
+pub fn show(prompt: Str, has_stalled: Bool) {
+  ui.column(() => {
+    if has_stalled {
+      ui.text("The terminal fell behind.", style: Style { color: :red, bold: true })
+    }
+
+    ui.label(prompt, style: Style { color: :yellow, bold: true })
+  })
+
   ui.text(story)
   ui.column(
     () => for (key, meaning) in keys {

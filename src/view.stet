@@ -83,17 +83,13 @@ fn show_flight(edit game: Game, medium: Medium) {
 fn show_pause(edit game: Game) {
   has_started = not game.flight.log.is_empty()
   ui.dialog("pause", "Half Asleep Aloft", width: :fixed(66), gap: 1, () => {
-    if game.pause == :stalled {
-      ui.text("The terminal fell behind.", style: Style { color: :red, bold: true })
+    prompt = if has_started {
+      "Paused. Space flies on, and Q gives up."
+    } else {
+      "Space takes off, and Q quits."
     }
 
-    guide.show(
-      if has_started {
-        "Paused. Space flies on, and Q gives up."
-      } else {
-        "Space takes off, and Q quits."
-      }
-    )
+    guide.show(prompt, has_stalled: game.pause == :stalled)
     if ui.is_pressed(:char(' ')) or ui.is_pressed(:enter) or is_typed('p') {
       game.fly_on(ui.elapsed())
     }

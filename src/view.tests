@@ -195,10 +195,11 @@ test "holding ↑ from takeoff gives three flaps, which the gauge counts down" {
   expect halves.left.energy == 380 and halves.right.energy == 680
 }
 
-test "the guide says how to earn flaps, and has room to after a stall too" {
+test "the guide says how to earn flaps, and leaves the gauges in sight after a stall too" {
   var player = Player.new()
   player.game.pause = each(Pause.all)
   expect player.look().text().contains("3 seconds of circling upward earn one back")
+  expect player.look().text().contains("1,200 m")
 }
 
 test "time moves ten ticks a second, however many keys are pressed" {
