@@ -2,7 +2,6 @@
 //
 // A picture depends on a Sky and nothing else, so one that was seen before a nap can be painted
 // again exactly, down to its lightning. Every size of screen shows the same stretch of ocean.
-import arrays
 import colors { ColorSupport }
 import shading { Rgb, gray, noise, smoothstep, srgb, vec2 }
 import extra/tui { Color, Frame, Style }
@@ -177,20 +176,19 @@ fn paint(sky: Sky, medium: Medium, grid: Grid, column: Int, row: Int) -> Cell {
   size = grid.cell_size()
   quarter = point(0.0, size.y / 4.0)
   light = daylight(sky.tick)
-  [top, bottom] = arrays.map([at + quarter, at - quarter], pixel => {
-    if is_beside_storm(sky, pixel, size) {
-      storm_outline
-    } else {
-      color_at(sky, medium, pixel) * light
-    }
-  })
-
+  top = pixel_at(sky, medium, at + quarter, size, light)
+  bottom = pixel_at(sky, medium, at - quarter, size, light)
   mark = mark_at(sky, at, size)
   if mark?.symbol is some('«' | '»') {
     return Cell { top: behind_arrow(top), bottom: behind_arrow(bottom), mark }
   }
 
   Cell { top, bottom, mark: mark.map(unlit => Mark { ..unlit, ink: unlit.ink * light }) }
+}
+
+fn pixel_at(sky: Sky, medium: Medium, at: Point, cell_size: Point, light: Rgb) -> Rgb {
+  if is_beside_storm(sky, at, cell_size) { return storm_outline }
+  color_at(sky, medium, at) * light
 }
 
 // The outline is one pixel wide on any screen, and lies just outside the storm.
