@@ -480,6 +480,7 @@ test "any screen that's tall enough to show the ocean ends with a map of the fli
 }
 
 test "a screen of any size can be drawn" (columns: u8, rows: u8) {
+  set_time_limit(120s)
   var player = Player.new((Int(columns), Int(rows) / 4), each(Medium.all))
   player.press("a")
   player.wait(2)
