@@ -9,10 +9,6 @@ const recovered_energy = 400
 // How many waking ticks a warning lasts.
 pub const warning_ticks = 40
 
-// The energy that a sleeping half earns on each tick.
-const light_rest = 5
-const deep_rest = 9
-
 pub type Energy = Int where 0 <= it <= full_energy
 pub type WarnedTicks = Int where 0 <= it <= warning_ticks
 
@@ -31,9 +27,28 @@ pub table Effort | cost: Energy {
   flapping       | 10
 }
 
+// The energy that a half earns on each tick of sleep, by itself and with the other asleep too.
+pub table Stage | alone: Energy | together: Energy {
+  dozing        | 1             | 2
+  asleep        | 5             | 9
+  deep          | 8             | 14
+}
+
+table stage_at(depth: Size) -> Stage {
+  0..=19  => :dozing
+  20..=59 => :asleep
+  else    => :deep
+}
+
 pub type State = awake | napping | forced
 
-pub data Half { energy: Energy, state: State = :awake, warned_ticks: WarnedTicks = 0 }
+// Only a tick resets `depth`, so an eye that opens and closes between two ticks keeps it.
+pub data Half {
+  energy: Energy,
+  state: State = :awake,
+  warned_ticks: WarnedTicks = 0,
+  depth: Size = 0,
+}
 
 pub fn Half.is_asleep(self) -> Bool {
   claim result == (@state is :napping | :forced)
@@ -43,13 +58,22 @@ pub fn Half.is_asleep(self) -> Bool {
 
 pub fn Half.is_warned(self) -> Bool { @warned_ticks > 0 }
 
-fn Half.after_sleeping(self, rest: Energy) -> Half {
+pub fn Half.stage(self) -> Stage { stage_at(@depth) }
+
+fn Half.after_tick(self, effort: Effort, is_other_asleep: Bool) -> Half {
+  if @is_asleep() { @after_sleeping(is_other_asleep) } else { @after_waking(effort) }
+}
+
+fn Half.after_sleeping(self, is_other_asleep: Bool) -> Half {
+  (rest, deepening) = if is_other_asleep { (@stage().together, 2) } else { (@stage().alone, 1) }
   energy = min(@energy + rest, full_energy)
+  state: State = if @state is :forced and energy >= recovered_energy { :awake } else { @state }
   Half {
     energy,
-    state: if @state is :forced and energy >= recovered_energy { :awake } else { @state },
+    state,
     // Sleep only holds the warning until the half is out of danger, so a blink can't reset it.
     warned_ticks: if energy > drowsy_energy { 0 } else { @warned_ticks },
+    depth: if state is :awake { 0 } else { @depth + deepening },
   }
 }
 
@@ -85,8 +109,7 @@ pub fn Brain.is_fully_awake(self) -> Bool { not @left.is_asleep() and not @right
 // Closes or opens one eye, unless a forced nap is holding it shut.
 pub fn Brain.set_eye(edit self, side: Side, is_closed: Bool) {
   claim @half(side.other()) == (old self).half(side.other())
-  claim @half(side).energy == (old self).half(side).energy
-  claim @half(side).warned_ticks == (old self).half(side).warned_ticks
+  claim @half(side) == Half { ..(old self).half(side), state: @half(side).state }
   claim @half(side).state == match (old self).half(side).state {
     :forced => State.forced
     else => if is_closed { State.napping } else { State.awake }
@@ -101,15 +124,10 @@ pub fn Brain.set_eye(edit self, side: Side, is_closed: Bool) {
 pub fn Brain.tick(edit self, effort: Effort) {
   claim keeps_sleep_rules(old self, self, effort)
 
-  rest = if @is_fully_asleep() { deep_rest } else { light_rest }
   is_left_due = @left.has_ignored_warning()
   is_right_due = @right.has_ignored_warning()
-  @left = if @left.is_asleep() { @left.after_sleeping(rest) } else { @left.after_waking(effort) }
-  @right = if @right.is_asleep() {
-    @right.after_sleeping(rest)
-  } else {
-    @right.after_waking(effort)
-  }
+  (@left, @right) =
+    (@left.after_tick(effort, @right.is_asleep()), @right.after_tick(effort, @left.is_asleep()))
 
   if is_left_due and @left.energy <= @right.energy {
     @left = Half { energy: @left.energy, state: :forced }
@@ -135,6 +153,7 @@ spec fn keeps_half_rules(
 ) -> Bool {
   rests_only_asleep(before, after)
     and after.energy == next_energy(before, other_before, effort)
+    and after.depth == next_depth(before, other_before, after)
     and is_fair_nap(before, after, other_after)
     and counts_warning(before, after)
     and wakes_on_time(before, after)
@@ -144,8 +163,25 @@ spec fn next_energy(half: Half, other: Half, effort: Effort) -> Int {
   if half.state is :awake {
     max(half.energy - if effort is :flapping { 10 } else { 2 }, 0)
   } else {
-    min(half.energy + if other.state is :awake { 5 } else { 9 }, 1000)
+    min(half.energy + rest_earned(half.depth, other.state is :awake), 1000)
   }
+}
+
+spec fn rest_earned(depth: Int, is_alone: Bool) -> Int {
+  if depth < 20 {
+    return if is_alone { 1 } else { 2 }
+  }
+
+  if depth < 60 {
+    return if is_alone { 5 } else { 9 }
+  }
+
+  if is_alone { 8 } else { 14 }
+}
+
+spec fn next_depth(before: Half, other_before: Half, after: Half) -> Int {
+  if before.state is :awake or after.state is :awake { return 0 }
+  before.depth + if other_before.state is :awake { 1 } else { 2 }
 }
 
 // Over one tick, a sleeping half gains energy until it's full, and a waking one loses it until it's
@@ -207,7 +243,7 @@ spec fn wakes_on_time(before: Half, after: Half) -> Bool {
   }
 }
 
-// A half that has room for it earns more with both eyes closed than it does sleeping alone.
+// At any depth, a half that has room for it earns more with both eyes closed than it does alone.
 pub fn both_eyes_rest_fastest(brain: Brain, side: Side, effort: Effort) -> Bool {
   require brain.half(side.other()).state is not :forced
   claim result

@@ -10,11 +10,11 @@ test "one half rests while the other tires, and both together rest faster" {
   var brain = brain_with(500, 500)
   brain.set_eye(:left, true)
   brain.soar(10)
-  expect (brain.left.energy, brain.right.energy) == (550, 480)
+  expect (brain.left.energy, brain.right.energy) == (510, 480)
 
   brain.set_eye(:right, true)
   brain.soar(10)
-  expect (brain.left.energy, brain.right.energy) == (640, 570)
+  expect (brain.left.energy, brain.right.energy) == (565, 500)
 }
 
 test "an ignored warning ends in a nap that can't be cut short, and then the eye opens" {
@@ -30,18 +30,18 @@ test "an ignored warning ends in a nap that can't be cut short, and then the eye
   expect brain.half(side) == Half { energy: 40, state: :forced }
   expect brain.half(side.other()).state is :awake
 
-  brain.soar(71)
+  brain.soar(77)
   expect brain.half(side).state is :forced
   brain.soar(1)
-  expect brain.half(side) == Half { energy: 400 }
+  expect brain.half(side) == Half { energy: 404 }
 }
 
 test "a nap in good time calls the warning off" {
   var brain = brain_with(122, 900)
   brain.soar(30)
   brain.set_eye(:left, true)
-  brain.soar(20)
-  expect brain.left == Half { energy: 162, state: :napping }
+  brain.soar(36)
+  expect brain.left == Half { energy: 162, state: :napping, depth: 36 }
 }
 
 test "blinking doesn't put a forced nap off" {
@@ -67,7 +67,7 @@ test "in a tie the left goes first, and the right follows" {
 
 test "a half isn't taken while the sleeping one is more tired" {
   var brain = Brain {
-    left: Half { energy: 0, state: :napping },
+    left: Half { energy: 0, state: :napping, depth: 20 },
     right: Half { energy: 40, warned_ticks: warning_ticks },
   }
 
@@ -84,11 +84,11 @@ test "a forced nap counts as a closed eye, so it speeds the other half's rest" {
   }
 
   brain.soar(10)
-  expect (brain.left.energy, brain.right.energy) == (130, 590)
+  expect (brain.left.energy, brain.right.energy) == (60, 520)
 }
 
 test "a warning is called off just past 120 energy" {
-  (energy, warned_ticks) = each((Energy(115), 30), (Energy(116), 0))
+  (energy, warned_ticks) = each((Energy(119), 30), (Energy(120), 0))
   var brain = Brain { left: Half { energy, state: :napping, warned_ticks: 30 } }
   brain.soar(1)
   expect brain.left.warned_ticks == warned_ticks
@@ -99,4 +99,53 @@ test "two empty halves can't shield each other from a nap" {
   var brain = Brain { left: Half { energy: 0 }, right: spent }
   brain.soar(1)
   expect brain.left.state is :awake and brain.right.state is :forced
+}
+
+test "a tick earns by the depth before it, in a chosen nap or a forced one" {
+  (depth, alone, together) = each(
+    (Size(0), 1, 2),
+    (Size(19), 1, 2),
+    (Size(20), 5, 9),
+    (Size(59), 5, 9),
+    (Size(60), 8, 14),
+    (Size(5000), 8, 14),
+  )
+  var brain = Brain { left: Half { energy: 200, state: each(State.napping, :forced), depth } }
+  is_together = each(false, true)
+  brain.set_eye(:right, is_together)
+  brain.soar(1)
+  expect brain.left.energy == 200 + if is_together { together } else { alone }
+  expect brain.left.depth == depth + if is_together { 2 } else { 1 }
+}
+
+test "a full half goes on deepening" {
+  var brain = Brain.new()
+  brain.set_eye(:right, true)
+  brain.soar(60)
+  expect brain.right.energy == 1000 and brain.right.stage() is :deep
+}
+
+test "a blink within a tick keeps a nap's depth, and a waking tick loses it" {
+  var brain = Brain.new()
+  brain.set_eye(:left, true)
+  brain.soar(15)
+  for is_closed in [false, true] { brain.set_eye(:left, is_closed) }
+  brain.soar(5)
+  expect brain.left.stage() is :asleep and brain.left.energy == 720
+
+  for is_closed in [false, true] {
+    brain.set_eye(:left, is_closed)
+    brain.soar(1)
+  }
+
+  expect brain.left.stage() is :dozing and brain.left.energy == 719
+  brain.soar(19)
+  expect brain.left.stage() is :asleep and brain.left.energy == 738
+}
+
+test "a forced nap starts with no depth, even on the tick after a chosen one" {
+  var brain = Brain { left: Half { energy: 50, state: :napping, warned_ticks: 40, depth: 25 } }
+  brain.set_eye(:left, false)
+  brain.soar(1)
+  expect brain.left.state is :forced and brain.left.depth == 0
 }

@@ -27,8 +27,8 @@ pub fn Flight.new(seed: Seed) -> Flight {
   claim result.seed == seed and result.outcome is none and result.log.is_empty()
   claim identical(result.sky, weather.sky_at(seed, 0, result.bird.position))
   claim identical(result.left_sight, result.sky) and identical(result.right_sight, result.sky)
-  claim result.brain.left == Half { energy: 700, state: :awake, warned_ticks: 0 }
-  claim result.brain.right == Half { energy: 1000, state: :awake, warned_ticks: 0 }
+  claim result.brain.left == Half { energy: 700, state: :awake, warned_ticks: 0, depth: 0 }
+  claim result.brain.right == Half { energy: 1000, state: :awake, warned_ticks: 0, depth: 0 }
   claim result.bird.flaps == 3 and result.bird.climbs == 0
 
   bird = Bird {}
@@ -52,13 +52,12 @@ pub fn Flight.obey(edit self, command: Command) {
   claim every side: Side { identical(@sight(side), (old self).sight(side)) }
   claim if old @outcome is not none { identical(self, old self) }
 
-  // No key moves time on, earns rest, or starts, hastens or ends a forced nap.
+  // No key moves time on, earns rest, deepens sleep, or starts, hastens or ends a forced nap.
   claim identical(@sky, old @sky) and identical(@log, old @log) and @outcome == old @outcome
   claim every side: Side {
     before = (old @brain).half(side)
     after = @brain.half(side)
-    after.energy == before.energy
-      and after.warned_ticks == before.warned_ticks
+    after == Half { ..before, state: after.state }
       and (after.state is :forced) == (before.state is :forced)
   }
 
@@ -215,11 +214,12 @@ fn outcome_for(bird: Bird) -> Outcome? {
 }
 
 // Of any two flights in which a half is equally tired, it earns most in the one with both eyes
-// closed, unless that fills it.
+// closed, unless that fills it or it sleeps more deeply in the other.
 pub fn both_eyes_rest_fastest(take both: Flight, take other: Flight, side: Side) -> Bool {
   require both.outcome is none and both.brain.is_fully_asleep()
   require not other.brain.is_fully_asleep()
   require both.brain.half(side).energy == other.brain.half(side).energy
+  require both.brain.half(side).depth >= other.brain.half(side).depth
   claim result
 
   both.tick()

@@ -36,7 +36,7 @@ fn state_of(flight: Flight, side: Side) -> Text {
   age = (flight.sky.tick - flight.sight(side).tick) / calendar.ticks_per_second
   match half.state {
     :awake => if half.is_warned() { "nodding off" } else { "awake" }
-    :napping => "{if half.energy == full_energy { "rested" } else { "asleep" }}, view {age}s old"
+    :napping => "{half.stage().name}, view {age}s old"
     :forced => "FORCED, view {age}s old"
   }
 }

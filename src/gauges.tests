@@ -35,7 +35,7 @@ test "two warnings at once are both shown, even on a narrow screen" {
   flight.obey(:toggle_eye(:left))
   while not flight.brain.right.is_warned() {
     expect flight.outcome is none
-    if flight.sky.tick == 42 { flight.obey(:toggle_eye(:left)) }
+    if flight.sky.tick == 54 { flight.obey(:toggle_eye(:left)) }
     Pilot { naps: false }.act(edit flight)
     flight.tick()
   }
@@ -48,8 +48,8 @@ test "two warnings at once are both shown, even on a narrow screen" {
 }
 
 test "from 28 columns up, every warning is shown to its end" {
-  // With a first nap of 42 ticks the warnings overlap, and with the others each half is first once.
-  first_nap = each(0, 42, 100)
+  // With a first nap of 54 ticks the warnings overlap, and with the others each half is first once.
+  first_nap = each(0, 54, 100)
   var flight = Flight.new(2), warnings = 0
   flight.obey(:toggle_eye(:left))
   while flight.outcome is none and flight.sky.tick < 500 {

@@ -217,7 +217,7 @@ test "the gauges show height, distance, time, and how old each view is" {
   player.press("d")
   player.wait(30)
   lines = player.look().text().lines().map(line => line.words().list().join(" "))
-  expect lines[0] == "left ███████░░░ awake right ██████████ rested, view 3s old"
+  expect lines[0] == "left ███████░░░ awake right ██████████ asleep, view 3s old"
   expect lines[21] == "height █████████░░░░░░░ 1,080 m ↓ 3 flaps 2,322 km to go day 1, 09:00"
 }
 
@@ -269,7 +269,7 @@ test "a warning counts down, and the key that it names calls it off" {
   player.press(key)
   player.wait(1)
   expect player.notice().starts_with("Keep the {side.name} eye shut")
-  player.wait(15)
+  player.wait(31)
   half = player.game.flight.brain.half(side)
   expect half.state is :napping and not half.is_warned()
   expect not player.notice().contains("Keep") and not player.notice().contains("Forced")
@@ -312,7 +312,7 @@ test "a whole crossing tells of each storm that it meets, and ends in landfall" 
 
   expect stormy_ticks > 0
   expect player.look().text().contains("Landfall!")
-  expect player.look().text().contains("2,369 km north")
+  expect player.look().text().contains("2,361 km north")
 }
 
 test "the map stays up through late keys, and then R flies the same ocean again" {

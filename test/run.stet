@@ -36,7 +36,7 @@ fn main() {
   var screen = tui.Pane.new(80, 24, 0)
   wait_for(terminal, edit screen, "Space takes off")
   terminal.add(" a".bytes)
-  wait_for(terminal, edit screen, "asleep, view 1s old")
+  wait_for(terminal, edit screen, "dozing, view 1s old")
 
   // A painting soon fills the terminal's buffer, so reading nothing stalls it.
   _ = tasks.sleep(2s)
