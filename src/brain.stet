@@ -9,8 +9,12 @@ const recovered_energy = 400
 // How many waking ticks a warning lasts.
 pub const warning_ticks = 40
 
+// How many more ticks a deep half sleeps once its eye is asked to open.
+const stirring_ticks = 10
+
 pub type Energy = Int where 0 <= it <= full_energy
 pub type WarnedTicks = Int where 0 <= it <= warning_ticks
+pub type StirringTicks = Int where 1 <= it <= stirring_ticks
 
 // Each half goes by the eye that it closes.
 pub type Side = left | right
@@ -40,7 +44,7 @@ table stage_at(depth: Size) -> Stage {
   else    => :deep
 }
 
-pub type State = awake | napping | forced
+pub type State = awake | napping | stirring(ticks_left: StirringTicks) | forced
 
 // Only a tick resets `depth`, so an eye that opens and closes between two ticks keeps it.
 pub data Half {
@@ -51,7 +55,7 @@ pub data Half {
 }
 
 pub fn Half.is_asleep(self) -> Bool {
-  claim result == (@state is :napping | :forced)
+  claim result == (@state is :napping | :stirring(_) | :forced)
 
   @state is not :awake
 }
@@ -67,7 +71,12 @@ fn Half.after_tick(self, effort: Effort, is_other_asleep: Bool) -> Half {
 fn Half.after_sleeping(self, is_other_asleep: Bool) -> Half {
   (rest, deepening) = if is_other_asleep { (@stage().together, 2) } else { (@stage().alone, 1) }
   energy = min(@energy + rest, full_energy)
-  state: State = if @state is :forced and energy >= recovered_energy { :awake } else { @state }
+  state: State = match @state {
+    :stirring(ticks_left) => if ticks_left > 1 { :stirring(ticks_left - 1) } else { :awake }
+    :forced if energy >= recovered_energy => :awake
+    else => @state
+  }
+
   Half {
     energy,
     state,
@@ -106,18 +115,25 @@ pub fn Brain.is_fully_asleep(self) -> Bool { @left.is_asleep() and @right.is_asl
 
 pub fn Brain.is_fully_awake(self) -> Bool { not @left.is_asleep() and not @right.is_asleep() }
 
-// Closes or opens one eye, unless a forced nap is holding it shut.
+// Closes or opens one eye, unless it's stirring or in a forced nap. A deep one stirs first.
 pub fn Brain.set_eye(edit self, side: Side, is_closed: Bool) {
   claim @half(side.other()) == (old self).half(side.other())
   claim @half(side) == Half { ..(old self).half(side), state: @half(side).state }
-  claim @half(side).state == match (old self).half(side).state {
-    :forced => State.forced
-    else => if is_closed { State.napping } else { State.awake }
-  }
+  claim @half(side).state == state_when_asked((old self).half(side), is_closed)
 
   edit half = if side is :left { @left } else { @right }
-  if half.state is not :forced {
-    half.state = if is_closed { :napping } else { :awake }
+  if half.state is :awake and is_closed {
+    half.state = :napping
+  } else if half.state is :napping and not is_closed {
+    half.state = if half.stage() is :deep { :stirring(stirring_ticks) } else { :awake }
+  }
+}
+
+pub spec fn state_when_asked(half: Half, is_closed: Bool) -> State {
+  match half.state {
+    :stirring(_) | :forced => half.state
+    :napping if not is_closed and half.depth >= 60 => :stirring(10)
+    :awake | :napping => if is_closed { :napping } else { :awake }
   }
 }
 
@@ -197,7 +213,8 @@ spec fn rests_only_asleep(before: Half, after: Half) -> Bool {
 // Over one tick, an open eye closes only for a forced nap. That takes a half that's at least as
 // tired as the other, once it has been warned for 40 ticks, which are counted one at a time.
 spec fn is_fair_nap(before: Half, after: Half, other: Half) -> Bool {
-  is_taken = after.state is not :awake and after.state != before.state
+  is_taken =
+    (before.state is :awake and after.state is not :awake) or is_newly_forced(before, after)
   after.warned_ticks <= before.warned_ticks + 1
     and if is_taken {
       after.state is :forced and after.energy <= other.energy and before.warned_ticks >= 40
@@ -234,18 +251,23 @@ spec fn is_newly_forced(before: Half, after: Half) -> Bool {
   before.state is not :forced and after.state is :forced
 }
 
-// A forced nap ends at 400 energy, no sooner and no later. Time never ends a chosen one.
+// A forced nap ends at 400 energy, no sooner and no later. Time ends a chosen one only by counting
+// down its stirring.
 spec fn wakes_on_time(before: Half, after: Half) -> Bool {
   match before.state {
     :awake => true
     :napping => after.state is :napping
+    :stirring(1) => after.state is :awake
+    :stirring(ticks_left) => after.state is :stirring(next) and next == ticks_left - 1
     :forced => after.state == if after.energy >= 400 { State.awake } else { State.forced }
   }
 }
 
 // At any depth, a half that has room for it earns more with both eyes closed than it does alone.
 pub fn both_eyes_rest_fastest(brain: Brain, side: Side, effort: Effort) -> Bool {
-  require brain.half(side.other()).state is not :forced
+  // The other eye has to be open, or able to open at once.
+  require brain.half(side.other()) is Half { state: :awake, .. }
+    | Half { state: :napping, depth: 0..=59, .. }
   claim result
 
   var alone = copy brain

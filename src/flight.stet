@@ -1,6 +1,6 @@
 // One flight: the bird, its brain, the real weather, and what each eye last saw of it.
 import ./bird { Bird }
-import ./brain { Brain, Effort, Half, Side, State, keeps_sleep_rules }
+import ./brain { Brain, Effort, Half, Side, State, keeps_sleep_rules, state_when_asked }
 import ./logbook { Entry }
 import ./ocean
 import ./weather { Seed, Sky }
@@ -64,7 +64,7 @@ pub fn Flight.obey(edit self, command: Command) {
   // An eye answers to its own key and the key for both, and to no other.
   claim if old @outcome is none {
     every side: Side {
-      before = (old @brain).half(side).state
+      before = (old @brain).half(side)
       @brain.half(side).state
         == state_after(command, side, before, (old @brain).half(side.other()).state)
     }
@@ -107,12 +107,11 @@ spec fn is_ready_to_flap(flight: Flight) -> Bool {
     and flight.brain.right is Half { state: :awake, warned_ticks: 0, .. }
 }
 
-spec fn state_after(command: Command, side: Side, state: State, other: State) -> State {
-  if state is :forced { return :forced }
+spec fn state_after(command: Command, side: Side, half: Half, other: State) -> State {
   match command {
-    :toggle_eye(eye) if eye == side => if state is :awake { :napping } else { :awake }
-    :toggle_both_eyes => if state is :awake or other is :awake { :napping } else { :awake }
-    else => state
+    :toggle_eye(eye) if eye == side => state_when_asked(half, half.state is :awake)
+    :toggle_both_eyes => state_when_asked(half, half.state is :awake or other is :awake)
+    else => half.state
   }
 }
 

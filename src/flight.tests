@@ -143,6 +143,7 @@ test "a warning to either half stops the wings" {
   flight.obey(:toggle_eye(side.other()))
   while not flight.brain.half(side).is_warned() { flight.brain.tick(:soaring) }
   flight.obey(:toggle_eye(side.other()))
+  flight.wait(10)  // The other half was deep, so it stirs first.
   flight.obey(:flap)
   expect flight.brain.is_fully_awake() and flight.bird.motion is :gliding
 }
@@ -159,7 +160,113 @@ test "a chosen nap goes on after the half is full, until its own key ends it" {
   }
 
   flight.obey(:toggle_eye(side))
+  flight.wait(10)
   expect flight.brain.half(side).state is :awake
+}
+
+// Holds the bird up, for the cases that suppose that it stays aloft.
+fn Flight.fly_to(edit self, tick: Int) {
+  while @sky.tick < tick {
+    @bird.height = 1200
+    @tick()
+    expect @outcome is none
+  }
+}
+
+fn Flight.energies(self) -> (Int, Int) { (@brain.left.energy, @brain.right.energy) }
+
+test "an eye that's one tick short of deep opens at once" {
+  var flight = Flight.new(1)
+  flight.obey(:toggle_eye(:left))
+  flight.fly_to(59)
+  flight.obey(:toggle_eye(:left))
+  flight.fly_to(60)
+  expect flight.brain.is_fully_awake() and flight.brain.left.energy == 913
+}
+
+test "two deep eyes stir together, and the bird can't be flown until they open" {
+  var flight = Flight.new(1)
+  flight.fly_to(100)
+  flight.obey(:toggle_both_eyes)
+  flight.fly_to(110)
+  expect flight.energies() == (520, 820)
+  flight.fly_to(130)
+  expect flight.energies() == (700, 1000)
+  expect Side.all.all(side => flight.brain.half(side).stage() is :deep)
+
+  flight.obey(:toggle_both_eyes)
+  for tick in 131..=140 {
+    before = flight.bird
+    for command in [Command.turn(:left), :turn(:right), :toggle_circling, :flap] {
+      flight.obey(command)
+      expect flight.bird == before
+    }
+
+    flight.fly_to(tick)
+  }
+
+  expect flight.brain.is_fully_awake() and flight.energies() == (840, 1000)
+  flight.obey(:turn(:right))
+  expect flight.bird.course == 1
+}
+
+test "when S opens both eyes, each goes by its own depth" {
+  var flight = Flight.new(1)
+  flight.fly_to(100)
+  flight.obey(:toggle_eye(:left))
+  flight.fly_to(150)
+  flight.obey(:toggle_both_eyes)
+  flight.fly_to(155)
+  expect flight.brain.left.stage() is :deep and flight.brain.right.stage() is :dozing
+  expect flight.energies() == (715, 710)
+
+  flight.obey(:toggle_both_eyes)
+  flight.fly_to(156)
+  expect flight.brain.left.state is :stirring(_) and flight.brain.right.state is :awake
+  expect flight.energies() == (723, 708)
+  flight.fly_to(164)
+  expect flight.brain.left.is_asleep()
+  flight.fly_to(165)
+  expect flight.brain.left.state is :awake and flight.brain.left.energy == 795
+}
+
+// The left is deep, and has just been asked to open.
+fn stirring_flight() -> Flight {
+  var flight = Flight.new(1)
+  flight.obey(:toggle_eye(:left))
+  flight.fly_to(60)
+  flight.obey(:toggle_eye(:left))
+  flight
+}
+
+test "a stirring eye counts as closed for S and for flapping" {
+  var flight = stirring_flight()
+  flight.obey(:flap)
+  expect flight.bird.flaps == 3
+  flight.obey(:toggle_both_eyes)
+  expect flight.brain.is_fully_asleep()
+  flight.obey(:toggle_both_eyes)
+  expect flight.brain.left.state == :stirring(10) and flight.brain.right.state is :awake
+}
+
+test "no key hastens, restarts or cancels stirring" (keys: [Command; 10]) {
+  var flight = stirring_flight()
+  for key in keys {
+    flight.obey(key)
+    expect flight.brain.left.is_asleep() and flight.left_sight.tick == 0
+    flight.tick()
+  }
+
+  expect flight.brain.left.state is :awake and flight.left_sight.tick == 70
+}
+
+test "stirring belongs to its nap, and closing the eye as it opens starts another" {
+  var flight = stirring_flight()
+  flight.fly_to(70)
+  flight.obey(:toggle_eye(:left))
+  flight.fly_to(75)
+  expect flight.brain.left.depth == 5
+  expect logbook.naps(flight.log, :left).map(nap => (nap.first, nap.ticks)) == [(0, 70), (70, 5)]
 }
 
 test "a flight ends at the sea or at either shore" {

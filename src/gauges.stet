@@ -37,6 +37,7 @@ fn state_of(flight: Flight, side: Side) -> Text {
   match half.state {
     :awake => if half.is_warned() { "nodding off" } else { "awake" }
     :napping => "{half.stage().name}, view {age}s old"
+    :stirring(_) => "stirring, view {age}s old"
     :forced => "FORCED, view {age}s old"
   }
 }

@@ -32,7 +32,7 @@ pub fn naps(entries: [Entry], side: Side) -> List<Nap> {
 
     state = entry.state(side)
     if state is not :awake {
-      if state == previous and found.pop() is some(nap) {
+      if continues_nap(previous, state) and found.pop() is some(nap) {
         found.push(Nap { ..nap, ticks: nap.ticks + 1 })
       } else {
         found.push(Nap { side, first: at, ticks: 1, is_forced: state is :forced })
@@ -45,16 +45,38 @@ pub fn naps(entries: [Entry], side: Side) -> List<Nap> {
   found
 }
 
+// Stirring ends with the eye open, so a nap on the very next tick is a new one.
+table continues_nap(previous: State, state: State) -> Bool {
+  :napping                 | :napping     => true
+  :napping or :stirring(_) | :stirring(_) => true
+  :forced                  | :forced      => true
+  _                        | _            => false
+}
+
 spec fn Nap.end(self) -> Int { @first + @ticks }
 
-// The half slept in this way on each tick of the nap, and not on the ticks just before and after.
+// The half slept in this way on each tick of the nap, with a break at each end and none between.
 spec fn is_whole_nap(entries: [Entry], nap: Nap) -> Bool {
-  state: State = if nap.is_forced { :forced } else { :napping }
   nap.ticks > 0
     and nap.end() <= entries.size
-    and (nap.first == 0 or entries[nap.first - 1].state(nap.side) != state)
-    and (nap.end() == entries.size or entries[nap.end()].state(nap.side) != state)
-    and every at in nap.first..nap.end() { entries[at].state(nap.side) == state }
+    and (nap.end() == entries.size or has_break_before(entries, nap.end(), nap.side))
+    and every at in nap.first..nap.end() {
+      state = entries[at].state(nap.side)
+      state is not :awake
+        and (state is :forced) == nap.is_forced
+        and has_break_before(entries, at, nap.side) == (at == nap.first)
+    }
+}
+
+spec fn has_break_before(entries: [Entry], at: Int, side: Side) -> Bool {
+  if not 0 < at < entries.size { return true }
+  state = entries[at].state(side)
+  match entries[at - 1].state(side) {
+    :awake => true
+    :napping => state is :awake | :forced
+    :stirring(_) => state is not :stirring(_)
+    :forced => state is not :forced
+  }
 }
 
 // Returns the length of the track, leaving out the circles.

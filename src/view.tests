@@ -107,6 +107,7 @@ fn Player.find_storm(edit self, side: Side) {
   }
 
   flight.tick()
+  while not flight.brain.is_fully_awake() { flight.tick() }
 }
 
 fn has_rain(cells: [(Char, Style)]) -> Bool { cells.any(((symbol, _)) => symbol is '«' | '»') }
@@ -144,6 +145,37 @@ test "opening and closing an eye between two frames shows nothing new" {
   player.press("aa")
   player.wait(1)
   expect cells_on(player.look(), :left) == frozen
+}
+
+fn Player.left_gauge(edit self) -> (Int, Text) {
+  words = @look().text().lines()[0].cut_text("right").0.words().list()
+  (@game.flight.brain.left.energy, words[2..].join(" "))
+}
+
+test "a nap deepens, stirs behind its frozen side, and ends with a live view" {
+  var player = Player.new(medium: each(Medium.all))
+  at_takeoff = cells_on(player.look(), :left)
+  player.press("a")
+  player.wait(19)
+  expect player.left_gauge() == (719, "dozing, view 1s old")
+  player.wait(1)
+  expect player.left_gauge() == (720, "asleep, view 2s old")
+  player.wait(40)
+  expect player.left_gauge() == (920, "deep, view 6s old")
+
+  for ticks in [4, 5] {
+    player.press("a")
+    player.wait(ticks)
+  }
+
+  expect player.left_gauge() == (992, "stirring, view 6s old")
+  expect is_dimmed_copy(cells_on(player.look(), :left), at_takeoff, player.medium)
+  player.wait(1)
+  expect player.left_gauge() == (1000, "awake")
+
+  var watcher = Player.new(medium: player.medium)
+  for _ in 0..70 { watcher.game.flight.tick() }
+  expect cells_on(player.look(), :left) == cells_on(watcher.look(), :left)
 }
 
 test "a forced nap freezes its side on the last frame too" {
