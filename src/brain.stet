@@ -12,6 +12,9 @@ pub const warning_ticks = 40
 // How many more ticks a deep half sleeps once its eye is asked to open.
 const stirring_ticks = 10
 
+// How long a half can go without deep rest before it's weary.
+const ticks_to_weary = 600
+
 pub type Energy = Int where 0 <= it <= full_energy
 pub type WarnedTicks = Int where 0 <= it <= warning_ticks
 pub type StirringTicks = Int where 1 <= it <= stirring_ticks
@@ -25,10 +28,10 @@ pub fn Side.other(self) -> Side {
   if self is :left { :right } else { :left }
 }
 
-// `cost` is the energy that a waking half spends on each tick.
-pub table Effort | cost: Energy {
-  soaring        | 2
-  flapping       | 10
+// The energy that a waking half spends on each tick, as a rule and when it's weary.
+pub table Effort | cost: Energy | weary_cost: Energy {
+  soaring        | 2            | 5
+  flapping       | 10           | 10
 }
 
 // The energy that a half earns on each tick of sleep, by itself and with the other asleep too.
@@ -52,6 +55,7 @@ pub data Half {
   state: State = :awake,
   warned_ticks: WarnedTicks = 0,
   depth: Size = 0,
+  ticks_since_deep_rest: Size = 0,
 }
 
 pub fn Half.is_asleep(self) -> Bool {
@@ -63,6 +67,12 @@ pub fn Half.is_asleep(self) -> Bool {
 pub fn Half.is_warned(self) -> Bool { @warned_ticks > 0 }
 
 pub fn Half.stage(self) -> Stage { stage_at(@depth) }
+
+pub fn Half.is_weary(self) -> Bool {
+  claim result == (@ticks_since_deep_rest >= 600)
+
+  @ticks_since_deep_rest >= ticks_to_weary
+}
 
 fn Half.after_tick(self, effort: Effort, is_other_asleep: Bool) -> Half {
   if @is_asleep() { @after_sleeping(is_other_asleep) } else { @after_waking(effort) }
@@ -83,13 +93,14 @@ fn Half.after_sleeping(self, is_other_asleep: Bool) -> Half {
     // Sleep only holds the warning until the half is out of danger, so a blink can't reset it.
     warned_ticks: if energy > drowsy_energy { 0 } else { @warned_ticks },
     depth: if state is :awake { 0 } else { @depth + deepening },
+    ticks_since_deep_rest: if @stage() is :deep { 0 } else { @ticks_since_deep_rest + 1 },
   }
 }
 
 fn Half.after_waking(self, effort: Effort) -> Half {
-  energy = max(@energy - effort.cost, 0)
+  energy = max(@energy - if @is_weary() { effort.weary_cost } else { effort.cost }, 0)
   warned_ticks = if energy > drowsy_energy { 0 } else { min(@warned_ticks + 1, warning_ticks) }
-  Half { energy, warned_ticks }
+  Half { energy, warned_ticks, ticks_since_deep_rest: @ticks_since_deep_rest + 1 }
 }
 
 fn Half.has_ignored_warning(self) -> Bool { @state is :awake and @warned_ticks == warning_ticks }
@@ -146,9 +157,9 @@ pub fn Brain.tick(edit self, effort: Effort) {
     (@left.after_tick(effort, @right.is_asleep()), @right.after_tick(effort, @left.is_asleep()))
 
   if is_left_due and @left.energy <= @right.energy {
-    @left = Half { energy: @left.energy, state: :forced }
+    @left = Half { ..@left, state: :forced, warned_ticks: 0 }
   } else if is_right_due and @right.energy <= @left.energy {
-    @right = Half { energy: @right.energy, state: :forced }
+    @right = Half { ..@right, state: :forced, warned_ticks: 0 }
   }
 }
 
@@ -170,6 +181,7 @@ spec fn keeps_half_rules(
   rests_only_asleep(before, after)
     and after.energy == next_energy(before, other_before, effort)
     and after.depth == next_depth(before, other_before, after)
+    and counts_toward_weariness(before, after)
     and is_fair_nap(before, after, other_after)
     and counts_warning(before, after)
     and wakes_on_time(before, after)
@@ -177,7 +189,8 @@ spec fn keeps_half_rules(
 
 spec fn next_energy(half: Half, other: Half, effort: Effort) -> Int {
   if half.state is :awake {
-    max(half.energy - if effort is :flapping { 10 } else { 2 }, 0)
+    cost = if effort is :flapping { 10 } else if half.ticks_since_deep_rest >= 600 { 5 } else { 2 }
+    max(half.energy - cost, 0)
   } else {
     min(half.energy + rest_earned(half.depth, other.state is :awake), 1000)
   }
@@ -198,6 +211,12 @@ spec fn rest_earned(depth: Int, is_alone: Bool) -> Int {
 spec fn next_depth(before: Half, other_before: Half, after: Half) -> Int {
   if before.state is :awake or after.state is :awake { return 0 }
   before.depth + if other_before.state is :awake { 1 } else { 2 }
+}
+
+// Every tick counts, asleep or awake, and only one of deep rest starts the count again.
+spec fn counts_toward_weariness(before: Half, after: Half) -> Bool {
+  is_deep_rest = before.state is not :awake and before.depth >= 60
+  after.ticks_since_deep_rest == if is_deep_rest { 0 } else { before.ticks_since_deep_rest + 1 }
 }
 
 // Over one tick, a sleeping half gains energy until it's full, and a waking one loses it until it's

@@ -27,7 +27,7 @@ test "an ignored warning ends in a nap that can't be cut short, and then the eye
 
   brain.soar(1)
   brain.set_eye(side, false)
-  expect brain.half(side) == Half { energy: 40, state: :forced }
+  expect brain.half(side) == Half { energy: 40, state: :forced, ticks_since_deep_rest: 41 }
   expect brain.half(side.other()).state is :awake
 
   brain.soar(77)
@@ -41,7 +41,7 @@ test "a nap in good time calls the warning off" {
   brain.soar(30)
   brain.set_eye(:left, true)
   brain.soar(36)
-  expect brain.left == Half { energy: 162, state: :napping, depth: 36 }
+  expect brain.left == Half { energy: 162, state: :napping, depth: 36, ticks_since_deep_rest: 66 }
 }
 
 test "blinking doesn't put a forced nap off" {
@@ -148,4 +148,53 @@ test "a forced nap starts with no depth, even on the tick after a chosen one" {
   brain.set_eye(:left, false)
   brain.soar(1)
   expect brain.left.state is :forced and brain.left.depth == 0
+}
+
+test "a half that's left alone is forced to nap, and that puts its weariness off" {
+  var brain = Brain.new()
+  brain.soar(289)
+  expect not brain.left.is_warned()
+  brain.soar(1)
+  expect brain.left.is_warned()
+  brain.soar(40)
+  expect brain.left is Half { energy: 40, state: :forced, .. }
+  brain.soar(77)
+  expect brain.left.state is :forced
+  brain.soar(1)
+  expect brain.left is Half { energy: 404, state: :awake, ticks_since_deep_rest: 0, .. }
+}
+
+test "a half is weary 600 ticks after its last deep rest, whatever lighter naps it takes" {
+  var brain = Brain { left: Half { energy: 396, state: :forced, depth: 77 } }
+  brain.soar(1)
+  for tick in 0..600 {
+    expect not brain.left.is_weary()
+    brain.set_eye(:left, tick % 100 < 45)
+    brain.set_eye(:right, tick % 100 >= 50)
+    brain.soar(1)
+  }
+
+  expect brain.left.is_weary()
+}
+
+test "a weary half spends 5, or 10 while flapping as ever" {
+  (effort, fresh, weary) = each((Effort.soaring, 2, 5), (Effort.flapping, 10, 10))
+  var brain = Brain {
+    left: Half { energy: 500, ticks_since_deep_rest: 599 },
+    right: Half { energy: 500, ticks_since_deep_rest: 600 },
+  }
+
+  brain.tick(effort)
+  expect (500 - brain.left.energy, 500 - brain.right.energy) == (fresh, weary)
+}
+
+test "weariness lasts until the first tick of deep rest, in a chosen nap or a forced one" {
+  (energy, is_chosen) = each((Energy(1000), true), (Energy(100), false))
+  var brain = Brain { left: Half { energy, ticks_since_deep_rest: 600 } }
+  brain.set_eye(:left, is_chosen)
+  while not brain.left.is_asleep() { brain.soar(1) }
+  brain.soar(60)
+  expect brain.left.stage() is :deep and brain.left.is_weary()
+  brain.soar(1)
+  expect not brain.left.is_weary()
 }

@@ -29,6 +29,7 @@ pub fn Flight.new(seed: Seed) -> Flight {
   claim identical(result.left_sight, result.sky) and identical(result.right_sight, result.sky)
   claim result.brain.left == Half { energy: 700, state: :awake, warned_ticks: 0, depth: 0 }
   claim result.brain.right == Half { energy: 1000, state: :awake, warned_ticks: 0, depth: 0 }
+  claim every side: Side { result.brain.half(side).ticks_since_deep_rest == 0 }
   claim result.bird.flaps == 3 and result.bird.climbs == 0
 
   bird = Bird {}
@@ -52,7 +53,8 @@ pub fn Flight.obey(edit self, command: Command) {
   claim every side: Side { identical(@sight(side), (old self).sight(side)) }
   claim if old @outcome is not none { identical(self, old self) }
 
-  // No key moves time on, earns rest, deepens sleep, or starts, hastens or ends a forced nap.
+  // No key moves time on, changes a half's energy, depth or weariness, or starts, hastens or ends a
+  // forced nap.
   claim identical(@sky, old @sky) and identical(@log, old @log) and @outcome == old @outcome
   claim every side: Side {
     before = (old @brain).half(side)

@@ -230,6 +230,30 @@ test "when S opens both eyes, each goes by its own depth" {
   expect flight.brain.left.state is :awake and flight.brain.left.energy == 795
 }
 
+test "swapping eyes every four seconds leaves both halves weary, and wears them down" {
+  var flight = Flight.new(1)
+  flight.obey(:toggle_eye(:left))
+  for tick in 1..=1352 {
+    expect not flight.brain.left.is_warned() and not flight.brain.right.is_warned()
+    if tick > 1 and tick % 40 == 1 {
+      for side in Side.all { flight.obey(:toggle_eye(side)) }
+    }
+
+    // The brain is all that matters here, and a gliding bird would meet a storm or the shore.
+    flight.brain.tick(:soaring)
+    (left, right) = (flight.brain.left, flight.brain.right)
+    expect left.is_weary() == (tick >= 600) and right.is_weary() == (tick >= 600)
+    if tick == 599 { expect right is Half { energy: 922, state: :awake, .. } }
+    if tick == 600 { expect right is Half { energy: 920, state: :awake, .. } }
+    if tick == 601 {
+      expect left is Half { energy: 995, state: :awake, .. }
+      expect right is Half { energy: 921, state: :napping, .. } and right.stage() is :dozing
+    }
+  }
+
+  expect flight.brain.left.is_warned() and not flight.brain.right.is_warned()
+}
+
 // The left is deep, and has just been asked to open.
 fn stirring_flight() -> Flight {
   var flight = Flight.new(1)

@@ -35,7 +35,8 @@ fn state_of(flight: Flight, side: Side) -> Text {
   half = flight.brain.half(side)
   age = (flight.sky.tick - flight.sight(side).tick) / calendar.ticks_per_second
   match half.state {
-    :awake => if half.is_warned() { "nodding off" } else { "awake" }
+    :awake if half.is_warned() => "nodding off"
+    :awake => if half.is_weary() { "weary" } else { "awake" }
     :napping => "{half.stage().name}, view {age}s old"
     :stirring(_) => "stirring, view {age}s old"
     :forced => "FORCED, view {age}s old"
