@@ -348,10 +348,33 @@ test "the ocean can be crossed, and circling, napping and dodging each pay" {
   expect crossings(Pilot { dodges: false }) < careful
 }
 
-test "the circling pilot crosses at least 80 of oceans 100 to 299, with no flaps" {
-  set_time_limit(120s)
-  seeds = List.filled_by(200, index => Seed(100 + index))
-  expect seeds.count(seed => Pilot {}.fly(seed).outcome == :crossed) >= 80
+// How a pilot does on oceans 100 to 299. `marks` has an x for each that it crosses.
+data Record { marks: Text = "", forced_naps: Int = 0 }
+
+fn record_of(pilot: Pilot) -> Record {
+  var record = Record {}
+  for seed in 100..300 {
+    flight = pilot.fly(Seed(seed))
+    record.marks.add(if flight.outcome == :crossed { "x" } else { "." })
+    for side in Side.all {
+      record.forced_naps += logbook.naps(flight.log, side).count(nap => nap.is_forced)
+    }
+  }
+
+  record
+}
+
+test "choosing when to sleep deeply crosses these 100 oceans, and beats swapping or never napping" {
+  set_time_limit(300s)
+  careful = record_of(Pilot {})
+  expect careful.marks.count("x") >= 80
+  expect careful.forced_naps < record_of(Pilot { sleeps_deeply: false }).forced_naps
+  expect careful.marks.count("x") > record_of(Pilot { naps: false }).marks.count("x")
+  expect careful.marks
+    == "...x...xx...x.x.xx..x......x.xx.xxx.x..xx...xxx..x"
+      + "x...x..xxx..x...xx.xxxxx.x.xxxxx..xxx.xx.x.xxxx..x"
+      + "...xx........x.xxx..x..xx........x..xxxxxx.xx...x."
+      + ".xxxx..x.xx..xxx....xxxx..xx.x.x.xx..xxxx.xxx.xx.x"
 }
 
 // Flaps for 1.2 seconds and closes both eyes for 1.2, by turns, and never circles.

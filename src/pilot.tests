@@ -6,7 +6,14 @@ import ./flight { Command, Flight }
 import ./ocean { Point, point }
 import ./weather { Seed, Sky }
 
-pub data Pilot { naps: Bool = true, circles: Bool = true, dodges: Bool = true, flaps: Bool = false }
+// One that naps, but never `sleeps_deeply`, just swaps eyes every two seconds.
+pub data Pilot {
+  naps: Bool = true,
+  sleeps_deeply: Bool = true,
+  circles: Bool = true,
+  dodges: Bool = true,
+  flaps: Bool = false,
+}
 
 // Flies until the flight ends, or for ten minutes.
 pub fn Pilot.fly(self, seed: Seed) -> Flight {
@@ -24,15 +31,34 @@ pub fn Pilot.act(self, edit flight: Flight) {
   for command in @eye_commands(flight) + @wing_commands(flight) { flight.obey(command) }
 }
 
-// Rests one half at a time, and swaps them before the view gets too old.
+// Rests one half at a time, and swaps them before the view gets too old, unless it's time for one
+// to sleep deeply.
 fn Pilot.eye_commands(self, flight: Flight) -> List<Command> {
   if not @naps { return [] }
-  resting: Side = if flight.sky.tick / 40 % 2 == 0 { :left } else { :right }
+  turn_ticks = if @sleeps_deeply { 40 } else { 20 }
+  resting: Side = if flight.sky.tick / turn_ticks % 2 == 0 { :left } else { :right }
+  deep_side = if @sleeps_deeply { side_to_sleep_deeply(flight) } else { none }
   Side.all.filter_map(side => {
     half = flight.brain.half(side)
-    wants_sleep = side == resting and half.energy < 900
+    wants_sleep = match deep_side {
+      some(chosen) => side == chosen
+      none => side == resting and (half.energy < 900 or not @sleeps_deeply)
+    }
+
     if wants_sleep == half.is_asleep() { none } else { Command.toggle_eye(side) }
   })
+}
+
+// Chooses a half that will soon be weary, if no storm that it has seen will come near meanwhile.
+fn side_to_sleep_deeply(flight: Flight) -> Side? {
+  sky = seen_sky(flight)
+  is_calm = [0.0, 20.0, 40.0].all(ticks => clearance(sky, flight.bird.position, ticks) > 20.0)
+  due = Side.all.filter(side => {
+    half = flight.brain.half(side)
+    half.ticks_since_deep_rest >= 400 and (is_calm or half.depth >= 44 or half.energy < 300)
+  })
+
+  due.max_by(side => flight.brain.half(side).depth)
 }
 
 fn Pilot.wing_commands(self, flight: Flight) -> List<Command> {

@@ -344,7 +344,7 @@ test "a whole crossing tells of each storm that it meets, and ends in landfall" 
 
   expect stormy_ticks > 0
   expect player.look().text().contains("Landfall!")
-  expect player.look().text().contains("2,381 km north")
+  expect player.look().text().contains("2,370 km north")
 }
 
 test "the map stays up through late keys, and then R flies the same ocean again" {
