@@ -122,7 +122,31 @@ fn seconds_left(half: Half) -> Int {
   max((warning_ticks - half.warned_ticks).ceil_div(calendar.ticks_per_second), 1)
 }
 
-fn advice(flight: Flight) -> Str {
+// Tells of each half that's stirring or weary. It names no key, since none helps a stirring eye,
+// and a weary half's own key would break the nap that's curing it.
+fn sleep_advice(brain: Brain) -> List<Text> {
+  var sentences = List<Text>()
+  if halves_where(brain, half => half.state is :stirring(_)) is some(halves) {
+    sentences.push("{halves} stirring: about to wake up.")
+  }
+
+  if halves_where(brain, half => half.is_weary()) is some(halves) {
+    sentences.push("{halves} weary: tiring faster until deep sleep.")
+  }
+
+  sentences
+}
+
+fn halves_where(brain: Brain, is_meant: fn(Half) -> Bool) -> Text? {
+  match (is_meant(brain.left), is_meant(brain.right)) {
+    (true, true) => "Both"
+    (true, false) => "Left"
+    (false, true) => "Right"
+    (false, false) => none
+  }
+}
+
+fn advice(flight: Flight) -> Text {
   flier = flight.bird
   climb = flier.climb(flight.sky, flight.brain)
   has_lift = flight.sky.updraft(flier.position) > 12.0
@@ -131,6 +155,8 @@ fn advice(flight: Flight) -> Str {
     return "A wing droops until the forced nap is over."
   }
 
+  about_sleep = sleep_advice(flight.brain)
+  if not about_sleep.is_empty() { return about_sleep.join(" ") }
   if flight.brain.is_fully_asleep() { return "Fast asleep. You can't steer until an eye opens." }
   match flier.motion {
     :circling(_) if is_high => "You're at the cloud's base. Space glides on."

@@ -1,4 +1,5 @@
 import ./pilot { Pilot }
+import ./weather
 
 // Returns the two rows below the picture.
 fn rows_of(flight: Flight, columns: Int = 80) -> List<Text> {
@@ -115,4 +116,106 @@ fn expect_whole_gauges(flight: Flight) {
     "height {blocks} {vital} {distance}",
     "height {blocks} {vital} {distance} {calendar.day_and_hour(flight.sky.tick)}",
   ]
+}
+
+// Returns what each half's gauge says after its bar.
+fn readings(flight: Flight) -> List<Text> {
+  var session = ui.Session.new((80, 1))
+  frame = session.render((edit provider) => with ui.View = edit provider { show_halves(flight) })
+  frame.text()
+    .split_text("right")
+    .map(gauge => gauge.cut_text("█").1 else "")
+    .map(words => { words.replace("█", "").replace("░", "").trim() })
+}
+
+// Swaps eyes every four seconds up to a tick, so that neither half sleeps deeply.
+fn Flight.swap_until(edit self, tick: Int) {
+  if @sky.tick == 0 { @obey(:toggle_eye(:left)) }
+  while @sky.tick < tick {
+    if @sky.tick > 0 and @sky.tick % 40 == 0 {
+      for side in Side.all { @obey(:toggle_eye(side)) }
+    }
+
+    @fly_for(1)
+  }
+}
+
+fn Flight.fly_for(edit self, ticks: Int) {
+  for _ in 0..ticks {
+    Pilot { naps: false }.act(edit self)
+    @tick()
+    expect @outcome is none
+  }
+}
+
+test "an open half reads weary from tick 600, unless it's nodding off" {
+  var flight = Flight.new(2)
+  flight.swap_until(599)
+  expect readings(flight)[1] == "awake" and not rows_of(flight)[1].contains("weary")
+  flight.swap_until(600)
+  expect readings(flight)[1] == "weary"
+  flight.swap_until(601)
+  expect readings(flight) == ["weary", "dozing, view 0s old"]
+
+  while not flight.brain.left.is_warned() { flight.fly_for(1) }
+  expect flight.brain.left.is_weary() and readings(flight)[0] == "nodding off"
+}
+
+test "the advice follows two weary halves as one and then the other sleeps deeply" {
+  (first, second, names) =
+    each((Side.left, Side.right, ["Left", "Right"]), (Side.right, Side.left, ["Right", "Left"]))
+  var flight = Flight.new(2)
+  flight.swap_until(if first is :left { 600 } else { 601 })
+  expect rows_of(flight)[1] == "Both weary: tiring faster until deep sleep."
+
+  flight.fly_for(61)
+  weary = "{names[1]} weary: tiring faster until deep sleep."
+  expect rows_of(flight)[1] == weary
+  flight.obey(:toggle_eye(first))
+  flight.obey(:toggle_eye(second))
+  flight.fly_for(1)
+  expect rows_of(flight)[1] == "{names[0]} stirring: about to wake up. {weary}"
+}
+
+test "the advice names no key while both eyes stir" {
+  var flight = Flight.new(2)
+  flight.obey(:toggle_both_eyes)
+  flight.fly_for(30)
+  expect rows_of(flight)[1].starts_with("Fast asleep.")
+  flight.obey(:toggle_both_eyes)
+  for _ in 0..9 {
+    flight.fly_for(1)
+    expect rows_of(flight)[1] == "Both stirring: about to wake up."
+  }
+
+  flight.fly_for(1)
+  expect not rows_of(flight)[1].contains("stirring")
+}
+
+test "only a warning, an alarm or a forced nap takes the line from a weary or stirring half" {
+  set_time_limit(120s)
+  var kinds = Set<Text>()
+  for index in 0..12 {
+    pilot = [Pilot {}, Pilot { sleeps_deeply: false }, Pilot { dodges: false }][index % 3]
+    var flight = Flight.new(weather.Seed(index))
+    while flight.outcome is none {
+      line = rows_of(flight)[1]
+      halves = [flight.brain.left, flight.brain.right]
+      is_taken = halves.any(half => half.is_warned() or half.state is :forced)
+        or flight.sky.is_stormy(flight.bird.position)
+        or flight.bird.height < 350
+      for (word, applies) in [
+        ("weary", halves.any(half => half.is_weary())),
+        ("stirring", halves.any(half => half.state is :stirring(_))),
+      ] {
+        expect line.contains(word) == (applies and not is_taken)
+        if applies { kinds.add("{word} {is_taken}") }
+      }
+
+      pilot.act(edit flight)
+      flight.tick()
+    }
+  }
+
+  expect kinds.size == 4
 }
