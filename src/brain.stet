@@ -68,6 +68,13 @@ pub fn Half.is_warned(self) -> Bool { @warned_ticks > 0 }
 
 pub fn Half.stage(self) -> Stage { stage_at(@depth) }
 
+// Returns whether the next tick earns deep rest. That counts even if the half is full.
+pub fn Half.is_resting_deeply(self) -> Bool {
+  claim result == (@state is not :awake and @depth >= 60)
+
+  @is_asleep() and @stage() is :deep
+}
+
 pub fn Half.is_weary(self) -> Bool {
   claim result == (@ticks_since_deep_rest >= 600)
 
@@ -93,7 +100,7 @@ fn Half.after_sleeping(self, is_other_asleep: Bool) -> Half {
     // Sleep only holds the warning until the half is out of danger, so a blink can't reset it.
     warned_ticks: if energy > drowsy_energy { 0 } else { @warned_ticks },
     depth: if state is :awake { 0 } else { @depth + deepening },
-    ticks_since_deep_rest: if @stage() is :deep { 0 } else { @ticks_since_deep_rest + 1 },
+    ticks_since_deep_rest: if @is_resting_deeply() { 0 } else { @ticks_since_deep_rest + 1 },
   }
 }
 

@@ -53,7 +53,9 @@ fn nap_summary(entries: [Entry], side: Side) -> Text {
   naps = logbook.naps(entries, side)
   forced = naps.count(nap => nap.is_forced)
   slept = calendar.span(Size(naps.sum(nap => nap.ticks)))
-  "{side.name} half: {naps.size.with_noun("nap", "naps")}, {forced} forced, {slept} asleep"
+  deep = calendar.span(entries.count(entry => entry.has_deep_rest(side)))
+  "{side.name} half: {naps.size.with_noun("nap", "naps")}, {forced} forced, {slept} asleep, "
+    + "{deep} deep"
 }
 
 // Naps that were taken while circling share a spot on the map, so they're also shown by time, below
@@ -82,6 +84,8 @@ fn draw_sleep(edit frame: Frame, column: Int, row: Int, stretch: [Entry], side: 
   asleep = stretch.count(entry => entry.state(side) is not :awake)
   if stretch.any(entry => entry.state(side) is :forced) {
     frame.put(column, row, "!", Style { color: chart.forced_color, bold: true })
+  } else if stretch.any(entry => entry.has_deep_rest(side)) {
+    frame.put(column, row, "D", Style { color: chart.nap_color(side) })
   } else if asleep > 0 {
     symbol = if 2 * asleep >= stretch.size { "Z" } else { "z" }
     frame.put(column, row, symbol, Style { color: chart.nap_color(side) })

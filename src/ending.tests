@@ -99,23 +99,32 @@ test "the ending counts the forced naps that a flight really had" {
   }
 }
 
-// Makes a log from a letter for each tick: z for a chosen nap of the left half, ! for a forced one.
+// Makes a log from a letter for each tick: z for a chosen nap of the left half, ! for a forced one,
+// and D and F for the same in deep rest.
 fn log_of(ticks: Str) -> List<Entry> {
   ticks.char_list().map(letter => {
     left: State = match letter {
-      'z' => :napping
-      '!' => :forced
+      'z' | 'D' => :napping
+      '!' | 'F' => :forced
       else => :awake
     }
 
-    Entry { position: point(0.0, 30.0), height: 0, is_stormy: false, left, right: :awake }
+    Entry {
+      position: point(0.0, 30.0),
+      height: 0,
+      is_stormy: false,
+      left,
+      right: :awake,
+      is_left_deep: letter is 'D' | 'F',
+    }
   })
 }
 
 test "each half's naps are summed up apart" {
-  log = log_of("zz..!!!z.!")
-  expect nap_summary(log, :left) == "left half: 4 naps, 2 forced, 0 h 16 min asleep"
-  expect nap_summary(log, :right) == "right half: 0 naps, 0 forced, 0 h 0 min asleep"
+  log = log_of("zD..!!Fz.!")
+  expect nap_summary(log, :left) == "left half: 4 naps, 2 forced, 0 h 16 min asleep, 0 h 4 min deep"
+  expect nap_summary(log, :right)
+    == "right half: 0 naps, 0 forced, 0 h 0 min asleep, 0 h 0 min deep"
 }
 
 test "the timeline shows the height, and even one tick of a nap" {
@@ -125,4 +134,38 @@ test "the timeline shows the height, and even one tick of a nap" {
   draw_timeline(edit frame, log)
   lines = frame.text().lines()
   expect lines[0] == " height █▅▃▁" and lines[1] == " left   Zz·!" and lines[2] == " right  ····"
+}
+
+test "the timeline shows even one tick of deep rest, unless its column has a forced nap" {
+  var frame = Frame.new((14, 4))
+  draw_timeline(edit frame, log_of("zzD" + "D.." + "D.!" + "FFF" + "zzz"))
+  lines = frame.text().lines()
+  expect lines[1] == " left   DD!!Z" and lines[2] == " right  ·····"
+}
+
+test "a nap of 60 ticks and its stirring end with 24 minutes of deep rest" {
+  (side, at) = each((Side.left, 0), (Side.right, 1))
+  var flight = Flight.new(1)
+  for ticks in [60, 4, 6] {
+    flight.obey(:toggle_eye(side))
+    flight.glide(0, ticks)
+  }
+
+  flight.give_up()
+  lines = screen_of(flight)
+  expect lines[22 + at] == "{side.name} half: 1 nap, 0 forced, 2 h 48 min asleep, 0 h 24 min deep"
+  expect lines[23 - at].ends_with(" 0 h 0 min asleep, 0 h 0 min deep")
+  expect lines[19 + at].ends_with("Z" + "D".repeat(10)) and not lines[20 - at].contains("D")
+}
+
+test "the deep end of a forced nap counts as deep rest" {
+  var flight = Flight.new(2)
+  for _ in 0..420 {
+    Pilot { naps: false }.act(edit flight)
+    flight.tick()
+  }
+
+  // 18 of its 78 ticks are deep.
+  expect nap_summary(flight.log, :left)
+    == "left half: 1 nap, 1 forced, 3 h 7 min asleep, 0 h 43 min deep"
 }

@@ -156,7 +156,7 @@ pub fn Flight.tick(edit self) {
   }
 
   // The log gains one entry, which has where the bird got to, whether a real storm is there, and
-  // which halves slept on the way.
+  // which halves slept on the way, and whether deeply.
   claim if old @outcome is none {
     @log.size == old @log.size + 1
       and identical(@log[..old @log.size], old @log[..])
@@ -164,7 +164,9 @@ pub fn Flight.tick(edit self) {
       and @log[old @log.size].height == @bird.height
       and @log[old @log.size].is_stormy == @sky.is_stormy(@bird.position)
       and every side: Side {
-        @log[old @log.size].state(side) == (old @brain).half(side).state
+        half = (old @brain).half(side)
+        @log[old @log.size].state(side) == half.state
+          and @log[old @log.size].has_deep_rest(side) == half.is_resting_deeply()
       }
   }
 
@@ -178,7 +180,7 @@ pub fn Flight.tick(edit self) {
   }
 
   if @outcome is not none { return }
-  (left, right) = (@brain.left.state, @brain.right.state)
+  (left, right) = (@brain.left, @brain.right)
   effort = @bird.effort()
   @bird.fly(@sky, @brain)
   @brain.tick(effort)
@@ -188,8 +190,16 @@ pub fn Flight.tick(edit self) {
   if not @brain.left.is_asleep() { @left_sight = @sky }
   if not @brain.right.is_asleep() { @right_sight = @sky }
 
-  is_stormy = @sky.is_stormy(@bird.position)
-  @log.push(Entry { position: @bird.position, height: @bird.height, is_stormy, left, right })
+  @log.push(Entry {
+    position: @bird.position,
+    height: @bird.height,
+    is_stormy: @sky.is_stormy(@bird.position),
+    left: left.state,
+    right: right.state,
+    is_left_deep: left.is_resting_deeply(),
+    is_right_deep: right.is_resting_deeply(),
+  })
+
   @outcome = outcome_for(@bird)
 }
 

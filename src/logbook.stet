@@ -4,7 +4,15 @@ import ./brain { Side, State }
 import ./ocean { Point }
 
 // Where the bird was at the end of a tick, and how each half spent that tick.
-pub data Entry { position: Point, height: Height, is_stormy: Bool, left: State, right: State }
+pub data Entry {
+  position: Point,
+  height: Height,
+  is_stormy: Bool,
+  left: State,
+  right: State,
+  is_left_deep: Bool = false,
+  is_right_deep: Bool = false,
+}
 
 pub fn Entry.state(self, side: Side) -> State {
   claim result == match side {
@@ -13,6 +21,10 @@ pub fn Entry.state(self, side: Side) -> State {
   }
 
   if side is :left { @left } else { @right }
+}
+
+pub fn Entry.has_deep_rest(self, side: Side) -> Bool {
+  if side is :left { @is_left_deep } else { @is_right_deep }
 }
 
 // An unbroken sleep of one half, which starts at the entry numbered `first`.

@@ -325,8 +325,8 @@ test "a flight ends with its distance and its naps" {
   expect lines[1] == "60 km north, 60 km flown, 1 h 36 min aloft over ocean 1"
   expect lines[18] == "left   {"Z".repeat(36)}{"·".repeat(18)}{"Z".repeat(17)}"
   expect lines[19] == "right  {"·".repeat(18)}{"Z".repeat(18)}{"·".repeat(35)}"
-  expect lines[21] == "left half: 2 naps, 0 forced, 1 h 12 min asleep"
-  expect lines[22] == "right half: 1 nap, 0 forced, 0 h 24 min asleep"
+  expect lines[21] == "left half: 2 naps, 0 forced, 1 h 12 min asleep, 0 h 0 min deep"
+  expect lines[22] == "right half: 1 nap, 0 forced, 0 h 24 min asleep, 0 h 0 min deep"
 }
 
 test "a whole crossing tells of each storm that it meets, and ends in landfall" {
