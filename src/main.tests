@@ -122,7 +122,7 @@ test "a stall just before a warning loses none of it" with Stdout = StallingScre
   // After three flaps, the left half's warning is due 17 seconds into the flight.
   Stdin.after(1s, " ")
   for time in [1050ms, 2150ms, 3250ms] { Stdin.after(time, "\x1b[A") }
-  Stdin.after(28s, " ")
+  Stdin.after(28s, "\r")
   Stdin.after(35s, "\x03")
   _ = tasks.all(
     () => main(),
@@ -143,4 +143,49 @@ test "a stall just before a warning loses none of it" with Stdout = StallingScre
       expect warned_ticks == 40 and Stdout.shows("FORCED")
     },
   )
+}
+
+test "a stall while stirring ignores what I type at it" with Stdout = StallingScreen {} {
+  run_as_written()
+  set_time_limit(120s)
+  Env.arguments = ["--seed", "2"]
+  Env.vars = Map.of_pairs([("TERM", "xterm")])
+
+  // The left is asked to open before tick 61, and the stall begins with the frame of tick 66.
+  Stdin.after(1s, " a")
+  Stdin.after(7050ms, "a")
+  typed_at = each(7620ms, 7750ms, 7950ms, 8050ms, 9s)
+  for index, key in [" ", "p", "q"] { Stdin.after(typed_at + 20ms * index, key) }
+  Stdin.after(12s, "\r")
+  Stdin.after(13s, "\x03")
+  _ = tasks.all(
+    () => main(),
+    () => {
+      _ = tasks.sleep(7550ms)
+      Stdout.stall_for(3s)
+      _ = tasks.sleep(4s)
+      expect Stdout.shows("terminal fell behind") and Stdout.shows("Enter flies on")
+      _ = tasks.sleep(800ms)
+      expect Stdout.shows("stirring, view 6s old") and not Stdout.shows("Paused")
+      _ = tasks.sleep(100ms)
+      expect Stdout.shows("left ██████████ awake")
+    },
+  )
+}
+
+test "Ctrl-C leaves from a stall's pause" with Stdout = StallingScreen {} {
+  run_as_written()
+  Stdin.after(1s, " ")
+  Stdin.after(6s, "\x03")
+  (code, _) = tasks.all(
+    () => main(),
+    () => {
+      _ = tasks.sleep(1550ms)
+      Stdout.stall_for(3s)
+      _ = tasks.sleep(4s)
+      expect Stdout.shows("Enter flies on")
+    },
+  )
+
+  expect code == 130
 }

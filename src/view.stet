@@ -82,18 +82,22 @@ fn show_flight(edit game: Game, medium: Medium) {
 
 fn show_pause(edit game: Game) {
   has_started = not game.flight.log.is_empty()
+  has_stalled = game.pause == :stalled
   ui.dialog("pause", "Half Asleep Aloft", width: :fixed(66), gap: 1, () => {
-    prompt = if has_started {
+    prompt = if has_stalled {
+      "Paused. Enter flies on."
+    } else if has_started {
       "Paused. Space flies on, and Q gives up."
     } else {
       "Space takes off, and Q quits."
     }
 
-    guide.show(prompt, has_stalled: game.pause == :stalled)
-    if ui.is_pressed(:char(' ')) or ui.is_pressed(:enter) or is_typed('p') {
-      game.fly_on(ui.elapsed())
-    }
+    guide.show(prompt, has_stalled)
+    if ui.is_pressed(:enter) { game.fly_on(ui.elapsed()) }
 
+    // Any other key may have been typed at the frozen screen.
+    if has_stalled { return }
+    if ui.is_pressed(:char(' ')) or is_typed('p') { game.fly_on(ui.elapsed()) }
     if is_typed('q') {
       if has_started { game.flight.give_up() } else { ui.quit() }
     }

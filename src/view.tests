@@ -435,7 +435,7 @@ test "a tick is played if it's on time, and else nothing happens until I fly on"
     expect player.has_fallen_behind() == (gap >= 400)
     if gap >= 400 {
       player.wait(5)
-      player.press(" ")
+      player.press("\r")
     } else {
       expected.obey(command)
       expected.tick()
@@ -474,12 +474,34 @@ test "a key that was waiting for a late tick is dropped, and the next pause is a
   player.wait(1)
   player.press("a")
   player.session.advance(400ms)
-  expect player.has_fallen_behind() and player.look().text().contains("Space flies on")
-  player.press(" ")
+  expect player.has_fallen_behind() and player.look().text().contains("Enter flies on")
+  player.press("\r")
   player.wait(1)
   expect player.game.flight.sky.tick == 2 and player.game.flight.brain.is_fully_awake()
   player.press("p")
   expect player.look().text().contains("Paused") and not player.has_fallen_behind()
+}
+
+test "only Enter answers a stall's pause, even on the first tick" {
+  var player = Player.new((80, 24), :sketch)
+  player.wait(each(0, 3))
+  before = player.game.flight
+  player.session.advance(3s)
+
+  // The keys may be read after the late tick, or along with it.
+  if each(true, false) { _ = player.look() }
+  player.press(each(" ", "p", "P", "q", "Q", "\x1b", " pq", "qq", "pp", "p ", "as"))
+  player.wait(10)
+  screen = player.look().text()
+  expect player.has_fallen_behind() and screen.contains("Enter flies on")
+  expect not screen.contains("Space flies") and not screen.contains("Space takes")
+  expect player.game.flight == before and not player.session.has_quit()
+
+  player.press("\r")
+  player.wait(1)
+  var expected = copy before
+  expected.tick()
+  expect player.game.flight == expected
 }
 
 test "N flies a new ocean" {

@@ -41,7 +41,10 @@ fn main() {
   // A painting soon fills the terminal's buffer, so reading nothing stalls it.
   _ = tasks.sleep(2s)
   wait_for(terminal, edit screen, "The terminal fell behind")
-  terminal.add("q".bytes)
+  wait_for(terminal, edit screen, "Enter flies on")
+
+  // Q does nothing on this pause, so it takes Enter and an ordinary pause to give up.
+  terminal.add("q\rqq".bytes)
   wait_for(terminal, edit screen, "You gave up")
   wait_for(terminal, edit screen, "Q quit")
   terminal.add("q".bytes)
