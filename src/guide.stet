@@ -2,10 +2,12 @@
 import extra/term_ui as ui
 import extra/tui { Run, Style }
 
+// With one more row, the guide would hide the bird's height on an 80 by 24 screen.
 const story = """
-  You're a frigatebird with 2,400 km of ocean to the north, and you can't settle on the sea. Circle under white clouds to climb, glide between them, and keep out of storms.
+  You're a frigatebird with 2,400 km of ocean to the north, and can't settle on the sea. Circle under white clouds to climb, and keep out of storms.
 
-  Rest each half of your brain by closing its eye. That side of the screen freezes, but the real storms keep moving. If a half gets too tired, it's forced to nap.
+  Close an eye to rest half your brain. That side of the screen freezes, but the real storms keep moving. A half that gets too tired is forced to nap.
+  Unbroken sleep rests you faster as it deepens: dozing, asleep, then deep within 6 seconds. A deep eye stirs for a second before it opens. A minute with no deep sleep makes a half weary: it tires faster until it gets some.
   """
 
 const keys: List<(Text, Text)> = [
@@ -18,13 +20,11 @@ const keys: List<(Text, Text)> = [
 ]
 
 pub fn show(prompt: Str, has_stalled: Bool) {
-  ui.column(() => {
-    if has_stalled {
-      ui.text("The terminal fell behind.", style: Style { color: :red, bold: true })
-    }
-
-    ui.label(prompt, style: Style { color: :yellow, bold: true })
-  })
+  cause = if has_stalled { "The terminal fell behind. " } else { "" }
+  ui.styled_text([
+    Run { text: cause, style: Style { color: :red, bold: true } },
+    Run { text: prompt, style: Style { color: :yellow, bold: true } },
+  ])
 
   ui.text(story)
   ui.column(

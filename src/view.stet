@@ -83,7 +83,7 @@ fn show_flight(edit game: Game, medium: Medium) {
 fn show_pause(edit game: Game) {
   has_started = not game.flight.log.is_empty()
   has_stalled = game.pause == :stalled
-  ui.dialog("pause", "Half Asleep Aloft", width: :fixed(66), gap: 1, () => {
+  ui.dialog("pause", "Half Asleep Aloft", width: :fixed(78), gap: 1, () => {
     prompt = if has_stalled {
       "Paused. Enter flies on."
     } else if has_started {

@@ -234,6 +234,38 @@ test "the guide says how to earn flaps, and leaves the gauges in sight after a s
   expect player.look().text().contains("1,200 m")
 }
 
+// Returns the words inside the guide's box, without any scroll bar.
+fn Player.read_guide(edit self) -> Text {
+  rows = @look().text().lines().filter_map(line => line.split_text("│").get(1))
+  rows.join(" ").replace("┃", "").words().list().join(" ")
+}
+
+test "the whole guide shows at 80 by 24, with depth, stirring and weariness" {
+  var player = Player.new()
+  player.wait(each(0, 1))
+  player.game.pause = each(Pause.all)
+  guide = player.read_guide()
+  for words in [
+    "You're a frigatebird",
+    "as it deepens: dozing, asleep, then deep",
+    "A deep eye stirs for a second",
+    "no deep sleep makes a half weary",
+  ] {
+    expect guide.contains(words)
+  }
+
+  expect guide.ends_with("earn one back") and not guide.contains("…")
+  lines = player.look().text().lines()
+  expect lines[2].contains("╭") and lines[20].contains("╰")
+}
+
+test "a stall's pause gives its cause and its key on a narrow screen too" {
+  var player = Player.new((each(28, 40, 60), 24), :sketch)
+  player.game.pause = :stalled
+  guide = player.read_guide()
+  expect guide.starts_with("The terminal fell behind. Paused. Enter flies on.")
+}
+
 test "time moves ten ticks a second, however many keys are pressed" {
   var player = Player.new()
   for _ in 0..10 {
