@@ -61,7 +61,8 @@ None.
   that has at least 2 to 1 against the open sea by the WCAG ratio, and the storm's arrows have at
   least 3 to 1 against their background. Night darkens neither.
 - In 256 colors the sea is one flat blue, with no swell, shallows or shadows of clouds. No cloud is
-  violet there, since that's the storms' color.
+  violet there, since that's the storms' color. A thin one is pale blue or gray, and the very
+  faintest isn't drawn.
 - No size of screen is refused, and each shows the same stretch of ocean, give or take a cell. A
   second warning is cut off under 28 columns, and there's no ocean under 5 rows.
 - Lift gives out at 2,000 m. Storms keep 280 km from the home shore, and later ones are faster and closer

@@ -32,14 +32,17 @@ const twilight = srgb(0xffc4a8)
 // With less blue or more green, 256 colors would round this or its faint clouds to green at dusk.
 const flat_sea = srgb(0x1450c2)
 
+// The shades of thin cloud in a poster. Each is one of the 256 colors, so none is rounded.
+const hazes = [srgb(0x5f87af), srgb(0x87afd7), srgb(0xafd7ff), srgb(0xdadada)]
+
 // The share of its light that a sleeping side keeps.
 const sleeping_light: F32 = 0.17
 
 // On anything brighter, a storm's arrow would have less than 3 to 1 once both are dimmed.
 const brightest_behind_arrow: F32 = 0.11
 
-// A cell is two pixels, one above the other, unless it has a mark on it.
-data Cell { top: Rgb, bottom: Rgb, mark: Mark? }
+// A cell is two pixels, one above the other, unless a mark or the bird is on its backdrop.
+data Cell { top: Rgb, bottom: Rgb, backdrop: Rgb, mark: Mark? }
 
 data Mark { symbol: Char, ink: Rgb }
 
@@ -112,7 +115,7 @@ fn shown_at(
 }
 
 fn painted(cell: Cell, bird_part: Char?) -> (Char, Style) {
-  backdrop = cell.backdrop()
+  backdrop = cell.backdrop
   bird_mark = bird_part.map(symbol => Mark { symbol, ink: ink_against(backdrop) })
   mark = (bird_mark else cell.mark)
     else return ('▀', Style { color: color_of(cell.top), background: color_of(cell.bottom) })
@@ -151,11 +154,9 @@ fn seen_cell(flight: Flight, medium: Medium, grid: Grid, column: Int, row: Int) 
   if flight.brain.half(side).is_asleep() { cell.tinted(dimmed) } else { cell }
 }
 
-fn Cell.backdrop(self) -> Rgb { @top.mix(@bottom, 0.5) }
-
 fn Cell.tinted(self, tint: fn(Rgb) -> Rgb) -> Cell {
   mark = @mark.map(mark => Mark { ..mark, ink: tint(mark.ink) })
-  Cell { top: tint(@top), bottom: tint(@bottom), mark }
+  Cell { top: tint(@top), bottom: tint(@bottom), backdrop: tint(@backdrop), mark }
 }
 
 fn brightness(color: Rgb) -> F32 { 0.21 * color.r + 0.72 * color.g + 0.07 * color.b }
@@ -180,15 +181,22 @@ fn paint(sky: Sky, medium: Medium, grid: Grid, column: Int, row: Int) -> Cell {
   bottom = pixel_at(sky, medium, at - quarter, size, light)
   mark = mark_at(sky, at, size)
   if mark?.symbol is some('«' | '»') {
-    return Cell { top: behind_arrow(top), bottom: behind_arrow(bottom), mark }
+    (upper, lower) = (behind_arrow(top), behind_arrow(bottom))
+    return Cell { top: upper, bottom: lower, backdrop: upper.mix(lower, 0.5), mark }
   }
 
-  Cell { top, bottom, mark: mark.map(unlit => Mark { ..unlit, ink: unlit.ink * light }) }
+  // At a cloud's edge, even white and blue mix to violet.
+  var backdrop = top.mix(bottom, 0.5)
+  if medium is :poster and top != bottom and not sky.is_stormy(at) {
+    backdrop = without_violet(backdrop)
+  }
+
+  Cell { top, bottom, backdrop, mark: mark.map(unlit => Mark { ..unlit, ink: unlit.ink * light }) }
 }
 
 fn pixel_at(sky: Sky, medium: Medium, at: Point, cell_size: Point, light: Rgb) -> Rgb {
   if is_beside_storm(sky, at, cell_size) { return storm_outline }
-  color_at(sky, medium, at) * light
+  color_at(sky, medium, at, light)
 }
 
 // The outline is one pixel wide on any screen, and lies just outside the storm.
@@ -209,11 +217,33 @@ fn daylight(tick: Size) -> Rgb {
     .mix(moonlight, smoothstep(6.5, 8, hours_from_noon))
 }
 
-fn color_at(sky: Sky, medium: Medium, at: Point) -> Rgb {
-  var color = surface_color(medium, at)
-  for cloud in sky.clouds { color = with_cloud(color, cloud, medium, at) }
-  for storm in sky.storms { color = with_storm(color, storm, at, sky.tick) }
+fn color_at(sky: Sky, medium: Medium, at: Point, light: Rgb = shading.white) -> Rgb {
+  surface = surface_color(medium, at) * light
+  var color = surface
+  for cloud in sky.clouds { color = with_cloud(color, cloud, medium, at, light) }
+  if medium is :poster and color != surface { color = poster_cloud(color, surface) }
+  for storm in sky.storms { color = with_storm(color, storm, at, sky.tick, light) }
   color
+}
+
+// A cloud that's too faint to show any white is left out, or it would be a second blue in the sea.
+fn poster_cloud(color: Rgb, surface: Rgb) -> Rgb {
+  if cube_step(color.to_srgb().r) == 0 { surface } else { without_violet(color) }
+}
+
+// Violet is the storms' color, and 256 colors round many mixes of cloud and sea to it. A pale blue
+// leans that way once its green is nearer to its red than to its blue.
+fn without_violet(color: Rgb) -> Rgb {
+  encoded = color.to_srgb()
+  (red, green, blue) = (cube_step(encoded.r), cube_step(encoded.g), cube_step(encoded.b))
+  leans_violet = red > 0 and blue > green and blue - green > green - red
+  if not leans_violet { return color }
+  hazes.min_by(haze => (brightness(haze) - brightness(color)).abs()) else panic("there are hazes")
+}
+
+// Returns which of 256 colors' six levels is nearest: 0, 95, 135, 175, 215 or 255.
+fn cube_step(level: F32) -> Int {
+  [48, 115, 155, 195, 235].count(edge => byte_of(level) >= edge)
 }
 
 fn surface_color(medium: Medium, at: Point) -> Rgb {
@@ -227,7 +257,7 @@ fn surface_color(medium: Medium, at: Point) -> Rgb {
 }
 
 // A cloud is as solid as its lift is strong. It's lit from the northwest, and casts a shadow.
-fn with_cloud(below: Rgb, cloud: Cloud, medium: Medium, at: Point) -> Rgb {
+fn with_cloud(below: Rgb, cloud: Cloud, medium: Medium, at: Point, light: Rgb) -> Rgb {
   offset = at - cloud.center
   if offset.length() > 1.6 * cloud.radius() { return below }
 
@@ -237,10 +267,10 @@ fn with_cloud(below: Rgb, cloud: Cloud, medium: Medium, at: Point) -> Rgb {
   shadow = smoothstep(1, 0.7, F32((offset - point(7.0, -7.0)).length() / cloud.radius()))
   shade = smoothstep(-0.4, 1, F32((offset.x - offset.y) / cloud.radius()) + puffs - 0.5)
   shadowed = if medium is :poster { below } else { below * (1 - 0.45 * shadow * strength) }
-  shadowed.mix(cloud_top.mix(cloud_shade, shade), cover * strength * strength)
+  shadowed.mix(cloud_top.mix(cloud_shade, shade) * light, cover * strength * strength)
 }
 
-fn with_storm(below: Rgb, storm: Storm, at: Point, tick: Size) -> Rgb {
+fn with_storm(below: Rgb, storm: Storm, at: Point, tick: Size, light: Rgb) -> Rgb {
   offset = at - storm.center
   reach = F32(offset.length() / storm.radius)
   if reach > 1.2 { return below }
@@ -248,7 +278,8 @@ fn with_storm(below: Rgb, storm: Storm, at: Point, tick: Size) -> Rgb {
   arms = F32((3.0 * offset.y.atan2(offset.x) + 7.0 * F64(reach) - 0.25 * F64(tick)).sin())
   body = storm_heart.mix(storm_rim, shading.saturate(0.8 * reach * reach + 0.14 * arms))
   glow = smoothstep(0.5, 0, F32(distance_to_lightning(storm, at, tick) / storm.radius))
-  below.mix(body.mix(lightning, 0.4 * glow * glow), smoothstep(1.06, 0.96, reach + 0.04 * arms))
+  lit = body.mix(lightning, 0.4 * glow * glow) * light
+  below.mix(lit, smoothstep(1.06, 0.96, reach + 0.04 * arms))
 }
 
 // Lightning strikes somewhere else in the storm twice a second.
@@ -325,6 +356,7 @@ pub fn sleeping_side_is_frozen(
       Cell {
         top: dimmed(last_cell.top),
         bottom: dimmed(last_cell.bottom),
+        backdrop: dimmed(last_cell.backdrop),
         mark: last_cell.mark.map(mark => Mark { ..mark, ink: dimmed(mark.ink) }),
       },
       none,
