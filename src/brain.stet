@@ -66,7 +66,11 @@ pub fn Half.is_asleep(self) -> Bool {
 
 pub fn Half.is_warned(self) -> Bool { @warned_ticks > 0 }
 
-pub fn Half.stage(self) -> Stage { stage_at(@depth) }
+pub fn Half.stage(self) -> Stage {
+  claim (result is :dozing) == (@depth < 20) and (result is :deep) == (@depth >= 60)
+
+  stage_at(@depth)
+}
 
 // Returns whether the next tick earns deep rest. That counts even if the half is full.
 pub fn Half.is_resting_deeply(self) -> Bool {

@@ -259,6 +259,60 @@ pub fn sights_change_nothing(
   )
 }
 
+// Whatever keys and ticks follow takeoff, a half is deep only after 30 ticks or more of sleep with
+// its eye never open, and it stops being weary only on a further one. A step with no command is a
+// tick.
+pub fn only_unbroken_sleep_cures(seed: Seed, steps: [Command?], side: Side) -> Bool {
+  claim result
+
+  var flight = Flight.new(seed), unbroken = 0
+  for step in steps {
+    invariant flight.brain.half(side).depth <= 2 * unbroken
+
+    before = flight.brain.half(side)
+    is_tick = step is none and flight.outcome is none
+    if step is some(command) { flight.obey(command) } else { flight.tick() }
+    after = flight.brain.half(side)
+    is_cured = before.is_weary() and not after.is_weary()
+    if is_cured and not (is_tick and before.is_asleep() and unbroken >= 30) { return false }
+    if is_tick {
+      unbroken = if before.is_asleep() and after.is_asleep() { unbroken + 1 } else { 0 }
+    }
+
+    if after.stage() is :deep and unbroken < 30 { return false }
+  }
+
+  true
+}
+
+// Once a deep eye in a chosen nap is asked to open, it's closed until the end of the tenth tick of
+// flight and open then, whatever keys come between. A step with no command is a tick.
+pub fn deep_eye_opens_in_ten_ticks(
+  take flight: Flight,
+  side: Side,
+  request: Command,
+  steps: [Command?],
+) -> Bool {
+  require flight.outcome is none
+  require flight.brain.half(side).state is :napping and flight.brain.half(side).depth >= 60
+  require request == :toggle_eye(side)
+    or (request is :toggle_both_eyes and flight.brain.is_fully_asleep())
+  claim result
+
+  flight.obey(request)
+  var ticks = 0
+  for step in steps {
+    invariant flight.brain.half(side).state is :stirring(ticks_left) and ticks + ticks_left == 10
+
+    if step is none and flight.outcome is none { ticks += 1 }
+    if step is some(command) { flight.obey(command) } else { flight.tick() }
+    if ticks == 10 { return not flight.brain.half(side).is_asleep() }
+    if not flight.brain.half(side).is_asleep() { return false }
+  }
+
+  flight.brain.half(side).is_asleep()
+}
+
 // Whatever keys and ticks follow takeoff, the bird starts no more flaps than its first three, and
 // one for every 30 ticks on which it circled and gained height. A step with no command is a tick.
 pub fn flaps_are_earned(seed: Seed, steps: [Command?]) -> Bool {
