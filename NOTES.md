@@ -1,7 +1,9 @@
 # Notes
 
 ## Open questions about the spec
-None.
+- **Should a stall drop a key that asks a deep eye to open?** It drops every flight key that was
+  waiting for the late tick, so that one doesn't count as asking under rule 11, and I have to press
+  it again. Stirring that has begun goes on after the pause.
 
 ## Rules that must always hold
 1. A sleeping side shows exactly what I last saw there, clearly dimmed. An open eye shows what's
@@ -32,11 +34,11 @@ None.
   sleep adds 1, or 2 if both sleep, even when the half is full.
 - A tick of sleep, chosen or forced, earns by the depth before it: 1 while dozing (0 to 19), 5 while
   asleep (20 to 59) and 8 while deep (60 or more). If both halves sleep, it earns 2, 9 and 14.
-- A deep eye that's asked to open stirs for ten ticks, and counts as asleep in every way. So S closes
-  the other eye if that's open, and else opens it. Each eye goes by its own depth.
+- A deep eye that's asked to open stirs for ten ticks, and counts as asleep in every way. So S
+  closes the other eye if that's open, and else opens it. Each eye goes by its own depth.
 - The ticks of stirring belong to the same nap. Closing the eye as soon as it opens starts another.
-- A half is weary 600 ticks after takeoff or its last tick of deep rest. That's any tick of sleep that
-  it starts deep, even if it's full, stirring or in a forced nap.
+- A half is weary 600 ticks after takeoff or its last tick of deep rest. That's any tick of sleep
+  that it starts deep, even if it's full, stirring or in a forced nap.
 - In a chosen nap, a half's gauge gives its stage, or "stirring". An open, weary half reads "weary",
   unless it's nodding off.
 - The line of advice tells of every half that's stirring or weary, and names no key for either. Only
@@ -65,15 +67,15 @@ None.
   faintest isn't drawn.
 - No size of screen is refused, and each shows the same stretch of ocean, give or take a cell. A
   second warning is cut off under 28 columns, and there's no ocean under 5 rows.
-- Lift gives out at 2,000 m. Storms keep 280 km from the home shore, and later ones are faster and closer
-  together.
+- Lift gives out at 2,000 m. Storms keep 280 km from the home shore, and later ones are faster and
+  closer together.
 - Reaching the far shore anywhere wins. Returning to the home shore ends the flight too.
 - The map marks a nap in a free cell beside where it began. One half's naps may share a mark.
 - In 16 colors the map's sea is black, so that its scale and marks are easy to read.
 - In 16 colors or none, the map's track is dotted only where the bird was awake. It's drawn in ┴, ┬
   or ┼ where the left half, the right or both slept. A cell goes by the bird's last tick there.
-- The last screen gives each half's time in deep rest. Its timeline has D in a column with any, unless
-  that column has a forced nap's "!".
+- The last screen gives each half's time in deep rest. Its timeline has D in a column with any,
+  unless that column has a forced nap's "!".
 - The whole guide shows at 80 by 24, and leaves the height in sight.
 - To leave room for the map, the last screen drops its timeline under 13 rows, its legend under 9,
   and its counts of naps under 8.
