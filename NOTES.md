@@ -1,9 +1,9 @@
 # Notes
 
 ## Open questions about the spec
-- **Should a stall drop a key that asks a deep eye to open?** It drops every flight key that was
-  waiting for the late tick, so that one doesn't count as asking under rule 11, and I have to press
-  it again. Stirring that has begun goes on after the pause.
+- **Should a cloud's mark keep up with me on a sleeping side?** The ticket asks that every mark does
+  on every tick, but rule 1 says that a sleeping side shows exactly what I last saw. Rule 1 wins, so
+  a mark there stays `^` or `x` until the eye opens, and an old `^` may be out of reach by then.
 
 ## Rules that must always hold
 1. A sleeping side shows exactly what I last saw there, clearly dimmed. An open eye shows what's
@@ -19,14 +19,17 @@
 10. A half reaches deep sleep only by sleeping unbroken, and nothing else cures its weariness.
 11. Once I ask a deep eye in a chosen nap to open, it opens after exactly ten ticks of flight,
     whatever else I press.
+12. Reach only chooses between `^` and `x`. It never changes the flight, or when and where a cloud
+    has a mark.
 
 ## Other rules
 - "That side" is the screen's side. North is always up, so the left eye is the left half of the
   screen, whichever way the bird points.
 - There are ten ticks a second, and the bird's day lasts a minute. A key takes effect on the next
   tick, so opening and closing an eye within one tick shows nothing new, and doesn't break its nap.
-- A stall drops the flight keys that were waiting for the late tick. Taking off or flying on starts
-  its count of 0.4 seconds afresh.
+- A stall drops every flight key that was waiting for the late tick, even one that asks a deep eye
+  to open. A dropped key hasn't asked for anything. Stirring that has begun goes on after the pause.
+- Taking off or flying on starts a stall's count of 0.4 seconds afresh.
 - Only Enter flies on from a stall's pause. Space, P, Q and Esc do nothing there, and Ctrl-C leaves.
 - Each half has its own energy, up to 1,000. The left starts at 700 and the right full. On each tick
   a waking half spends 2, or 5 if it starts the tick weary, or 10 while flapping.
@@ -59,6 +62,9 @@
   the cloud drifts away.
 - The bird and its course arrow are drawn live, over a sleeping side too. The gauges tell what the
   bird feels where it is, such as lift or a storm, even with both eyes closed.
+- A cloud's `^` is an `x`, in the same cell and color, while its middle is more than 3 km away for
+  each 14 m on the height gauge, in any direction. One that's exactly that far is within reach. My
+  course, my flaps, lift, storms, the clouds' drift and a drooping wing don't count.
 - A painted storm has a pale outline. In 256 colors and true color, on a sleeping side at any hour,
   that has at least 2 to 1 against the open sea by the WCAG ratio, and the storm's arrows have at
   least 3 to 1 against their background. Night darkens neither.
