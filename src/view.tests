@@ -514,6 +514,25 @@ test "a key that was waiting for a late tick is dropped, and the next pause is a
   expect player.look().text().contains("Paused") and not player.has_fallen_behind()
 }
 
+test "a stall drops a key that asks a deep eye to open, so it has to be asked again" {
+  key = each("a", "s")
+  var player = Player.new((80, 24), :sketch)
+  player.press(key)
+  player.wait(60)
+  player.press(key)
+  player.session.advance(400ms)
+  expect player.has_fallen_behind()
+  player.press("\r")
+  player.wait(15)
+  expect player.left_gauge().1 == "deep, view 7s old"
+
+  player.press(key)
+  player.wait(9)
+  expect player.left_gauge().1 == "stirring, view 8s old"
+  player.wait(1)
+  expect player.left_gauge().1 == "awake"
+}
+
 test "only Enter answers a stall's pause, even on the first tick" {
   var player = Player.new((80, 24), :sketch)
   player.wait(each(0, 3))
