@@ -1,4 +1,5 @@
 import colors { ColorSupport }
+import crc
 import ./legibility { as_shown, contrast }
 import ./pilot { Pilot }
 
@@ -121,6 +122,30 @@ test "the whitest clouds lift best" {
 test "a cloud is marked only while it has lift and a third of its life left" {
   (age, is_marked) = each((0.1, false), (0.2, true), (0.64, true), (0.67, false))
   expect (mark_at(cloud_of_age(age), mid_ocean, cell_size)?.symbol == '^') == is_marked
+}
+
+// The sums were taken before any cloud was marked as out of reach.
+test "a pilot's flight, and the cells with a cloud's mark, are as they were before reach" {
+  set_time_limit(120s)
+  (seed, track_sum, marks_sum) =
+    each((2, 1089673399, 2721614068), (4, 1014706448, 3445772702), (7, 1447055626, 1770000546))
+  var flight = Flight.new(weather.Seed(seed)), track = "", marks = ""
+  while flight.outcome is none {
+    Pilot {}.act(edit flight)
+    flight.tick()
+    (flier, halves) = (flight.bird, flight.brain)
+    track.add("{flier.position.x.to_fixed(3)} {flier.position.y.to_fixed(3)} {flier.height} ")
+    track.add("{halves.left.energy} {halves.right.energy}\n")
+    if flight.sky.tick % 20 != 0 { continue }
+    for row in 0..grid.rows {
+      for column in 0..grid.columns {
+        (symbol, _) = shown_at(flight, :sketch, grid, column, row, none)
+        if symbol is '^' | 'x' { marks.add("{flight.sky.tick} {column} {row}\n") }
+      }
+    }
+  }
+
+  expect Int(crc.crc32(0, track)) == track_sum and Int(crc.crc32(0, marks)) == marks_sum
 }
 
 test "both shores are drawn as land" {
