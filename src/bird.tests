@@ -1,7 +1,7 @@
 import ./weather { Cloud, Storm }
 
 const start = point(0.0, 30.0)
-const still_air = Sky { tick: 0, viewpoint: start, clouds: [], storms: [] }
+const still_air = Sky { tick: 0, viewpoint: start, height: 1200, clouds: [], storms: [] }
 
 fn cloud_at(center: Point) -> Sky { Sky { ..still_air, clouds: [Cloud { center, age: 0.5 }] } }
 

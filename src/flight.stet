@@ -25,7 +25,7 @@ pub type Flight {
 pub fn Flight.new(seed: Seed) -> Flight {
   // A flight starts with both eyes open on the real weather, and no warning under way.
   claim result.seed == seed and result.outcome is none and result.log.is_empty()
-  claim identical(result.sky, weather.sky_at(seed, 0, result.bird.position))
+  claim identical(result.sky, weather.sky_at(seed, 0, result.bird.position, result.bird.height))
   claim identical(result.left_sight, result.sky) and identical(result.right_sight, result.sky)
   claim result.brain.left == Half { energy: 700, state: :awake, warned_ticks: 0, depth: 0 }
   claim result.brain.right == Half { energy: 1000, state: :awake, warned_ticks: 0, depth: 0 }
@@ -33,7 +33,7 @@ pub fn Flight.new(seed: Seed) -> Flight {
   claim result.bird.flaps == 3 and result.bird.climbs == 0
 
   bird = Bird {}
-  sky = weather.sky_at(seed, 0, bird.position)
+  sky = weather.sky_at(seed, 0, bird.position, bird.height)
   Flight { seed, bird, brain: Brain.new(), sky, left_sight: sky, right_sight: sky }
 }
 
@@ -134,7 +134,7 @@ pub fn Flight.tick(edit self) {
   // The weather moves on, whichever eyes are closed.
   claim @seed == old @seed
   claim if old @outcome is none {
-    identical(@sky, weather.sky_at(@seed, old @sky.tick + 1, @bird.position))
+    identical(@sky, weather.sky_at(@seed, old @sky.tick + 1, @bird.position, @bird.height))
   }
 
   claim if old @outcome is none {
@@ -186,7 +186,7 @@ pub fn Flight.tick(edit self) {
   @brain.tick(effort)
   if not can_flap(@brain) { @bird.stop_flapping() }
 
-  @sky = weather.sky_at(@seed, @sky.tick + 1, @bird.position)
+  @sky = weather.sky_at(@seed, @sky.tick + 1, @bird.position, @bird.height)
   if not @brain.left.is_asleep() { @left_sight = @sky }
   if not @brain.right.is_asleep() { @right_sight = @sky }
 

@@ -6,7 +6,7 @@ fn Flight.wait(edit self, ticks: Int) {
 }
 
 fn flight_from(take bird: Bird) -> Flight {
-  sky = weather.sky_at(1, 0, bird.position)
+  sky = weather.sky_at(1, 0, bird.position, bird.height)
   outcome = outcome_for(bird)
   Flight { seed: 1, bird, brain: Brain.new(), sky, left_sight: sky, right_sight: sky, outcome }
 }
@@ -24,8 +24,18 @@ test "a closed eye keeps the old weather, and catches up as it opens" {
   expect flight.sight(side) == flight.sky
 }
 
+test "a closed eye keeps the height that it last looked from" {
+  side = each(Side.all)
+  var flight = Flight.new(4)
+  flight.wait(50)
+  flight.obey(:toggle_eye(side))
+  flight.wait(50)
+  expect flight.sight(side).height == 850 and flight.sight(side.other()).height == 500
+}
+
 test "a storm that nobody sees drives the bird down just the same" {
-  storm = weather.sky_at(1, 0, point(0.0, 2000.0)).storms.first() else panic("there's a storm")
+  storm =
+    weather.sky_at(1, 0, point(0.0, 2000.0), 1200).storms.first() else panic("there's a storm")
   var watcher = flight_from(Bird { position: storm.center })
   var sleeper = copy watcher
   sleeper.obey(:toggle_both_eyes)
@@ -35,7 +45,7 @@ test "a storm that nobody sees drives the bird down just the same" {
 }
 
 test "a cloud that nobody sees lifts the bird just the same" {
-  sky = weather.sky_at(1, 0, point(0.0, 150.0))
+  sky = weather.sky_at(1, 0, point(0.0, 150.0), 1200)
   cloud = sky.clouds.max_by(cloud => cloud.strength()) else panic("there's a cloud")
   var watcher = flight_from(Bird { position: cloud.center })
 
@@ -316,7 +326,8 @@ test "the log has each nap, and no blink that was over within a tick" {
 }
 
 test "the log has a storm that the bird flew into with its eyes closed" {
-  storm = weather.sky_at(1, 0, point(0.0, 2000.0)).storms.first() else panic("there's a storm")
+  storm =
+    weather.sky_at(1, 0, point(0.0, 2000.0), 1200).storms.first() else panic("there's a storm")
   start = flight_from(Bird { position: storm.center })
   clear = Sky { ..start.sky, storms: [] }
   var flight = Flight { ..start, left_sight: clear, right_sight: clear }

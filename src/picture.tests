@@ -40,6 +40,7 @@ test "every kind of mark is dimmed with its cell" {
   sky = Sky {
     tick: 100,
     viewpoint: point(0.0, 1000.0),
+    height: 1200,
     clouds: [Cloud { center: point(-101.0, 1100.0), age: 0.5 }],
     storms: [
       Storm { center: point(100.0, 1050.0), radius: 60.0, east_speed: -2.0 },
@@ -66,6 +67,7 @@ test "weather is painted where it is" {
   sky = Sky {
     tick: 0,
     viewpoint: point(0.0, 1000.0),
+    height: 1200,
     clouds: [Cloud { center: point(-101.0, 1100.0), age: 0.5 }],
     storms: [Storm { center: point(100.0, 1000.0), radius: 60.0, east_speed: -2.0 }],
   }
@@ -85,7 +87,7 @@ test "weather is painted where it is" {
 
 const cell_size = point(5.0, 10.0)
 const mid_ocean = point(0.0, 1000.0)
-const clear_noon = Sky { tick: 100, viewpoint: mid_ocean, clouds: [], storms: [] }
+const clear_noon = Sky { tick: 100, viewpoint: mid_ocean, height: 1200, clouds: [], storms: [] }
 
 fn cloud_of_age(age: F64) -> Sky {
   Sky { ..clear_noon, clouds: [Cloud { center: mid_ocean, age }] }
@@ -213,7 +215,7 @@ test "a sleeping storm's arrows have 3 to 1 at every hour, whatever lies under t
   palette = each(ColorSupport.true_color, :ansi256)
   screen = Grid { columns: 80, rows: 20 }
   for radius in [45.0, 52.0, 58.0, 64.0] {
-    sky = Sky { tick, viewpoint: center, clouds, storms: [Storm { center, radius }] }
+    sky = Sky { tick, viewpoint: center, height: 1200, clouds, storms: [Storm { center, radius }] }
     var arrows = 0
     for row in 6..20 {
       for column in 26..54 {
@@ -295,7 +297,7 @@ test "in 256 colors, nothing in the middle of the ocean is green at 18:00" {
 test "in 256 colors all open water is one blue, and no cloud is green, at any time of day" {
   set_time_limit(120s)
   tick = Size(5 * each(0..120))
-  sky = weather.sky_at(2, tick, point(0.0, 85.0))  // This is close enough to see the shallows.
+  sky = weather.sky_at(2, tick, point(0.0, 85.0), 1200)  // The shallows are in sight from here.
   var awake = Set<(Int, Int, Int)>(), asleep = Set<(Int, Int, Int)>()
   for row in 0..grid.rows {
     for column in 0..grid.columns {
@@ -323,7 +325,7 @@ fn is_violet(color: (Int, Int, Int)) -> Bool {
 test "in 256 colors no cloud is violet, even behind the bird or a mark, at any time of day" {
   set_time_limit(120s)
   tick = Size(5 * each(0..120))
-  sky = weather.sky_at(2, tick, point(0.0, 30.0))  // Some of these clouds are over land.
+  sky = weather.sky_at(2, tick, point(0.0, 30.0), 1200)  // Some of these clouds are over land.
   for row in 0..grid.rows {
     for column in 0..grid.columns {
       at = sky.viewpoint + grid.offset_of(column, row)

@@ -54,14 +54,21 @@ fn closeness(at: Point, center: Point, radius: F64) -> F64 {
   max(1.0 - (at - center).length_squared() / (radius * radius), 0.0)
 }
 
-// All the weather that can be seen from one place at one time.
-pub data Sky { tick: Size, viewpoint: Point, clouds: List<Cloud>, storms: List<Storm> }
+// All the weather that can be seen from one place at one time. `height` is how many meters up it's
+// seen from, which makes no difference to the weather.
+pub data Sky {
+  tick: Size,
+  viewpoint: Point,
+  height: Size,
+  clouds: List<Cloud>,
+  storms: List<Storm>,
+}
 
-pub fn sky_at(seed: Seed, tick: Size, viewpoint: Point) -> Sky {
-  claim result.tick == tick and identical(result.viewpoint, viewpoint)
+pub fn sky_at(seed: Seed, tick: Size, viewpoint: Point, height: Size) -> Sky {
+  claim result.tick == tick and identical(result.viewpoint, viewpoint) and result.height == height
 
   clouds = clouds_near(seed, tick, viewpoint)
-  Sky { tick, viewpoint, clouds, storms: storms_near(seed, tick, viewpoint) }
+  Sky { tick, viewpoint, height, clouds, storms: storms_near(seed, tick, viewpoint) }
 }
 
 pub fn Sky.is_stormy(self, at: Point) -> Bool {

@@ -4,6 +4,7 @@ test "air rises under a cloud, falls in a storm, and is still elsewhere" {
   sky = Sky {
     tick: 0,
     viewpoint: point(0.0, 0.0),
+    height: 1200,
     clouds: [
       Cloud { center: point(0.0, 0.0), age: 0.5 },
       Cloud { center: point(100.0, 0.0), age: 0.5 },
@@ -24,26 +25,26 @@ test "the air that's seen from afar is the air that's there" (
   y: u8,
 ) {
   viewpoint = point(F64(x), 10.0 * F64(y))
-  sky = sky_at(seed, Size(tick), viewpoint)
+  sky = sky_at(seed, Size(tick), viewpoint, 1200)
   for east in -200..=200 by 25 {
     for north in -65..=135 by 25 {
       at = viewpoint + point(F64(east), F64(north))
-      expect sky.updraft(at) == sky_at(seed, Size(tick), at).updraft(at)
+      expect sky.updraft(at) == sky_at(seed, Size(tick), at, 1200).updraft(at)
     }
   }
 }
 
 test "every storm in sight moves on each tick, and never jumps" (seed: Seed, tick: u16) {
-  next = sky_at(seed, Size(tick) + 1, mid_ocean)
-  for storm in sky_at(seed, Size(tick), mid_ocean).storms {
+  next = sky_at(seed, Size(tick) + 1, mid_ocean, 1200)
+  for storm in sky_at(seed, Size(tick), mid_ocean, 1200).storms {
     if storm.center.x.abs() > sight_sideways { continue }
     expect next.storms.any(moved => 1.0 < (moved.center - storm.center).length() < 3.0)
   }
 }
 
 test "a cloud fades away before it goes" (seed: Seed, tick: u16) {
-  next = sky_at(seed, Size(tick) + 1, mid_ocean)
-  for cloud in sky_at(seed, Size(tick), mid_ocean).clouds {
+  next = sky_at(seed, Size(tick) + 1, mid_ocean, 1200)
+  for cloud in sky_at(seed, Size(tick), mid_ocean, 1200).clouds {
     if cloud.center.x.abs() > sight_sideways or cloud.strength() < 0.05 { continue }
     expect next.clouds.any(moved => (moved.center - cloud.center).length() < 0.3)
   }
@@ -51,20 +52,22 @@ test "a cloud fades away before it goes" (seed: Seed, tick: u16) {
 
 test "the first stretch is free of storms" (seed: Seed, tick: u16) {
   at = point(0.0, 280.0)
-  expect not sky_at(seed, Size(tick), at).is_stormy(at)
+  expect not sky_at(seed, Size(tick), at, 1200).is_stormy(at)
 }
 
-test "each seed has its own weather" { expect sky_at(1, 0, mid_ocean) != sky_at(2, 0, mid_ocean) }
+test "each seed has its own weather" {
+  expect sky_at(1, 0, mid_ocean, 1200) != sky_at(2, 0, mid_ocean, 1200)
+}
 
 test "storms keep 280 km from the home shore" (seed: Seed, tick: u16, x: i16) {
-  for storm in sky_at(seed, Size(tick), point(F64(x), 280.0)).storms {
+  for storm in sky_at(seed, Size(tick), point(F64(x), 280.0), 1200).storms {
     expect storm.center.y - storm.radius > 280.0 + ocean.Shore.home.north_at(storm.center.x)
   }
 }
 
 test "a storm moves the way that its rain points" (seed: Seed, tick: u16) {
-  next = sky_at(seed, Size(tick) + 1, mid_ocean)
-  for storm in sky_at(seed, Size(tick), mid_ocean).storms {
+  next = sky_at(seed, Size(tick) + 1, mid_ocean, 1200)
+  for storm in sky_at(seed, Size(tick), mid_ocean, 1200).storms {
     if storm.center.x.abs() > sight_sideways { continue }
     expect next.storms.any(
       moved => (moved.center.x - storm.center.x - storm.east_speed).abs() < 0.001
@@ -89,9 +92,10 @@ fn storms_along(seed: Seed, lane: Int) -> List<Storm> {
 }
 
 test "clouds drift west" {
-  sky = sky_at(1, 0, mid_ocean)
+  sky = sky_at(1, 0, mid_ocean, 1200)
   cloud =
     sky.clouds.min_by(cloud => (cloud.center - mid_ocean).length()) else panic("there's a cloud")
   drifted = cloud.center + point(-0.25, 0.0)
-  expect sky_at(1, 1, mid_ocean).clouds.any(moved => (moved.center - drifted).length() < 0.001)
+  expect sky_at(1, 1, mid_ocean, 1200).clouds
+    .any(moved => (moved.center - drifted).length() < 0.001)
 }
