@@ -80,6 +80,11 @@ pub fn Bird.facing(self) -> Point {
 // Returns the unit vector that's this many full turns clockwise from north.
 fn direction(turns: F64) -> Point { point((tau * turns).sin(), (tau * turns).cos()) }
 
+// Returns whether a glide in still air from this many meters up covers this many kilometers.
+pub fn can_glide(height: Size, distance: F64) -> Bool {
+  distance * sink <= F64(height) * glide_speed
+}
+
 // Returns the meters that the next tick gains, which are negative if the bird is sinking.
 pub fn Bird.climb(self, sky: Sky, brain: Brain) -> Int {
   air = sky.updraft(@position)

@@ -15,6 +15,18 @@ test "gliding trades height for distance, down to the sea" {
   expect Bird {}.after(200, still_air).height == 0
 }
 
+test "reach is 3 km for each 14 m, and is how far the bird really glides in still air" {
+  for step in 1..=142 {
+    (height, distance) = (Height(14 * step), F64(3 * step))
+    expect can_glide(height, distance)
+    expect not can_glide(height - 1, distance) and not can_glide(height, distance + 0.001)
+
+    var glider = Bird { height }
+    while glider.height > 0 { glider.fly(still_air, Brain.new()) }
+    expect glider.position == start + point(0.0, distance)
+  }
+}
+
 test "four turns make a right angle" {
   (side, east) = each((Side.left, -15.0), (Side.right, 15.0))
   var bird = Bird {}

@@ -1,4 +1,6 @@
-import ./ocean { point }
+import extra/term_ui as ui
+import ./ocean { Point, point }
+import ./picture { Medium }
 import ./pilot { Pilot }
 
 fn Flight.wait(edit self, ticks: Int) {
@@ -342,6 +344,53 @@ test "a flight goes on a meter above the sea" {
   flight.sky.clouds.clear()
   flight.tick()
   expect flight.bird.height == 1 and flight.outcome is none
+}
+
+// Shows both eyes a sky with just these clouds, and returns the kinds of mark that they're given.
+fn Flight.marks_for(take self, clouds: List<weather.Cloud>, medium: Medium) -> Text {
+  @left_sight = Sky { ..@sky, clouds, storms: [] }
+  @right_sight = @left_sight
+  var session = ui.Session.new((80, 20))
+  screen = session.render((edit provider) => with ui.View = edit provider {
+    ui.canvas((edit frame) => picture.draw(edit frame, self, medium))
+  })
+
+  ["^", "x"].filter(mark => screen.text().contains(mark)).join("")
+}
+
+fn Flight.cloud_at(self, offset: Point, age: F64 = 0.5) -> weather.Cloud {
+  weather.Cloud { center: @bird.position + offset, age }
+}
+
+test "a cloud that's exactly a glide away is within reach, whatever the course and the flaps" {
+  set_time_limit(120s)
+  (offset, height) = each((point(90.0, 120.0), 700), (point(0.0, -60.0), 280))
+  medium = each(Medium.all)
+  for course in 0..16 {
+    for (lost, mark) in [(0, "^"), (1, "x")] {
+      flight = flight_from(Bird {
+        position: point(0.0, 1000.0),
+        height: bird.Height(height - lost),
+        course: bird.Course(course),
+        flaps: bird.Flaps(course % 4),
+      })
+
+      expect flight.marks_for([flight.cloud_at(offset)], medium) == mark
+    }
+  }
+}
+
+test "a climb turns an x to ^ once, on the tick that reaches it, and marks no fading cloud" {
+  medium = each(Medium.all)
+  var flight = flight_from(Bird { position: point(0.0, 100.0), height: 600, motion: :circling(0) })
+  while flight.bird.height <= 800 {
+    (fresh, fading) =
+      (flight.cloud_at(point(90.0, 120.0)), flight.cloud_at(point(140.0, 90.0), 0.7))
+    expect flight.marks_for([fresh, fading], medium)
+      == if flight.bird.height < 700 { "x" } else { "^" }
+    expect flight.marks_for([fading], medium) == ""
+    flight.soar(1)
+  }
 }
 
 fn crossings(pilot: Pilot) -> Int {

@@ -5,6 +5,7 @@
 import colors { ColorSupport }
 import shading { Rgb, gray, noise, smoothstep, srgb, vec2 }
 import extra/tui { Color, Frame, Style }
+import ./bird
 import ./brain { Side }
 import ./calendar
 import ./flight { Command, Flight }
@@ -302,10 +303,11 @@ fn mark_at(sky: Sky, at: Point, cell_size: Point) -> Mark? {
   }
 
   if sky.cloud_over(at) is some(cloud) {
-    // A cloud that will last a while longer is marked as worth the trip.
+    // A cloud that will last a while longer is marked as worth the trip, or as too far.
     is_fresh = 0.15 < cloud.age < 0.65
     if is_fresh and is_in_cell(cloud.center - at, cell_size) {
-      return Mark { symbol: '^', ink: thermal }
+      is_in_reach = bird.can_glide(sky.height, (cloud.center - sky.viewpoint).length())
+      return Mark { symbol: if is_in_reach { '^' } else { 'x' }, ink: thermal }
     }
 
     return none

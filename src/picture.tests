@@ -40,8 +40,11 @@ test "every kind of mark is dimmed with its cell" {
   sky = Sky {
     tick: 100,
     viewpoint: point(0.0, 1000.0),
-    height: 1200,
-    clouds: [Cloud { center: point(-101.0, 1100.0), age: 0.5 }],
+    height: 800,
+    clouds: [
+      Cloud { center: point(-101.0, 1100.0), age: 0.5 },
+      Cloud { center: point(-185.0, 1120.0), age: 0.5 },
+    ],
     storms: [
       Storm { center: point(100.0, 1050.0), radius: 60.0, east_speed: -2.0 },
       Storm { center: point(-100.0, 1000.0), radius: 50.0, east_speed: 2.0 },
@@ -60,7 +63,7 @@ test "every kind of mark is dimmed with its cell" {
     }
   }
 
-  expect symbols == Set.of(['«', '»', '*', '^', '~'])
+  expect symbols == Set.of(['«', '»', '*', '^', 'x', '~'])
 }
 
 test "weather is painted where it is" {
@@ -124,6 +127,33 @@ test "the whitest clouds lift best" {
 test "a cloud is marked only while it has lift and a third of its life left" {
   (age, is_marked) = each((0.1, false), (0.2, true), (0.64, true), (0.67, false))
   expect (mark_at(cloud_of_age(age), mid_ocean, cell_size)?.symbol == '^') == is_marked
+}
+
+test "reach changes nothing in a cell but the choice of ^ or x" {
+  tick = each(0, 250, 400)
+  medium = each(Medium.painting, :poster)
+  var marks = 0
+  for viewpoint in [point(0.0, 30.0), mid_ocean] {
+    high = weather.sky_at(2, tick, viewpoint, 2000)
+    low = Sky { ..high, height: 1 }
+    for row in 0..grid.rows {
+      for column in 0..grid.columns {
+        at = viewpoint + grid.offset_of(column, row)
+        (symbol, style) = painted(paint(high, medium, grid, column, row), none)
+        expect symbol != 'x'
+        expect painted(paint(low, medium, grid, column, row), none) == (too_far(symbol), style)
+        (letter, color) = sketch_at(high, at, grid.cell_size())
+        expect sketch_at(low, at, grid.cell_size()) == (too_far(letter), color)
+        if symbol == '^' { marks += 1 }
+      }
+    }
+  }
+
+  expect marks > 0
+}
+
+fn too_far(symbol: Char) -> Char {
+  if symbol == '^' { 'x' } else { symbol }
 }
 
 // The sums were taken before any cloud was marked as out of reach.

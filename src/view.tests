@@ -192,6 +192,89 @@ test "a forced nap freezes its side on the last frame too" {
   expect is_dimmed_copy(cells_on(player.look(), :left), last_seen, player.medium)
 }
 
+// Returns the clouds' marks on the picture, as (column, row, symbol).
+fn Player.marks(edit self) -> List<(Int, Int, Char)> {
+  var marks = List<(Int, Int, Char)>()
+  lines = @look().text().lines().map(line => line.char_list())
+  for row in 1..lines.size - 3 {
+    for column, symbol in lines[row] {
+      if symbol is '^' | 'x' { marks.push((column, row, symbol)) }
+    }
+  }
+
+  marks
+}
+
+// Returns the marks of an 80 by 24 screen, from the nearest to the farthest.
+fn Player.marks_by_distance(edit self) -> Text {
+  marks = @marks().sorted_by(((column, row, _)) => (column - 40).pow(2) + 4 * (row - 14).pow(2))
+  marks.map(((_, _, symbol)) => "{symbol}").join("")
+}
+
+fn Player.on_ocean(seed: Seed, medium: Medium, size: (Int, Int) = (80, 24)) -> Player {
+  Player { ..Player.new(size, medium), game: Game.new(seed) }
+}
+
+fn Player.glide_to(edit self, tick: Int) {
+  while @game.flight.sky.tick < tick { @game.flight.tick() }
+}
+
+test "on ocean 4, the marks turn to x as the bird sinks" {
+  var player = Player.on_ocean(4, each(Medium.all))
+  for (tick, height, marks) in [
+    (0, 1200, "^^"),
+    (50, 850, "^^^^^^"),
+    (100, 500, "^^xxx"),
+    (140, 220, "xxxx"),
+  ] {
+    player.glide_to(tick)
+    expect player.game.flight.bird.height == height and player.marks_by_distance() == marks
+  }
+
+  player.glide_to(171)
+  expect player.game.flight.outcome is none
+  player.glide_to(172)
+  expect player.look().text().contains("You touched the sea")
+  expect player.look().text().contains("258 km north")
+}
+
+test "on ocean 2, the two clouds near the right edge are out of reach, in each palette" {
+  palette = each(ColorSupport.true_color, :ansi256, :ansi16, :no_color)
+  var player = Player.on_ocean(2, picture.medium_for(palette))
+  player.glide_to(50)
+  expect player.game.flight.bird.height == 850 and player.marks_by_distance() == "^^^xx"
+  expect player.marks().all(((column, _, symbol)) => (symbol == 'x') == (column >= 70))
+}
+
+test "a larger or smaller screen tells reach in the same way" {
+  var player = Player.on_ocean(4, each(Medium.all), each((40, 16), (133, 41), (200, 60)))
+  for (tick, kinds) in [(50, ['^'][..]), (100, ['^', 'x'][..]), (140, ['x'][..])] {
+    player.glide_to(tick)
+    expect Set.of(player.marks().map(mark => mark.2)) == Set.of(kinds)
+  }
+}
+
+test "a sleeping side keeps its ^ as the bird sinks, and has x once the eye opens" {
+  side = each(Side.all)
+  var player = Player.on_ocean(4, each(Medium.all))
+  player.glide_to(50)
+  last_seen = cells_on(player.look(), side)
+  expect last_seen.any(cell => cell.0 == '^')
+
+  player.game.flight.obey(:toggle_eye(side))
+  player.glide_to(130)
+  expect is_dimmed_copy(cells_on(player.look(), side), last_seen, player.medium)
+  expect player.marks()
+    .all(((column, _, symbol)) => { (symbol == '^') == ((column < 40) == (side is :left)) })
+
+  player.game.flight.obey(:toggle_eye(side))
+  player.glide_to(139)
+  expect is_dimmed_copy(cells_on(player.look(), side), last_seen, player.medium)
+  player.glide_to(140)
+  expect cells_on(player.look(), side).any(cell => cell.0 == 'x')
+  expect player.marks().all(mark => mark.2 == 'x')
+}
+
 test "each eye has a key, in either case, and so do both together" {
   (keys, left, right) =
     each(("a", true, false), ("D", false, true), ("s", true, true), ("sA", false, true))
