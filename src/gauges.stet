@@ -164,6 +164,6 @@ fn advice(flight: Flight) -> Text {
     :circling(_) => "There's too little lift here. Space glides on."
     :flapping(_) => "Flapping tires both halves quickly."
     :gliding if has_lift and not is_high => "Rising air! Press Space to circle in it."
-    :gliding => "Gliding. The whitest clouds lift best, and one marked ^ will last."
+    :gliding => "Gliding. The whitest clouds lift best. ^ will last, and x is out of reach."
   }
 }

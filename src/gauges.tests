@@ -30,6 +30,13 @@ test "the gauges tell what the bird feels, and not what a closed eye holds" {
   expect kinds.filter(kind => notices.any(notice => notice.contains(kind))) == kinds[..]
 }
 
+test "the advice for gliding explains both marks, and fits in 80 columns" {
+  var flight = Flight.new(4)
+  for _ in 0..100 { flight.tick() }
+  expect rows_of(flight)[1]
+    == "Gliding. The whitest clouds lift best. ^ will last, and x is out of reach."
+}
+
 test "two warnings at once are both shown, even on a narrow screen" {
   // A first nap leaves the halves about equally tired.
   var flight = Flight.new(2)
