@@ -139,3 +139,8 @@ pub fn air_acts_unseen(bird: Bird, sky: Sky, one: Brain, other: Brain) -> Bool {
 
   bird.after_tick(sky, one).height == bird.after_tick(sky, other).height
 }
+
+// The height that the sky is seen from is only for the picture, and doesn't move the bird.
+pub proof fn seen_height_moves_nothing(bird: Bird, sky: Sky, height: Size, brain: Brain) {
+  claim identical(bird.after_tick(sky, brain), bird.after_tick(Sky { ..sky, height }, brain))
+}

@@ -396,3 +396,24 @@ pub fn open_side_is_live(
   shown = shown_at(flight, medium, grid, column, row, none)
   proof_only(flight.brain.half(side).is_asleep() or identical(shown, expected))
 }
+
+// A cloud's mark is ^ if its middle is within 1.5 km for each 7 m of height, which is 3 km for each
+// 14 m, and else x.
+pub proof fn marks_tell_reach(sky: Sky, at: Point, cell_size: Point) {
+  claim if mark_at(sky, at, cell_size) is some(mark) and mark.symbol is '^' | 'x' {
+    sky.cloud_over(at) is some(cloud)
+      and (mark.symbol == '^')
+        == ((cloud.center - sky.viewpoint).length() * 7.0 <= F64(sky.height) * 1.5)
+  }
+}
+
+// From any other height, a cell has a mark just if it has one from this, and in the same ink. The
+// only ones that can differ are ^ and x.
+pub proof fn reach_only_chooses_a_symbol(sky: Sky, height: Size, at: Point, cell_size: Point) {
+  claim match (mark_at(sky, at, cell_size), mark_at(Sky { ..sky, height }, at, cell_size)) {
+    (some(one), some(other)) => identical(one.ink, other.ink)
+      and (one.symbol == other.symbol or (one.symbol is '^' | 'x' and other.symbol is '^' | 'x'))
+    (none, none) => true
+    else => false
+  }
+}

@@ -157,3 +157,17 @@ fn dice(seed: Seed, name: [Int]) -> random.Rng {
   for part in name { index = index *% 1_000_003 +% part }
   random.stream(seed, index)
 }
+
+// The weather is the same from any height.
+pub fn height_changes_no_weather(
+  seed: Seed,
+  tick: Size,
+  viewpoint: Point,
+  one: Size,
+  other: Size,
+) -> ProofOnly<Bool> {
+  claim result
+
+  (first, second) = (sky_at(seed, tick, viewpoint, one), sky_at(seed, tick, viewpoint, other))
+  proof_only(identical(first, Sky { ..second, height: one }))
+}
