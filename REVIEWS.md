@@ -35,3 +35,51 @@ screen of short and long flights. Nothing panicked, and I saw no rule of sleep o
   once. People often press Enter to see whether a link is alive.
 - **The map's scale runs together on a narrow screen.** At 28 by 8 it reads
   `╷500 k╷1,00╷1,500╷2,00`.
+
+## 2027-01-07, at ed81b36
+I looked where the review above didn't, with the output of `stet build` on a pseudo-terminal and in
+tmux. I tried steering by the arrow, tall and wide screens, the colors of marks by day and night,
+suspending from a shell, odd and split key sequences, pastes, other values of TERM, a hangup, bad
+arguments, and a second flight after R. Nothing panicked. The code hasn't changed since that review,
+and I didn't try its bug again.
+
+### Bug: on a tall screen, the course arrow points at a cloud that the bird will miss
+- **Input.** Run `tmp/main --seed 17` at 80 by 48. Press Space, and at 969 m press ← twice. The bird
+  and its `↖` now point straight at a `^`, about 15 columns left and 8 rows up.
+- **Right answer.** The bird flies where its arrow points on the picture. The arrow is all that I
+  have to aim by, and README.md recommends "80 by 24 or larger".
+- **What it did.** It flew well north of the arrow's line, met no lift at all, and was down to 332 m
+  nine seconds later. With three presses of ←, the arrow points clearly south of that `^`, and the
+  bird finds its lift and is at 634 m by then.
+- **Other cases.** Ocean 24 does the same at 920 m. At 80 by 48, a diagonal arrow is off by about a
+  whole press of ←. At 80 by 24 it's true: three presses point at the same `^`. At 200 by 24 it errs
+  the other way, going by the picture's scale.
+
+### Bug: after Ctrl-Z and `fg`, the bird flies on at once, with no pause
+- **Input.** Run `tmp/main --seed 2` from bash. Press Space, and a second later Ctrl-Z. Wait five
+  seconds, and type `fg`.
+- **Right answer.** The game is paused. README.md says that a tick that "would come 0.4 seconds or
+  more after the one before" isn't played, and lists that as proved, "whatever held it up".
+- **What it did.** It played that tick and went on, from about 1,130 m to 969 m in 2.3 seconds, in
+  three runs of three. No ticks were played while it was suspended. Stopping it by `kill -TSTP` or
+  `kill -STOP` does pause it.
+
+### Bug: in 256 colors, closing an eye can erase a cloud's mark
+- **Input.** Run `tmp/main --seed 108` at 80 by 24, with TERM=xterm-256color and no COLORTERM. Press
+  Space twice, to take off and circle, and press A 24 seconds later, at 17:00.
+- **Right answer.** The orange `^` near the top left corner stays, dimmed. SPEC.md says that a
+  sleeping side "shows exactly what was last seen there".
+- **What it did.** It drew that `^` in color 237 on color 237, so it couldn't be seen for the whole
+  nap. Another went to 237 on 238.
+- **Other cases.** I saw it only around dusk and dawn. Of 6,529 marks sampled from the test pilot's
+  flights on oceans 1 to 12, 9 would vanish like this on a sleeping side. About 1 in 13 would have
+  under 1.5 to 1 by the WCAG ratio, in true color too, which makes `^` hard to tell from `x`.
+
+### For the owner to decide
+- **A Q that's meant to pause a frozen screen can close the map unseen.** On ocean 4 in 16 colors,
+  freeze the terminal at 45 m, and press Q two seconds later. The bird has touched the sea and the
+  map's first second has passed, so the program quits. NOTES.md says that such a Q can't close it.
+- **Clouds over the home shore are marked `^`, though flying to one ends the flight.** Ocean 2 has
+  two at takeoff.
+- **An arrow key that's split in transit can close an eye.** If the last byte of ← comes 60 ms after
+  the first two, as it might on a poor link, it's read as D, and the right eye closes.
