@@ -755,3 +755,54 @@ test "without color, each stretch of the track matches its own entry of the lege
     expect track.all(symbol => legend_for(screen, entry).has(symbol) == (entry == meaning))
   }
 }
+
+// Returns the course arrow, as (column, row, symbol).
+fn Player.arrow(edit self) -> (Int, Int, Char) {
+  lines = @look().text().lines().map(line => line.char_list())
+  for row in 1..lines.size - 3 {
+    for column, symbol in lines[row] {
+      if "↑↗→↘↓↙←↖".char_list().has(symbol) { return (column, row, symbol) }
+    }
+  }
+
+  panic("the picture has no arrow")
+}
+
+// Returns whether the arrow is within a cell of a line that runs up and to the left from the bird.
+fn Player.aims_along(edit self, columns_per_row: F64) -> Bool {
+  screen = @look()
+  (column, row, _) = @arrow()
+  left = F64(screen.columns / 2 - column) - 0.5
+  up = F64(1 + (screen.rows - 4) * 135 / 200 - row) - 0.5
+  left > 0.0 and (left - columns_per_row * up).abs() <= max(columns_per_row, 1.0)
+}
+
+test "on ocean 17 at 80 by 48, the arrow points at a cloud only if the bird will find its lift" {
+  (presses, columns_per_row, finds_lift) = each((2, 0.9, false), (3, 2.2, true))
+  var player = Player.on_ocean(17, :sketch, (80, 48))
+  player.glide_to(33)
+  expect player.game.flight.bird.height == 969
+  player.press(left_arrow.repeat(presses))
+  player.wait(1)
+  expect player.marks().has((25, 22, '^'))
+  expect player.aims_along(columns_per_row) and player.aims_along(15.0 / 8.0) == finds_lift
+
+  player.glide_to(120)
+  expect (player.game.flight.bird.height > 1200 - 7 * 120) == finds_lift
+}
+
+test "the arrow suits a new size at once" {
+  var player = Player.new(medium: each(Medium.all))
+  sizes = [((240, 24), 5.7, '←'), ((80, 24), 1.9, '↖'), ((80, 48), 0.9, '↖')]
+  for (size, _, _) in sizes {
+    player.session.resize(size)
+    expect player.arrow().2 == '↑'
+  }
+
+  player.press(left_arrow.repeat(2))
+  player.wait(1)
+  for (size, columns_per_row, symbol) in sizes {
+    player.session.resize(size)
+    expect player.aims_along(columns_per_row) and player.arrow().2 == symbol
+  }
+}
