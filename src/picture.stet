@@ -1,7 +1,7 @@
 // Paints the ocean from above, with north at the top.
 //
 // A picture depends on a Sky and nothing else, so one that was seen before a nap can be painted
-// again exactly, down to its lightning. Every size of screen shows the same stretch of ocean.
+// again exactly, down to its lightning.
 import colors { ColorSupport }
 import shading { Rgb, gray, noise, smoothstep, srgb, vec2 }
 import extra/tui { Color, Frame, Style }
@@ -9,9 +9,10 @@ import ./bird
 import ./brain { Side }
 import ./calendar
 import ./flight { Command, Flight }
+import ./layout { Grid }
 import ./ocean { Point, point }
 import ./sprite
-import ./weather { Cloud, Sky, Storm, sight_north, sight_sideways, sight_south }
+import ./weather { Cloud, Sky, Storm }
 
 const deep_sea = srgb(0x0f5a9e)
 const swell = srgb(0x1b74b8)
@@ -46,31 +47,6 @@ const brightest_behind_arrow: F32 = 0.11
 data Cell { top: Rgb, bottom: Rgb, backdrop: Rgb, mark: Mark? }
 
 data Mark { symbol: Char, ink: Rgb }
-
-// The size of a picture, in cells.
-data Grid { columns: Size, rows: Size }
-
-// The bird is on the left edge of this column, which is the first that the right eye sees.
-fn Grid.seam(self) -> Int { @columns / 2 }
-
-fn Grid.side_of(self, column: Int) -> Side {
-  if column < @seam() { :left } else { :right }
-}
-
-// The bird is on the top edge of this row.
-fn Grid.bird_row(self) -> Int {
-  (F64(@rows) * sight_north / (sight_north + sight_south)).to_int_clamped(0, @rows)
-}
-
-fn Grid.cell_size(self) -> Point {
-  point(2.0 * sight_sideways / F64(@columns + 1), (sight_north + sight_south) / F64(@rows + 1))
-}
-
-// Returns the middle of a cell, measured from the viewpoint.
-fn Grid.offset_of(self, column: Int, row: Int) -> Point {
-  size = @cell_size()
-  point((F64(column - @seam()) + 0.5) * size.x, (F64(@bird_row() - row) - 0.5) * size.y)
-}
 
 // A poster is a painting whose sea is one flat color, since 256 colors would break any shading on
 // it into patches. A sketch is drawn in characters.
