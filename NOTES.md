@@ -60,6 +60,10 @@
   row, and count whichever eyes are closed. Nothing is saved up while it holds three.
 - With an eye open, a circling bird follows the middle of its cloud. With both closed it doesn't, so
   the cloud drifts away.
+- The picture is stretched to fill the screen, and the course arrow and the beak go by that. The
+  arrow is within a cell of the course's line across the picture, and is whichever of eight looks
+  nearest to it, taking a cell as twice as tall as it's wide. On a small screen it comes nearer to
+  the bird, or covers part of it, so as to stay in sight.
 - The bird and its course arrow are drawn live, over a sleeping side too. The gauges tell what the
   bird feels where it is, such as lift or a storm, even with both eyes closed.
 - A cloud's `^` is an `x`, in the same cell and color, while its middle is more than 3 km away for

@@ -22,6 +22,8 @@ pub fn Grid.cell_size(self) -> Point {
   point(2.0 * sight_sideways / F64(@columns + 1), (sight_north + sight_south) / F64(@rows + 1))
 }
 
+pub fn Grid.has(self, column: Int, row: Int) -> Bool { 0 <= column < @columns and 0 <= row < @rows }
+
 // Returns the middle of a cell, measured from the viewpoint.
 pub fn Grid.offset_of(self, column: Int, row: Int) -> Point {
   size = @cell_size()

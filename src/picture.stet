@@ -62,7 +62,7 @@ pub fn draw(edit frame: Frame, flight: Flight, medium: Medium) {
   // The rules at the end of this file are about `shown_at`, so each cell has to come from there.
   claim before Frame.put(_, column, row, text, style) {
     whole = Grid { columns: old frame.columns, rows: old frame.rows }
-    part = sprite.symbol_at(flight.bird, column - whole.seam(), row - whole.bird_row())
+    part = sprite.symbol_at(flight.bird, whole, column, row)
     shown = shown_at(flight, medium, whole, column, row, part)
     text == "{shown.0}" and identical(style, shown.1)
   }
@@ -70,7 +70,7 @@ pub fn draw(edit frame: Frame, flight: Flight, medium: Medium) {
   grid = Grid { columns: frame.columns, rows: frame.rows }
   for row in 0..grid.rows {
     for column in 0..grid.columns {
-      bird_part = sprite.symbol_at(flight.bird, column - grid.seam(), row - grid.bird_row())
+      bird_part = sprite.symbol_at(flight.bird, grid, column, row)
       (symbol, style) = shown_at(flight, medium, grid, column, row, bird_part)
       frame.put(column, row, "{symbol}", style)
     }

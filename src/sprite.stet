@@ -1,6 +1,7 @@
 // The bird's outline, and the arrow that shows its course.
 import ./bird { Bird }
 import ./dots
+import ./layout { Grid }
 import ./ocean { Point, point }
 
 // A stroke from one place to another, as (to the right, ahead), in dots.
@@ -15,24 +16,47 @@ const half_outline = [
 ]
 
 const arrows = ['↑', '↗', '→', '↘', '↓', '↙', '←', '↖']
-const arrow_distance = 15.0
+const arrow_distance = 15
 
-// Returns the part of the bird that's in a cell, counted from the cell whose top left corner the
-// bird is over.
-pub fn symbol_at(flier: Bird, column: Int, row: Int) -> Char? {
-  if column.abs() > 8 or row.abs() > 4 { return none }
-  tip = flier.course_direction() * arrow_distance
-  if cell_of(tip.x, dots.across) == column and cell_of(-tip.y, dots.down) == row {
-    return arrows[(flier.course + 1) / 2 % 8]
-  }
+// Returns the part of the bird that's in a cell of the picture.
+pub fn symbol_at(flier: Bird, grid: Grid, column: Int, row: Int) -> Char? {
+  (across, down) = (column - grid.seam(), row - grid.bird_row())
+  if across.abs() > 8 or down.abs() > 4 { return none }
+  course = as_drawn(flier.course_direction(), grid)
+  if arrow_cell(course, grid) == (column, row) { return arrow_along(course) }
 
-  ahead = flier.facing()
+  ahead = as_drawn(flier.facing(), grid)
   wing_spread = if flier.motion is :flapping(ticks_left) and ticks_left % 4 < 2 { 0.6 } else { 1.0 }
-  dots.cell(column, row, (x, y) => {
+  dots.cell(across, down, (x, y) => {
     offset = point(F64(x) + 0.5, -F64(y) - 0.5)
     at = point(offset.cross(ahead).abs() / wing_spread, offset.dot(ahead))
     half_outline.any(stroke => stroke.covers(at))
   })
+}
+
+// Returns the way that a direction on the ocean runs across the picture, which is stretched to fill
+// the screen. It's a unit vector in dots, since those are as tall as they're wide.
+fn as_drawn(direction: Point, grid: Grid) -> Point {
+  cell = grid.cell_size()
+  in_dots = point(direction.x / cell.x * F64(dots.across), direction.y / cell.y * F64(dots.down))
+  in_dots.normalize_or_zero()
+}
+
+// On a small screen, the arrow comes nearer to the bird so as to stay in the picture.
+fn arrow_cell(course: Point, grid: Grid) -> (Int, Int)? {
+  for distance in reverse 0..=arrow_distance {
+    tip = course * F64(distance)
+    column = grid.seam() + cell_of(tip.x, dots.across)
+    row = grid.bird_row() + cell_of(-tip.y, dots.down)
+    if grid.has(column, row) { return (column, row) }
+  }
+
+  none
+}
+
+fn arrow_along(course: Point) -> Char {
+  eighths = (course.x.atan2(course.y).to_degrees() / 45.0).round().to_int()
+  arrows[(eighths else panic("a direction is finite")).floor_mod(arrows.size)]
 }
 
 fn cell_of(dot: F64, dots_per_cell: Int) -> Int {

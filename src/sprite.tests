@@ -1,7 +1,10 @@
+// The bird is at the top left corner of column 40 and row 13.
+const grid = Grid { columns: 80, rows: 20 }
+
 fn drawing(flier: Bird) -> Text {
   var text = ""
-  for row in -4..=4 {
-    for column in -8..=8 { text.push_char(symbol_at(flier, column, row) else ' ') }
+  for row in 9..=17 {
+    for column in 32..=48 { text.push_char(symbol_at(flier, grid, column, row) else ' ') }
     text.push('\n')
   }
 
@@ -17,5 +20,5 @@ test "every course has its own drawing, with one arrow" {
 test "a circling bird turns, and its arrow keeps to the course" {
   circling = Bird { course: 4, motion: :circling(6) }
   expect drawing(circling) != drawing(Bird { course: 4 })
-  expect symbol_at(circling, 7, 0) == '→'
+  expect symbol_at(circling, grid, 47, 13) == '→'
 }
