@@ -8,10 +8,34 @@ import extra/tui
 table Palette | term: Literal    | color_term: Literal {
   true_color  | "xterm-256color" | "truecolor"
   ansi256     | "xterm-256color" | ""
+  ansi16      | "xterm"          | ""
 }
 
 const left_arrow = "\x1b[D"
 const up_arrow = "\x1b[A"
+
+// Returns every character that doesn't pause or leave, letters with Alt, and some longer keys.
+fn every_key() -> List<Text> {
+  var keys: List<Text> = [
+    left_arrow,
+    "\x1b[C",
+    up_arrow,
+    "\x1b[B",
+    "\x1b[1;5D",
+    "\x1b[5~",
+    "\x1bOP",
+    "\x1b[",  // This is Alt and [, or the start of a longer key.
+    "\x1b[H",
+    "é",
+  ]
+  for byte in 0..128 {
+    key = "{Char(u8(byte))}"
+    if not "pPqQ\x1b\x03\x1a".contains(key) { keys.push(key) }
+    if u8(byte) is 'a'..='z' { keys.push("\x1b{key}") }
+  }
+
+  keys
+}
 
 // Takes all output at once, as a terminal that keeps up does.
 fn read_until(terminal: net.Conn, deadline: MonotonicTime, seen: fn([u8])) {
@@ -87,6 +111,13 @@ fn main() {
   ] {
     ticks = ticks_played((200, 50), palette, [key], 30)
     if not keeps_pace(ticks) { panic("holding {name} in {palette} gave {told(ticks)}") }
+  }
+
+  // A screen that only just keeps its pace has no time to spare, so a key has to cost next to
+  // nothing. A flood shows that on any machine, with no need to find such a screen.
+  for palette in Palette.all {
+    ticks = ticks_played((200, 50), palette, every_key(), 2000)
+    if not keeps_pace(ticks) { panic("a flood of keys in {palette} gave {told(ticks)}") }
   }
 }
 
