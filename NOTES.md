@@ -27,6 +27,9 @@
   screen, whichever way the bird points.
 - There are ten ticks a second, and the bird's day lasts a minute. A key takes effect on the next
   tick, so opening and closing an eye within one tick shows nothing new, and doesn't break its nap.
+- Wherever the game keeps its pace with no key held, it keeps it with any key held that doesn't
+  pause or leave. Each repeat counts as a press, except that in flight, Ctrl-L doesn't redraw the
+  screen within half a second of another Ctrl-L.
 - A stall drops every flight key that was waiting for the late tick, even one that asks a deep eye
   to open. A dropped key hasn't asked for anything. Stirring that has begun goes on after the pause.
 - Taking off or flying on starts a stall's count of 0.4 seconds afresh.

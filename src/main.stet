@@ -6,6 +6,7 @@ import io
 import screen_io { ScreenIo }
 import terminal
 import extra/term_ui as ui
+import ./keyboard
 import ./picture
 import ./view { Game }
 import ./weather { Seed }
@@ -25,9 +26,11 @@ fn run_on_screen(edit game: Game) -> ui.Ending {
   (ending, received) = terminal.full_screen(time_to_stop, screen => with ScreenIo = screen.io() {
     medium = picture.medium_for(ScreenIo.palette())
     options = ui.Options { uses_mouse: false }
-    ui.run(edit game, options, (edit draft, edit provider) => with ui.View = edit provider {
-      view.show(edit draft, medium)
-    })
+    with ScreenIo = keyboard.Sieve {} {
+      ui.run(edit game, options, (edit draft, edit provider) => with ui.View = edit provider {
+        view.show(edit draft, medium)
+      })
+    }
   })
 
   // If a signal stopped the program, it exits by that signal once main has returned.

@@ -189,3 +189,70 @@ test "Ctrl-C leaves from a stall's pause" with Stdout = StallingScreen {} {
 
   expect code == 130
 }
+
+// Runs the view with no terminal, and so with no keys held back from it.
+type Direct { game: Game, session: ui.Session }
+
+fn Direct.look(edit self) -> Text {
+  frame = @session.render((edit provider) => with ui.View = edit provider {
+    view.show(edit @game, :sketch)
+  })
+
+  frame.text()
+}
+
+fn Direct.wait(edit self, time: Duration) {
+  var left = time
+  while left > 0s {
+    _ = @look()
+    step = min(@session.next_timeout() else left, left)
+    @session.advance(step)
+    left = left - step
+  }
+}
+
+// Types these 61 ms apart, so that none comes just as a tick does, and returns the screen then.
+fn screen_after(typed: [Text]) -> Text {
+  Env.arguments = ["--seed", "2"]
+  Env.vars = Map.of_pairs([("TERM", "xterm")])
+  for index, keys in typed { Stdin.after(1s + 61ms * index, keys) }
+  end = 1s + 61ms * typed.size
+  Stdin.after(end + 10ms, "\x03")
+  (_, output) = tasks.all(
+    () => main(),
+    () => {
+      _ = tasks.sleep(end)
+      Stdout.out
+    },
+  )
+
+  var pane = tui.Pane.new(80, 24, 0)
+  _ = pane.push(output)
+  pane.frame(0).text()
+}
+
+type Bursts = List<(u8, u8)> where it.size <= 12
+
+test "keys that are held back from the UI do just what they would if it got them" (bursts: Bursts) {
+  run_as_written()
+  set_time_limit(120s)
+  keys: List<Text> = ["", "a", "D", "s", " ", "p", "z", "\r", "\x1b[A", "\x1b[C", "\x1b[D"]
+  typed: List<Text> = [" "]
+    + bursts.map(((first, second)) => keys[first % keys.size] + keys[second % keys.size])
+    + ["", ""]
+  game = Game { ..Game.new(2), pause: :ordinary }
+  var direct = Direct { game, session: ui.Session.new((80, 24)) }
+  for burst in typed {
+    direct.session.send_keys(burst)
+    direct.wait(61ms)
+  }
+
+  expect screen_after(typed) == direct.look()
+}
+
+test "each repeat of a held key counts, so sixteen of ← bring the course back" {
+  run_as_written()
+  (presses, arrow) = each((12, "→"), (16, "↑"))
+  typed: List<Text> = [" "] + List.filled(presses / 2, "\x1b[D\x1b[D") + ["", ""]
+  expect screen_after(typed).lines()[1..21].any(line => line.contains(arrow))
+}

@@ -1,11 +1,12 @@
 // Which screen is showing, and what each key does.
 import extra/term_ui as ui
-import extra/tui { Style }
+import extra/tui { Event, Key, Style }
 import ./calendar
 import ./ending
 import ./flight { Command, Flight, Outcome }
 import ./gauges
 import ./guide
+import ./keyboard { Backlog }
 import ./picture { Medium }
 import ./weather { Seed }
 
@@ -57,12 +58,14 @@ fn Game.tick(edit self, now: Duration) {
   @commands.clear()
 }
 
-// This runs again after every key or timer, so the game changes only inside a handler.
+// This runs many times for each key or timer, so the game changes only where one is handled.
 pub fn show(edit game: Game, medium: Medium) {
   match game.flight.outcome {
     some(outcome) => show_ending(edit game, outcome, medium)
     none => show_flight(edit game, medium)
   }
+
+  Backlog.set_holding(game.flight.outcome is none and game.pause is none)
 }
 
 fn show_flight(edit game: Game, medium: Medium) {
@@ -118,14 +121,27 @@ fn show_ending(edit game: Game, outcome: Outcome, medium: Medium) {
 // Keys wait for the next tick. A tick and a key can arrive with no frame between them, and an eye
 // that closed at once would then freeze on weather that the player was never shown.
 fn fly(edit game: Game) {
-  if is_typed('a') { game.commands.push(:toggle_eye(:left)) }
-  if is_typed('d') { game.commands.push(:toggle_eye(:right)) }
-  if is_typed('s') { game.commands.push(:toggle_both_eyes) }
-  if ui.is_pressed(:left) { game.commands.push(:turn(:left)) }
-  if ui.is_pressed(:right) { game.commands.push(:turn(:right)) }
-  if ui.is_pressed(:up) { game.commands.push(:flap) }
-  if ui.is_pressed(:char(' ')) { game.commands.push(:toggle_circling) }
+  for event in Backlog.take_keys() { _ = game.press(event) }
+  ui.on_event(event => game.press(event))
   if ui.every("tick", tick_length) { game.tick(ui.elapsed()) }
+}
+
+// Returns false if the event isn't a flight key.
+fn Game.press(edit self, event: Event) -> Bool {
+  :key(key, :plain) = event else return false
+  @commands.push(command_for(key) else return false)
+  true
+}
+
+table command_for(key: Key) -> Command? {
+  :char('a') or :char('A') => Command.toggle_eye(:left)
+  :char('d') or :char('D') => Command.toggle_eye(:right)
+  :char('s') or :char('S') => Command.toggle_both_eyes
+  :left                    => Command.turn(:left)
+  :right                   => Command.turn(:right)
+  :up                      => Command.flap
+  :char(' ')               => Command.toggle_circling
+  else                     => none
 }
 
 // Caps Lock shouldn't drown anyone.

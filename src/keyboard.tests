@@ -1,0 +1,96 @@
+const left_arrow = "\x1b[D"
+
+// Gives the keys each piece of input after its pause, in a flight that's drawn between the pieces.
+// Returns what the UI gets, and what's held.
+fn sift_in_flight(pieces: [(Duration, Text)]) -> (Text, List<Event>) {
+  var keys = Keys {}, now = Clock.monotonic(), sent = List<u8>()
+  for (gap, piece) in pieces {
+    now = now + gap
+    keys.set_holding(true)
+    sent.append(keys.sift(piece.bytes, now))
+  }
+
+  (sent.utf8_lossy(), keys.take_keys())
+}
+
+fn events_in(bytes: [u8]) -> List<Event> {
+  var parser = InputParser.new(4096), events = List<Event>()
+  parser.push(bytes)
+  parser.flush()
+  while parser.next() is some(event) { events.push(event) }
+  events
+}
+
+test "of all characters, alone or with Alt, only those that pause or leave go on reaching the UI" {
+  key = "{each("", "\x1b")}{Char(u8(each(0..128)))}"
+  (sent, _) = sift_in_flight(List.filled(30, (33ms, key)))
+  expect sent == match key {
+    "p" | "P" | "q" | "Q" | "\x03" | "\x1a" | "\x1b" | "\x1b\x1b" => key.repeat(30)
+    "\x0c" => key
+    else => ""
+  }
+}
+
+test "Ctrl-L redraws again once it has been let go" {
+  expect sift_in_flight([(0s, "\x0c"), (499ms, "\x0c"), (500ms, "\x0c")]).0 == "\x0c\x0c"
+}
+
+test "the keys that come with a Ctrl-L are still held" {
+  expect sift_in_flight([(0s, "a\x0cd\x0c")]) == ("\x0c", events_in("ad"))
+}
+
+test "the keys after one that pauses go to the UI with it, until the view holds keys again" {
+  var keys = Keys { is_holding: true }
+  expect keys.sift("{left_arrow}p a".bytes, Clock.monotonic()) == "p a".bytes
+  expect keys.sift("d".bytes, Clock.monotonic()) == "d".bytes
+  expect keys.take_keys() == [Event.key(:left, :plain)] and keys.take_keys().is_empty()
+}
+
+test "a key that only looks like the start of a longer one doesn't swallow the next" {
+  start = each("\x1b[", "\x1bO", "\x1bP", "\x1b]", "\x1b_")
+  expect sift_in_flight([(0s, start), (50ms, "a"), (10ms, "q")]) == ("q", events_in("a"))
+}
+
+type Choices = List<u8> where it.size <= 30
+
+test "however input is split, each key is held or sent, once and in order" (
+  choices: Choices,
+  cuts: List<u8>,
+) {
+  known = [
+    "a",
+    " ",
+    "p",
+    "\x03",
+    "\x07",
+    "é",
+    left_arrow,
+    "\x1bOA",
+    "\x1b[1;5C",
+    "\x1b",
+    "\x1b[",
+    "\x1b]",
+    "\x1b[200~",
+    "\x1b[201~",
+    "\x1b[200~\x1b[201~",
+  ]
+  typed = choices.map(choice => known[choice % known.size]).join("")
+  var keys = Keys {}, ui_parser = InputParser.new(4096), handled = List<Event>()
+  var rest = typed.bytes, step = 0
+  while not rest.is_empty() {
+    cut = Int(cuts.get(step) else 4)
+    piece = rest.first_items(1 + cut % 16)
+    rest = rest[piece.size..]
+    step += 1
+    keys.set_holding(cut % 7 != 6)
+    ui_parser.push(keys.sift(piece, Clock.monotonic()))
+    handled.append(keys.take_keys())
+    while ui_parser.next() is some(event) { handled.push(event) }
+  }
+
+  // Any unfinished key that's still here goes to the UI with the next that does.
+  ui_parser.push(keys.unsent)
+  ui_parser.flush()
+  while ui_parser.next() is some(event) { handled.push(event) }
+  expect handled == events_in(typed)
+}
