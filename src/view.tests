@@ -807,3 +807,30 @@ test "the arrow suits a new size at once" {
     expect player.aims_along(columns_per_row) and player.arrow().2 == symbol
   }
 }
+
+// Returns the style of each ^ on the left side of an 80 by 24 screen, with its column and row.
+fn Player.left_marks(edit self) -> List<(Int, Int, Style)> {
+  rows = @look().runs()
+  @marks()
+    .filter(((column, _, symbol)) => column < 40 and symbol == '^')
+    .map(((column, row, _)) => {
+      (column, row, rows[row].flat_map(run => run.text.char_list().map(_ => run.style))[column])
+    })
+}
+
+test "on ocean 108 at 17:00, four marks have 3 to 1 before the left eye closes and all through" {
+  palette = each(ColorSupport.ansi256, :true_color)
+  var player = Player.on_ocean(108, picture.medium_for(palette))
+  player.game.flight.obey(:toggle_circling)
+  player.glide_to(240)
+  expect player.look().text().contains("17:00")
+  player.press("a")
+  for tick in [240, 241, 270, 300] {
+    player.wait(tick - player.game.flight.sky.tick)
+    marks = player.left_marks()
+    expect marks.size == 4 and marks.any(((column, row, _)) => (column, row) == (7, 4))
+    for (_, _, style) in marks {
+      expect contrast(style.color, style.background, palette) >= 3.0
+    }
+  }
+}
