@@ -458,3 +458,30 @@ test "on any screen that holds it, a gliding bird faces its line of flight" (
     expect dots.all(dot => dot.y < 2.0) and dots.any(dot => dot.y < -2.0)
   }
 }
+
+// The cloud may be over land, shallows or open sea, and a storm may be at any distance from it.
+test "a cloud's mark has 3 to 1 at any hour and size, on an open side or a sleeping one" (
+  tick: u16,
+  north: u8,
+  ripeness: u8,
+  storm_gap: u8,
+  size: (u8, u8),
+) {
+  screen = Grid { columns: Size(size.0) + 1, rows: Size(size.1 / 4) + 1 }
+  viewpoint = point(0.0, F64(north))
+  center = viewpoint + screen.offset_of(0, screen.rows - 1)
+  clouds: List<Cloud> = [Cloud { center, age: 0.151 + F64(ripeness) / 512.0 }]
+  storms: List<Storm> = [Storm { center: center + point(50.1 + F64(storm_gap), 0.0), radius: 50.0 }]
+  for hour in 0..24 {
+    for (height, mark) in [(Size(5000), '^'), (Size(1), 'x')] {
+      sky = Sky { tick: Size(tick) + 25 * hour, viewpoint, height, clouds, storms }
+      for palette in [ColorSupport.true_color, :ansi256] {
+        cell = paint(sky, medium_for(palette), screen, 0, screen.rows - 1)
+        for seen in [cell, cell.tinted(dimmed)] {
+          (symbol, style) = painted(seen, none)
+          expect symbol == mark and contrast(style.color, style.background, palette) >= 3.0
+        }
+      }
+    }
+  }
+}
