@@ -1,9 +1,7 @@
 # Notes
 
 ## Open questions about the spec
-- **Should a cloud's mark keep up with me on a sleeping side?** The ticket asks that every mark does
-  on every tick, but rule 1 says that a sleeping side shows exactly what I last saw. Rule 1 wins, so
-  a mark there stays `^` or `x` until the eye opens, and an old `^` may be out of reach by then.
+None.
 
 ## Rules that must always hold
 1. A sleeping side shows exactly what I last saw there, clearly dimmed. An open eye shows what's
@@ -72,6 +70,9 @@
 - A cloud's `^` is an `x`, in the same cell and color, while its middle is more than 3 km away for
   each 14 m on the height gauge, in any direction. One that's exactly that far is within reach. My
   course, my flaps, lift, storms, the clouds' drift and a drooping wing don't count.
+- A mark on a sleeping side stays `^` or `x` as I last saw it, so an old `^` may be out of reach.
+- In 256 colors and true color, `^` and `x` are dark red on a white cell, which night doesn't
+  darken. They have at least 3 to 1 by the WCAG ratio, on an open side or a sleeping one.
 - A painted storm has a pale outline. In 256 colors and true color, on a sleeping side at any hour,
   that has at least 2 to 1 against the open sea by the WCAG ratio, and the storm's arrows have at
   least 3 to 1 against their background. Night darkens neither.

@@ -22,7 +22,7 @@ const sand = srgb(0xecd9a0)
 const forest = srgb(0x2f8a47)
 const cloud_top = srgb(0xffffff)
 const cloud_shade = srgb(0xb4c8e0)
-const thermal = srgb(0xe06a10)
+const thermal = srgb(0x902c00)
 const storm_rim = srgb(0x8a6496)
 const storm_heart = srgb(0x2a1640)
 const storm_outline = srgb(0xf0d8ff)
@@ -148,7 +148,8 @@ fn color_of(color: Rgb) -> Color {
 
 fn byte_of(level: F32) -> u8 { u8(F64(level * 255).round().to_int_clamped(0, 255)) }
 
-// Night doesn't darken a storm's arrows or its outline, since sleep would then hide them.
+// Night doesn't darken a storm's arrows, its outline or the cell of a cloud's mark, since sleep
+// would then hide them.
 fn paint(sky: Sky, medium: Medium, grid: Grid, column: Int, row: Int) -> Cell {
   at = sky.viewpoint + grid.offset_of(column, row)
   size = grid.cell_size()
@@ -161,6 +162,9 @@ fn paint(sky: Sky, medium: Medium, grid: Grid, column: Int, row: Int) -> Cell {
     (upper, lower) = (behind_arrow(top), behind_arrow(bottom))
     return Cell { top: upper, bottom: lower, backdrop: upper.mix(lower, 0.5), mark }
   }
+
+  // A thin cloud is too dark to show a mark once both are dimmed, so this is always at its whitest.
+  if mark?.symbol is some('^' | 'x') { return Cell { top, bottom, backdrop: cloud_top, mark } }
 
   // At a cloud's edge, even white and blue mix to violet.
   var backdrop = top.mix(bottom, 0.5)
