@@ -256,3 +256,23 @@ test "each repeat of a held key counts, so sixteen of ← bring the course back"
   typed: List<Text> = [" "] + List.filled(presses / 2, "\x1b[D\x1b[D") + ["", ""]
   expect screen_after(typed).lines()[1..21].any(line => line.contains(arrow))
 }
+
+// The fake terminal resumes the program at once, as a very quick `fg` would.
+fn suspensions() -> Int {
+  Terminal.set_input_mode.calls.count(call => call.args.mode is :stopped)
+}
+
+fn idle(steps: Size) -> List<Text> { List.filled(steps, "") }
+
+test "Ctrl-Z at 1,137 m pauses and suspends, and flying on isn't a stall" {
+  run_as_written()
+  flies_on = each(false, true)
+  typed: List<Text> = [" "] + idle(14) + ["\x1a"] + idle(80) + [if flies_on { " " } else { "" }, ""]
+  screen = screen_after(typed)
+  expect suspensions() == 1
+  if flies_on {
+    expect screen.contains("1,130 m") and not screen.contains("Paused")
+  } else {
+    expect screen.contains("1,137 m") and screen.contains("Paused. Space flies on, and Q gives up.")
+  }
+}
