@@ -211,6 +211,17 @@ fn Direct.wait(edit self, time: Duration) {
   }
 }
 
+fn Direct.after(typed: [Text]) -> Direct {
+  game = Game { ..Game.new(2), pause: :ordinary }
+  var direct = Direct { game, session: ui.Session.new((80, 24)) }
+  for burst in typed {
+    direct.session.send_keys(burst)
+    direct.wait(61ms)
+  }
+
+  direct
+}
+
 // Types these 61 ms apart, so that none comes just as a tick does, and returns the screen then.
 fn screen_after(typed: [Text]) -> Text {
   Env.arguments = ["--seed", "2"]
@@ -240,13 +251,7 @@ test "keys that are held back from the UI do just what they would if it got them
   typed: List<Text> = [" "]
     + bursts.map(((first, second)) => keys[first % keys.size] + keys[second % keys.size])
     + ["", ""]
-  game = Game { ..Game.new(2), pause: :ordinary }
-  var direct = Direct { game, session: ui.Session.new((80, 24)) }
-  for burst in typed {
-    direct.session.send_keys(burst)
-    direct.wait(61ms)
-  }
-
+  var direct = Direct.after(typed)
   expect screen_after(typed) == direct.look()
 }
 
@@ -257,7 +262,7 @@ test "each repeat of a held key counts, so sixteen of ← bring the course back"
   expect screen_after(typed).lines()[1..21].any(line => line.contains(arrow))
 }
 
-// The fake terminal resumes the program at once, as a very quick `fg` would.
+// On the fake terminal, the program goes on by itself about a second after each.
 fn suspensions() -> Int {
   Terminal.set_input_mode.calls.count(call => call.args.mode is :stopped)
 }
@@ -275,4 +280,47 @@ test "Ctrl-Z at 1,137 m pauses and suspends, and flying on isn't a stall" {
   } else {
     expect screen.contains("1,137 m") and screen.contains("Paused. Space flies on, and Q gives up.")
   }
+}
+
+type Presses = List<u8> where it.size <= 8
+
+test "whatever came before, Ctrl-Z suspends, and then nothing moves until I fly on" (
+  presses: Presses,
+  behind: u8,
+) {
+  run_as_written()
+  set_time_limit(120s)
+  keys: List<Text> = [" ", "", "a", "p", "\r", "\x1b[D"]
+  var before = presses.map(press => keys[press % keys.size])
+  if each(false, true) { before += ["\r", "", "", "qq"] + idle(20) }  // This ends on the map.
+  var direct = Direct.after(before)
+  if direct.game.flight.outcome is none and direct.game.pause is none {
+    direct.session.send_keys("p")
+  }
+
+  // Keys that were typed along with the Ctrl-Z were meant for the shell.
+  left = direct.look()
+  typed: List<Text> = before + ["\x1a{["", "fg\r", " "][behind % 3]}"] + idle(30)
+  expect screen_after(typed) == left and suspensions() == 1
+}
+
+test "Ctrl-Z leaves a stall's pause as it is" with Stdout = StallingScreen {} {
+  run_as_written()
+  Stdin.after(1s, " ")
+  Stdin.after(6s, "\x1a")
+  Stdin.after(7s, " ")
+  Stdin.after(8s, "\r")
+  Stdin.after(9s, "\x03")
+  _ = tasks.all(
+    () => main(),
+    () => {
+      _ = tasks.sleep(1550ms)
+      Stdout.stall_for(3s)
+      _ = tasks.sleep(6s)
+      expect suspensions() == 1
+        and Stdout.shows("The terminal fell behind. Paused. Enter flies on.")
+      _ = tasks.sleep(1s)
+      expect not Stdout.shows("Paused")
+    },
+  )
 }
