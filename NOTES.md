@@ -32,6 +32,8 @@ None.
   to open. A dropped key hasn't asked for anything. Stirring that has begun goes on after the pause.
 - Taking off or flying on starts a stall's count of 0.4 seconds afresh.
 - Only Enter flies on from a stall's pause. Space, P, Q and Esc do nothing there, and Ctrl-C leaves.
+- Ctrl-Z in flight pauses as P does, and then suspends, however briefly. At a pause or on the map it
+  only suspends, and I come back to the screen that I left.
 - Each half has its own energy, up to 1,000. The left starts at 700 and the right full. On each tick
   a waking half spends 2, or 5 if it starts the tick weary, or 10 while flapping.
 - A half's depth is 0 after a tick that it spent awake, or that ends with its eye open. Each tick of

@@ -80,6 +80,13 @@ fn show_flight(edit game: Game, medium: Medium) {
 
     // Q is next to A, so it only pauses, and it takes a second one to give up.
     if is_typed('p') or is_typed('q') or ui.is_pressed(:escape) { game.pause = :ordinary }
+
+    // The UI's clock stops while it's suspended, so no tick would be late. It still has to get this
+    // key, or it wouldn't suspend.
+    ui.intercept_keys(event => {
+      if event is :key(:char('z'), :ctrl) { game.pause = :ordinary }
+      false
+    })
   }
 }
 
