@@ -324,3 +324,28 @@ test "Ctrl-Z leaves a stall's pause as it is" with Stdout = StallingScreen {} {
     },
   )
 }
+
+// A 16-color flight sends so little that a frozen terminal takes it all, and the bird flies on.
+test "a Q at a screen that froze at 45 m leaves the map up, and another quits" {
+  run_as_written()
+  Env.arguments = ["--seed", "4"]
+  Env.vars = Map.of_pairs([("TERM", "xterm")])
+
+  // The bird is at 45 m after 165 ticks.
+  Stdin.after(1s, " ")
+  Stdin.after(19550ms, "q")
+  Stdin.after(25s, "q")
+  (code, (mode, output)) = tasks.all(
+    () => main(),
+    () => {
+      _ = tasks.sleep(24s)
+      (Terminal.mode, Stdout.out)
+    },
+  )
+
+  var pane = tui.Pane.new(80, 24, 0)
+  _ = pane.push(output)
+  lines = pane.frame(0).text().lines().map(line => "{line}")
+  expect mode is :full_screen and lines[1].contains("258 km north")
+  expect lines[23].ends_with("Q again quits") and code == 0
+}

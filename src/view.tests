@@ -834,3 +834,21 @@ test "on ocean 108 at 17:00, four marks have 3 to 1 before the left eye closes a
     }
   }
 }
+
+fn Player.last_line(edit self) -> Text { @look().text().lines().last() else panic("it has lines") }
+
+test "a Q at one map doesn't count at the next" {
+  var player = Player.new((80, 12), :sketch)
+  player.wait(1)
+  player.press("qq")
+  player.wait(20)
+  player.press("qr")
+  player.wait(1)
+  player.press("qq")
+  player.wait(10)
+  expect player.last_line().ends_with("Q quit")
+  player.press("q")
+  expect player.last_line().ends_with("Q again quits") and not player.session.has_quit()
+  player.press("q")
+  expect player.session.has_quit()
+}
