@@ -852,3 +852,39 @@ test "a Q at one map doesn't count at the next" {
   player.press("q")
   expect player.session.has_quit()
 }
+
+// Each step is a key, and then the tenths of a second until the next.
+type MapSteps = List<(u8, u8)> where it.size <= 12
+
+test "however late it comes, no Q closes a map but the second after its first second" (
+  steps: MapSteps,
+) {
+  var player = Player.new((80, 6), :sketch)
+  player.wait(1)
+  player.press("qq")
+  var age = 0, asked = 0
+  for (choice, tenths) in steps {
+    player.wait(tenths % 16)
+    age += tenths % 16
+    key = ["q", "Q", "q", " ", "p", "\r", "r", "n"][choice % 8]
+    player.press(key)
+    if key is "q" | "Q" and age >= 10 { asked += 1 }
+    if key is "r" | "n" {
+      player.wait(1)
+      player.press("qq")
+      (age, asked) = (0, 0)
+    }
+
+    expect player.session.has_quit() == (asked == 2)
+    if asked == 2 { return }
+    last_key = if age < 10 {
+      "N new ocean"
+    } else if asked == 0 {
+      "Q quit"
+    } else {
+      "Q again quits"
+    }
+
+    expect player.last_line().ends_with(last_key)
+  }
+}
