@@ -95,5 +95,6 @@ None.
 - The whole guide shows at 80 by 24, and leaves the height in sight.
 - To leave room for the map, the last screen drops its timeline under 13 rows, its legend under 9,
   and its counts of naps under 8.
-- Q quits from the map only after its first second, so one that was meant to pause can't close it.
+- A Q in the map's first second does nothing. After that, one Q changes "Q quit" to "Q again quits",
+  and the next quits. Each map starts afresh. Before takeoff, one Q quits.
 - Ctrl-C or a signal leaves at once, with no map. Nothing is saved.

@@ -19,7 +19,7 @@ test "q shows the map and then quits, and the terminal is put back" {
   run_as_written()
   Stdin.after(1s, " a")
   Stdin.after(2s, "qq")
-  Stdin.after(4s, "q")
+  Stdin.after(4s, "qq")
   expect main() == 0 and Terminal.mode is :normal
   expect Stdout.out.contains("~") and Stdout.out.contains("You gave up")
 }
@@ -81,7 +81,7 @@ test "--seed chooses the ocean" {
   Env.arguments = ["--seed", "4294967295"]
   Stdin.after(1s, " ")
   Stdin.after(2s, "qq")
-  Stdin.after(4s, "q")
+  Stdin.after(4s, "qq")
   expect main() == 0 and Stdout.out.contains("over ocean 4294967295")
 }
 

@@ -18,13 +18,20 @@ const time_to_notice_map = 1s
 
 pub type Pause = ordinary | stalled
 
+// How near Q is to closing the map.
+pub table Quitting | hint: Str {
+  too_soon         | ""
+  offered          | "   Q quit"
+  asked            | "   Q again quits"
+}
+
 // `beat` is when the last tick was played, or when the bird took off or flew on if that was later.
 pub data Game {
   flight: Flight,
   commands: List<Command> = [],
   beat: Duration = 0s,
   pause: Pause? = none,
-  has_seen_map: Bool = false,
+  quitting: Quitting = :too_soon,
 }
 
 pub fn Game.new(seed: Seed, now: Duration = 0s) -> Game {
@@ -114,15 +121,21 @@ fn show_pause(edit game: Game) {
   })
 }
 
-// A key that was meant for the flight mustn't close the map. Q is used in both, so here it waits.
+// A key that was meant for the flight mustn't close the map. Q is used in both, so here it waits,
+// and then takes two, since a frozen terminal may still be showing the flight.
 fn show_ending(edit game: Game, outcome: Outcome, medium: Medium) {
   ending.show(game.flight, outcome, medium)
-  if ui.after("map", time_to_notice_map) { game.has_seen_map = true }
-  quit_key = if game.has_seen_map { "   Q quit" } else { "" }
-  ui.label("{ending_keys}{quit_key}", style: Style { dim: true })
+  if ui.after("map", time_to_notice_map) { game.quitting = :offered }
+  ui.label("{ending_keys}{game.quitting.hint}", style: Style { dim: true })
   if is_typed('r') { game = Game.new(game.flight.seed, ui.elapsed()) }
   if is_typed('n') { game = Game.new(weather.random_seed(), ui.elapsed()) }
-  if is_typed('q') and game.has_seen_map { ui.quit() }
+  if is_typed('q') {
+    match game.quitting {
+      :too_soon => {}
+      :offered => game.quitting = :asked
+      :asked => ui.quit()
+    }
+  }
 }
 
 // Keys wait for the next tick. A tick and a key can arrive with no frame between them, and an eye

@@ -506,7 +506,7 @@ test "no key that worked before a flight ended can close its map in the first se
 
   player.wait(1)
   expect player.look().text().contains("Q quit")
-  player.press("q")
+  player.press("qq")
   expect player.session.has_quit()
 }
 

@@ -48,6 +48,8 @@ fn main() {
   wait_for(terminal, edit screen, "You gave up")
   wait_for(terminal, edit screen, "Q quit")
   terminal.add("q".bytes)
+  wait_for(terminal, edit screen, "Q again quits")
+  terminal.add("q".bytes)
 
   // Read to the end, since it can't end while the terminal's buffer is full.
   while tasks.limit_waits(10s, () => terminal.next()) is not none {}
