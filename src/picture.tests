@@ -414,9 +414,7 @@ fn compass_direction(index: Int) -> Point {
   point(angle.sin(), angle.cos())
 }
 
-test "at any size and on any course, the arrow shows the line of flight" (columns: u8, rows: u8) {
-  set_time_limit(120s)
-  screen = Grid { columns: Size(columns) + 1, rows: Size(rows / 4) + 1 }
+fn check_arrows(screen: Grid) {
   var flight = Flight.new(1)
   for _ in 0..16 {
     flight.obey(:turn(:right))
@@ -434,6 +432,15 @@ test "at any size and on any course, the arrow shows the line of flight" (column
       expect shown.dot(ahead) >= compass_direction(other).dot(ahead) - 1e-9
     }
   }
+}
+
+test "at any size and on any course, the arrow shows the line of flight" (columns: u8, rows: u8) {
+  set_time_limit(120s)
+  check_arrows(Grid { columns: Size(columns) + 1, rows: Size(rows / 4) + 1 })
+}
+
+test "the arrow is within a cell of its line on a picture of 20 by 4" {
+  check_arrows(Grid { columns: 20, rows: 4 })
 }
 
 test "on any screen that holds it, a gliding bird faces its line of flight" (

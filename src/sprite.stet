@@ -59,8 +59,9 @@ fn arrow_along(course: Point) -> Char {
   arrows[(eighths else panic("a direction is finite")).floor_mod(arrows.size)]
 }
 
+// A course such as due east runs along an edge, and a rounding error mustn't choose its side.
 fn cell_of(dot: F64, dots_per_cell: Int) -> Int {
-  (dot.round().to_int() else panic("a direction is finite")).floor_div(dots_per_cell)
+  ((dot + 1e-6).floor().to_int() else panic("a direction is finite")).floor_div(dots_per_cell)
 }
 
 fn Stroke.covers(self, at: Point) -> Bool {
