@@ -262,6 +262,22 @@ test "each repeat of a held key counts, so sixteen of ← bring the course back"
   expect screen_after(typed).lines()[1..21].any(line => line.contains(arrow))
 }
 
+test "a paste is no keys at all, whole or in pieces, and the next key works" {
+  run_as_written()
+  paste: List<Text> = if each(false, true) {
+    ["\x1b[200~a", " q", "\x1b[201~"]
+  } else {
+    ["\x1b[200~a q\x1b[201~"]
+  }
+
+  presses_d = each(false, true)
+  typed: List<Text> = [" "] + paste + ["", if presses_d { "d" } else { "" }, "", ""]
+  lines = screen_after(typed).lines().map(line => line.words().list().join(" "))
+  right = if presses_d { "dozing, view 0s old" } else { "awake" }
+  expect lines[0] == "left ███████░░░ awake right ██████████ {right}"
+  expect lines[22].starts_with("Gliding.") and not lines.any(line => line.contains("Paused"))
+}
+
 // On the fake terminal, the program goes on by itself about a second after each.
 fn suspensions() -> Int {
   Terminal.set_input_mode.calls.count(call => call.args.mode is :stopped)

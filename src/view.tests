@@ -888,3 +888,150 @@ test "however late it comes, no Q closes a map but the second after its first se
     expect player.last_line().ends_with(last_key)
   }
 }
+
+test "the advice follows a circling bird up to the cloud's base" {
+  var player = Player.on_ocean(108, :sketch)
+  player.press(" ")
+  player.wait(1)
+  expect player.game.flight.bird.height == 1214
+  while player.game.flight.bird.height < 1812 {
+    expect player.notice() == "Climbing. This is a good time for a nap."
+    player.wait(1)
+  }
+
+  expect player.game.flight.bird.height == 1812
+  expect player.notice() == "You're at the cloud's base. Space glides on."
+}
+
+test "the advice tells a bird that circles with no lift to glide on" {
+  var player = Player.on_ocean(4, :sketch)
+  player.press(" ")
+  player.wait(1)
+  expect player.game.flight.bird.height == 1193
+  expect player.notice() == "There's too little lift here. Space glides on."
+}
+
+// Returns the color of the first bar in a row.
+fn Player.bar_color(edit self, row: Int) -> Color {
+  runs = @look().runs()[row]
+  (runs.first_where(run => run.text.contains("█")) else panic("the row has no bar")).style.color
+}
+
+test "a half's bar is green, then red while it's warned, and cyan in its forced nap" {
+  var player = Player.on_ocean(108, :sketch, (80, 6))
+  player.press(" ")
+  for tick in 1..=408 {
+    player.wait(1)
+    (color, reading) = match tick {
+      290..=329 => (Color.red, "nodding off")
+      330..=407 => (Color.cyan, "FORCED")
+      else => (Color.green, "awake")
+    }
+
+    expect player.bar_color(0) == color and player.left_gauge().1.starts_with(reading)
+    if tick == 330 {
+      expect player.notice() == "A wing droops until the forced nap is over."
+    }
+  }
+}
+
+test "the height's bar turns red below 350 m" {
+  var player = Player.on_ocean(4, :sketch)
+  for (tick, height, color) in [(121, 353, Color.cyan), (122, 346, Color.red)] {
+    player.glide_to(tick)
+    expect player.game.flight.bird.height == height and player.bar_color(21) == color
+  }
+}
+
+test "the advice warns of flapping's cost until the flap is over" {
+  var player = Player.on_ocean(4, :sketch)
+  player.press(up_arrow)
+  player.wait(1)
+  expect player.game.flight.bird.height == 1206
+  expect player.notice() == "Flapping tires both halves quickly."
+  player.wait(9)
+  expect player.game.flight.bird.height == 1260 and player.notice().starts_with("Gliding.")
+}
+
+// Returns how many columns the bird covers.
+fn Player.wingspan(edit self) -> Int {
+  var columns = Set<Int>()
+  for line in @look().text().lines() {
+    for column, symbol in line.char_list() {
+      if symbol is '⠁'..='⣿' { columns.add(column) }
+    }
+  }
+
+  columns.size
+}
+
+test "the wings beat through a flap, and are spread again after it" {
+  var player = Player.on_ocean(4, each(Medium.all))
+  player.press(up_arrow)
+  for (ticks, height, columns) in [
+    (0, 1200, 8),
+    (1, 1206, 6),
+    (2, 1218, 8),
+    (2, 1230, 6),
+    (5, 1260, 8),
+  ] {
+    player.wait(ticks)
+    expect player.game.flight.bird.height == height and player.wingspan() == columns
+  }
+}
+
+test "a short last screen drops its timeline, its legend and its counts, to keep three rows of map" {
+  var player = Player.new()
+  player.wait(1)
+  player.press("qq")
+  for (rows, has_timeline, has_legend, has_counts) in [
+    (13, true, true, true),
+    (12, false, true, true),
+    (9, false, true, true),
+    (8, false, false, true),
+    (7, false, false, false),
+  ] {
+    player.session.resize((80, rows))
+    screen = player.look().text()
+    expect screen.contains("day 1, 08:00") == has_timeline
+    expect screen.contains("north →") == has_legend
+    expect Side.all.all(side => screen.contains("{side.name} half: 0 naps") == has_counts)
+
+    // Each row of the map begins on the home shore.
+    expect screen.lines().count(line => line.starts_with("▒")) >= 3
+  }
+}
+
+test "a key that's pressed just before a pause waits for the first tick after it" {
+  var player = Player.on_ocean(4, :sketch)
+  player.wait(4)
+  player.press("ap")
+  paused = player.look().text()
+  expect paused.contains("Paused") and paused.contains("1,172 m")
+  expect player.left_gauge().1 == "awake"
+
+  player.press("\x1b")
+  player.wait(1)
+  expect player.look().text() == paused
+
+  player.press("P")
+  player.wait(1)
+  expect player.look().text().contains("1,165 m") and player.left_gauge().1 == "dozing, view 0s old"
+}
+
+test "Caps Lock changes no key of the pause or the map, and the last line names each screen's keys" {
+  var player = Player.on_ocean(4, :sketch)
+  player.wait(1)
+  expect player.last_line() == " A D eyes   S both   ← → steer   Space circle   ↑ flap   P pause"
+  player.press("QQ")
+  expect player.last_line() == " R fly this ocean again   N new ocean"
+
+  player.press("R")
+  expect player.game == Game.new(4, 100ms)
+  expect player.look().text().contains("1,200 m") and player.read_guide() == ""
+
+  player.wait(1)
+  Random.below.answer_next(77)
+  player.press("QQN")
+  expect player.game == Game.new(77, 200ms)
+}
