@@ -5,6 +5,7 @@
 // collects those from the Backlog.
 import screen_io { ScreenIo }
 import extra/tui { Event, InputParser }
+import ./controls
 
 const max_sequence_bytes = 4096
 
@@ -71,14 +72,7 @@ fn is_within(gap: Duration, earlier: MonotonicTime?, now: MonotonicTime) -> Bool
   earlier is some(time) and now - time < gap
 }
 
-// The keys that pause, leave or suspend act at once.
-fn can_wait(event: Event) -> Bool {
-  match event {
-    :key(:char('p' | 'P' | 'q' | 'Q') | :escape, :plain) | :key(:char('c' | 'z'), :ctrl) => false
-    :paste(_) => false
-    else => true
-  }
-}
+fn can_wait(event: Event) -> Bool { not controls.acts_at_once(event) and event is not :paste(_) }
 
 // Goes between the UI and the terminal.
 pub data Sieve {}

@@ -1,7 +1,8 @@
-// Which screen is showing, and what each key does.
+// Which screen is showing, and how keys and time move the game on.
 import extra/term_ui as ui
-import extra/tui { Event, Key, Style }
+import extra/tui { Event, Style }
 import ./calendar
+import ./controls
 import ./ending
 import ./flight { Command, Flight, Outcome }
 import ./gauges
@@ -80,21 +81,7 @@ fn show_flight(edit game: Game, medium: Medium) {
   ui.canvas((edit frame) => picture.draw(edit frame, game.flight, medium))
   gauges.show_progress(game.flight)
   ui.label(flight_keys, style: Style { dim: true })
-  if game.pause is not none {
-    show_pause(edit game)
-  } else {
-    fly(edit game)
-
-    // Q is next to A, so it only pauses, and it takes a second one to give up.
-    if is_typed('p') or is_typed('q') or ui.is_pressed(:escape) { game.pause = :ordinary }
-
-    // The UI's clock stops while it's suspended, so no tick would be late. It still has to get this
-    // key, or it wouldn't suspend.
-    ui.intercept_keys(event => {
-      if event is :key(:char('z'), :ctrl) { game.pause = :ordinary }
-      false
-    })
-  }
+  if game.pause is none { fly(edit game) } else { show_pause(edit game) }
 }
 
 fn show_pause(edit game: Game) {
@@ -138,30 +125,27 @@ fn show_ending(edit game: Game, outcome: Outcome, medium: Medium) {
   }
 }
 
-// Keys wait for the next tick. A tick and a key can arrive with no frame between them, and an eye
-// that closed at once would then freeze on weather that the player was never shown.
+// A key comes from the Backlog or from the UI, and does the same either way.
 fn fly(edit game: Game) {
   for event in Backlog.take_keys() { _ = game.press(event) }
-  ui.on_event(event => game.press(event))
+  ui.intercept_keys(event => game.press(event))
   if ui.every("tick", tick_length) { game.tick(ui.elapsed()) }
 }
 
-// Returns false if the event isn't a flight key.
+// Returns false for a key that's left to the UI, which does the suspending and the leaving.
 fn Game.press(edit self, event: Event) -> Bool {
-  :key(key, :plain) = event else return false
-  @commands.push(command_for(key) else return false)
-  true
-}
+  action = controls.action_for(event) else return false
+  match action {
+    // A tick and a key can arrive with no frame between them. An eye that closed at once would then
+    // freeze on weather that the player was never shown.
+    :command(command) => @commands.push(command)
 
-table command_for(key: Key) -> Command? {
-  :char('a') or :char('A') => Command.toggle_eye(:left)
-  :char('d') or :char('D') => Command.toggle_eye(:right)
-  :char('s') or :char('S') => Command.toggle_both_eyes
-  :left                    => Command.turn(:left)
-  :right                   => Command.turn(:right)
-  :up                      => Command.flap
-  :char(' ')               => Command.toggle_circling
-  else                     => none
+    // The UI's clock stops while it's suspended, so no late tick would pause the flight.
+    :pause | :suspend => @pause = :ordinary
+    :leave => {}
+  }
+
+  action is :command(_) | :pause
 }
 
 // Caps Lock shouldn't drown anyone.

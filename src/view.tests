@@ -499,7 +499,7 @@ test "no key that worked before a flight ended can close its map in the first se
   map = player.look().text()
   for _ in 0..9 {
     for key in late_keys { player.session.send_event(key) }
-    player.press("adsADS {left_arrow}{right_arrow}{up_arrow}")
+    player.press("adspqADSPQ {left_arrow}{right_arrow}{up_arrow}\x1b")
     player.wait(1)
     expect not player.session.has_quit() and player.look().text() == map
   }
