@@ -1,80 +1,84 @@
 // Holds keys back from the UI while the bird flies.
 //
 // The UI draws the whole screen again for each key that it gets, even one that does nothing, so a
-// key that repeats would crowd out the ticks. Most keys wait for a tick anyway, and the view
-// collects those from the Backlog.
+// key that repeats would crowd out the ticks. Most keys wait for a tick anyway, so they can go
+// around the UI:
+//
+//     terminal ──> Sieve ──> UI ──> view
+//                    └──> Backlog ───┘
+//
+// The Sieve shows each read to the Backlog, and gives the UI only what the Backlog doesn't hold.
+// Each time that the view runs, it takes the held keys, and says whether to hold more.
+//
+// So a key is held if the bird is flying, and neither it nor any key since the view last ran had to
+// go to the UI. That keeps them all in order.
 import screen_io { ScreenIo }
-import extra/tui { Event, InputParser }
+import extra/tui { Event }
 import ./controls
-
-const max_sequence_bytes = 4096
+import ./key_reader { Batch, KeyReader, Keystroke }
 
 // A Ctrl-L that comes sooner than this after the last is from a held key, and has nothing to mend.
 const repeat_gap = 500ms
 
-pub shared port Backlog = Keys { set_holding, sift, take_keys }
+// The Sieve and the view share one BacklogState through this port.
+pub shared port Backlog = BacklogState { set_holding, sift, take_keys }
 
-default Backlog = Keys {}
+default Backlog = BacklogState {}
 
-// `unsent` is the start of a key that hasn't all arrived, unless the UI has been given that.
-pub type Keys {
+pub type BacklogState {
   is_holding: Bool = false,
   held: List<Event> = [],
-  parser: InputParser = InputParser.new(max_sequence_bytes),
-  unsent: List<u8> = [],
-  last_read: MonotonicTime? = none,
+  reader: KeyReader = KeyReader.new(),
   last_ctrl_l: MonotonicTime? = none,
 }
 
-fn Keys.set_holding(edit self, is_holding: Bool) { @is_holding = is_holding }
+fn BacklogState.set_holding(edit self, is_holding: Bool) { @is_holding = is_holding }
 
-fn Keys.take_keys(edit self) -> List<Event> { replace(edit @held, []) }
+fn BacklogState.take_keys(edit self) -> List<Event> { replace(edit @held, []) }
 
-// Returns the bytes that the UI has to get now. After a key that can't wait, it gets all that
-// follow until the view asks for keys to be held again, so that they stay in order.
-fn Keys.sift(edit self, bytes: [u8], now: MonotonicTime) -> List<u8> {
-  if @parser.next_timeout() is some(wait) and not is_within(wait, @last_read, now) {
-    // What looked like the start of a key was the whole of one, such as Alt and [.
-    @parser.flush()
-    while @parser.next() is not none {}
-    @unsent.clear()
-  }
+// Holds the keys that can wait, and returns the bytes that the UI has to get now.
+fn BacklogState.sift(edit self, bytes: [u8], now: MonotonicTime) -> List<u8> {
+  batch = @reader.read(bytes, now)
+  waiting = batch.keys[..if @is_holding { count_that_can_wait(batch) } else { 0 }]
+  @reader.withhold(waiting)
 
-  // The UI has to get the rest of a key whose start it has, and a byte that may be Esc.
-  if (@parser.is_waiting() and @unsent.is_empty()) or bytes.ends_with("\x1b") {
-    @is_holding = false
-  }
-
-  @last_read = now
-  @parser.push(bytes)
-  @unsent.extend(bytes)
-  var urgent = List<u8>(), held_bytes = 0
-  while @parser.next() is some(event) {
-    if not can_wait(event) { @is_holding = false }
-    if not @is_holding { continue }
-    held_bytes += @parser.last_bytes().size
-    if event is :key(:char('l'), :ctrl) {
-      // This redraws the screen, which needn't be in order with the other keys.
-      if not is_within(repeat_gap, @last_ctrl_l, now) { urgent.extend(@parser.last_bytes()) }
-      @last_ctrl_l = now
-    } else {
-      @held.push(event)
+  var urgent = List<u8>()
+  for key in waiting {
+    if key.event is not :key(:char('l'), :ctrl) {
+      @held.push(key.event)
+    } else if @should_redraw(now) {
+      urgent.extend(key.bytes)
     }
   }
 
-  @unsent.remove_range(0, held_bytes)
-  if @parser.bytes_to_end_paste() is not none { @is_holding = false }
-  if not @is_holding { urgent.append(replace(edit @unsent, [])) }
+  if needs_ui(batch) { @is_holding = false }
+  if not @is_holding { urgent.append(@reader.send_rest()) }
   urgent
 }
 
-fn is_within(gap: Duration, earlier: MonotonicTime?, now: MonotonicTime) -> Bool {
-  earlier is some(time) and now - time < gap
+// Counts from the front of the batch, as far as the first key that can't.
+fn count_that_can_wait(batch: Batch) -> Size {
+  if batch.must_go_whole { return 0 }
+  batch.keys.find_where(key => not can_wait(key)) else batch.keys.size
 }
 
-fn can_wait(event: Event) -> Bool { not controls.acts_at_once(event) and event is not :paste(_) }
+fn needs_ui(batch: Batch) -> Bool {
+  batch.must_go_whole or batch.ends_in_paste or not batch.keys.all(key => can_wait(key))
+}
 
-// Goes between the UI and the terminal.
+// A paste can't be withheld, since its bytes aren't known.
+fn can_wait(key: Keystroke) -> Bool {
+  not controls.acts_at_once(key.event) and key.event is not :paste(_)
+}
+
+// Notes a Ctrl-L. The UI redraws the screen at one, which needn't be in order with the other keys.
+fn BacklogState.should_redraw(edit self, now: MonotonicTime) -> Bool {
+  is_repeat = @last_ctrl_l is some(time) and now - time < repeat_gap
+  @last_ctrl_l = now
+  not is_repeat
+}
+
+// Stands in for the terminal, as the UI sees it.
 pub data Sieve {}
 
 pub Sieve is ScreenIo {

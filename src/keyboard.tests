@@ -1,16 +1,18 @@
+import extra/tui { InputParser }
+
 const left_arrow = "\x1b[D"
 
-// Gives the keys each piece of input after its pause, in a flight that's drawn between the pieces.
+// Gives a backlog each piece of input after its pause, in a flight that's drawn between the pieces.
 // Returns what the UI gets, and what's held.
 fn sift_in_flight(pieces: [(Duration, Text)]) -> (Text, List<Event>) {
-  var keys = Keys {}, now = Clock.monotonic(), sent = List<u8>()
+  var backlog = BacklogState {}, now = Clock.monotonic(), sent = List<u8>()
   for (gap, piece) in pieces {
     now = now + gap
-    keys.set_holding(true)
-    sent.append(keys.sift(piece.bytes, now))
+    backlog.set_holding(true)
+    sent.append(backlog.sift(piece.bytes, now))
   }
 
-  (sent.utf8_lossy(), keys.take_keys())
+  (sent.utf8_lossy(), backlog.take_keys())
 }
 
 fn events_in(bytes: [u8]) -> List<Event> {
@@ -40,10 +42,10 @@ test "the keys that come with a Ctrl-L are still held" {
 }
 
 test "the keys after one that pauses go to the UI with it, until the view holds keys again" {
-  var keys = Keys { is_holding: true }
-  expect keys.sift("{left_arrow}p a".bytes, Clock.monotonic()) == "p a".bytes
-  expect keys.sift("d".bytes, Clock.monotonic()) == "d".bytes
-  expect keys.take_keys() == [Event.key(:left, :plain)] and keys.take_keys().is_empty()
+  var backlog = BacklogState { is_holding: true }
+  expect backlog.sift("{left_arrow}p a".bytes, Clock.monotonic()) == "p a".bytes
+  expect backlog.sift("d".bytes, Clock.monotonic()) == "d".bytes
+  expect backlog.take_keys() == [Event.key(:left, :plain)] and backlog.take_keys().is_empty()
 }
 
 test "a key that only looks like the start of a longer one doesn't swallow the next" {
@@ -75,21 +77,21 @@ test "however input is split, each key is held or sent, once and in order" (
     "\x1b[200~\x1b[201~",
   ]
   typed = choices.map(choice => known[choice % known.size]).join("")
-  var keys = Keys {}, ui_parser = InputParser.new(4096), handled = List<Event>()
+  var backlog = BacklogState {}, ui_parser = InputParser.new(4096), handled = List<Event>()
   var rest = typed.bytes, step = 0
   while not rest.is_empty() {
     cut = Int(cuts.get(step) else 4)
     piece = rest.first_items(1 + cut % 16)
     rest = rest[piece.size..]
     step += 1
-    keys.set_holding(cut % 7 != 6)
-    ui_parser.push(keys.sift(piece, Clock.monotonic()))
-    handled.append(keys.take_keys())
+    backlog.set_holding(cut % 7 != 6)
+    ui_parser.push(backlog.sift(piece, Clock.monotonic()))
+    handled.append(backlog.take_keys())
     while ui_parser.next() is some(event) { handled.push(event) }
   }
 
   // Any unfinished key that's still here goes to the UI with the next that does.
-  ui_parser.push(keys.unsent)
+  ui_parser.push(backlog.reader.send_rest())
   ui_parser.flush()
   while ui_parser.next() is some(event) { handled.push(event) }
   expect handled == events_in(typed)
