@@ -6,8 +6,8 @@ import ./brain { Side }
 import ./dots
 import ./flight { Flight, Outcome }
 import ./logbook { Entry }
+import ./medium { Medium }
 import ./ocean { Point, point }
-import ./picture { Medium }
 
 const land = Style { color: :numbered(71), background: :numbered(22) }
 const awake_color: Color = :numbered(255)

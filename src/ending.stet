@@ -7,8 +7,8 @@ import ./calendar
 import ./chart
 import ./flight { Flight, Outcome }
 import ./logbook { Entry }
+import ./medium { Medium }
 import ./ocean
-import ./picture { Medium }
 
 const label_width = 8
 const height_bars = ['▁', '▂', '▃', '▄', '▅', '▆', '▇', '█']

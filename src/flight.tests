@@ -1,6 +1,7 @@
 import extra/term_ui as ui
+import ./medium { Medium }
 import ./ocean { Point, point }
-import ./picture { Medium }
+import ./picture
 import ./pilot { Pilot }
 
 fn Flight.wait(edit self, ticks: Int) {

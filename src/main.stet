@@ -7,7 +7,7 @@ import screen_io { ScreenIo }
 import terminal
 import extra/term_ui as ui
 import ./keyboard
-import ./picture
+import ./medium { medium_for }
 import ./view { Game }
 import ./weather { Seed }
 
@@ -24,7 +24,7 @@ const time_to_stop = 5s
 // Takes over the terminal, runs the view until it ends, and then puts the terminal back.
 fn run_on_screen(edit game: Game) -> ui.Ending {
   (ending, received) = terminal.full_screen(time_to_stop, screen => with ScreenIo = screen.io() {
-    medium = picture.medium_for(ScreenIo.palette())
+    medium = medium_for(ScreenIo.palette())
     options = ui.Options { uses_mouse: false }
     with ScreenIo = keyboard.Sieve {} {
       ui.run(edit game, options, (edit draft, edit provider) => with ui.View = edit provider {

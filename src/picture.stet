@@ -2,40 +2,23 @@
 //
 // A picture depends on a Sky and nothing else, so one that was seen before a nap can be painted
 // again exactly, down to its lightning.
-import colors { ColorSupport }
-import shading { Rgb, gray, noise, smoothstep, srgb, vec2 }
+import shading { Rgb, gray, srgb }
 import extra/tui { Color, Frame, Style }
 import ./bird
 import ./brain { Side }
-import ./calendar
 import ./flight { Command, Flight }
 import ./layout { Grid }
+import ./medium { Medium }
 import ./ocean { Point, point }
+import ./pigment { brightness, color_of }
+import ./poster
+import ./scenery
 import ./sprite
-import ./weather { Cloud, Sky, Storm }
+import ./weather { Sky }
 
-const deep_sea = srgb(0x0f5a9e)
-const swell = srgb(0x1b74b8)
-const shallows = srgb(0x35c4c4)
 const foam = srgb(0x7fc0ea)
-const sand = srgb(0xecd9a0)
-const forest = srgb(0x2f8a47)
-const cloud_top = srgb(0xffffff)
-const cloud_shade = srgb(0xb4c8e0)
 const thermal = srgb(0x902c00)
-const storm_rim = srgb(0x8a6496)
-const storm_heart = srgb(0x2a1640)
-const storm_outline = srgb(0xf0d8ff)
 const rain = srgb(0xffffff)
-const lightning = srgb(0xfff27a)
-const moonlight = srgb(0xb2c0f0)
-const twilight = srgb(0xffc4a8)
-
-// With less blue or more green, 256 colors would round this or its faint clouds to green at dusk.
-const flat_sea = srgb(0x1450c2)
-
-// The shades of thin cloud in a poster. Each is one of the 256 colors, so none is rounded.
-const hazes = [srgb(0x5f87af), srgb(0x87afd7), srgb(0xafd7ff), srgb(0xdadada)]
 
 // The share of its light that a sleeping side keeps.
 const sleeping_light: F32 = 0.17
@@ -47,16 +30,6 @@ const brightest_behind_arrow: F32 = 0.11
 data Cell { top: Rgb, bottom: Rgb, backdrop: Rgb, mark: Mark? }
 
 data Mark { symbol: Char, ink: Rgb }
-
-// A poster is a painting whose sea is one flat color, since 256 colors would break any shading on
-// it into patches. A sketch is drawn in characters.
-pub type Medium = painting | poster | sketch
-
-pub table medium_for(palette: ColorSupport) -> Medium {
-  :true_color                    => :painting
-  :ansi256                       => :poster
-  :ansi16 or :no_color or :plain => :sketch
-}
 
 pub fn draw(edit frame: Frame, flight: Flight, medium: Medium) {
   // The rules at the end of this file are about `shown_at`, so each cell has to come from there.
@@ -136,17 +109,8 @@ fn Cell.tinted(self, tint: fn(Rgb) -> Rgb) -> Cell {
   Cell { top: tint(@top), bottom: tint(@bottom), backdrop: tint(@backdrop), mark }
 }
 
-fn brightness(color: Rgb) -> F32 { 0.21 * color.r + 0.72 * color.g + 0.07 * color.b }
-
 // Sleep drains the color as well as the light, so that it can't be mistaken for night.
 fn dimmed(color: Rgb) -> Rgb { color.mix(gray(brightness(color)), 0.8) * sleeping_light }
-
-fn color_of(color: Rgb) -> Color {
-  encoded = color.to_srgb()
-  :rgb(byte_of(encoded.r), byte_of(encoded.g), byte_of(encoded.b))
-}
-
-fn byte_of(level: F32) -> u8 { u8(F64(level * 255).round().to_int_clamped(0, 255)) }
 
 // Night doesn't darken a storm's arrows, its outline or the cell of a cloud's mark, since sleep
 // would then hide them.
@@ -154,7 +118,7 @@ fn paint(sky: Sky, medium: Medium, grid: Grid, column: Int, row: Int) -> Cell {
   at = sky.viewpoint + grid.offset_of(column, row)
   size = grid.cell_size()
   quarter = point(0.0, size.y / 4.0)
-  light = daylight(sky.tick)
+  light = scenery.daylight(sky.tick)
   top = pixel_at(sky, medium, at + quarter, size, light)
   bottom = pixel_at(sky, medium, at - quarter, size, light)
   mark = mark_at(sky, at, size)
@@ -164,117 +128,47 @@ fn paint(sky: Sky, medium: Medium, grid: Grid, column: Int, row: Int) -> Cell {
   }
 
   // A thin cloud is too dark to show a mark once both are dimmed, so this is always at its whitest.
-  if mark?.symbol is some('^' | 'x') { return Cell { top, bottom, backdrop: cloud_top, mark } }
+  if mark?.symbol is some('^' | 'x') {
+    return Cell { top, bottom, backdrop: scenery.cloud_top, mark }
+  }
 
-  // At a cloud's edge, even white and blue mix to violet.
-  var backdrop = top.mix(bottom, 0.5)
-  if medium is :poster and top != bottom and not sky.is_stormy(at) {
-    backdrop = without_violet(backdrop)
+  backdrop = if medium is :poster {
+    poster.blend(top, bottom, sky, at)
+  } else {
+    top.mix(bottom, 0.5)
   }
 
   Cell { top, bottom, backdrop, mark: mark.map(unlit => Mark { ..unlit, ink: unlit.ink * light }) }
 }
 
 fn pixel_at(sky: Sky, medium: Medium, at: Point, cell_size: Point, light: Rgb) -> Rgb {
-  if is_beside_storm(sky, at, cell_size) { return storm_outline }
+  if scenery.is_beside_storm(sky, at, cell_size) { return scenery.storm_outline }
   color_at(sky, medium, at, light)
 }
 
-// The outline is one pixel wide on any screen, and lies just outside the storm.
-fn is_beside_storm(sky: Sky, pixel: Point, cell_size: Point) -> Bool {
-  (east, north) = (point(cell_size.x, 0.0), point(0.0, cell_size.y / 2.0))
-  not sky.is_stormy(pixel)
-    and [pixel + east, pixel - east, pixel + north, pixel - north].any(at => sky.is_stormy(at))
+fn color_at(sky: Sky, medium: Medium, at: Point, light: Rgb = shading.white) -> Rgb {
+  var color = if medium is :poster {
+    poster.fair_weather_at(sky, at, light)
+  } else {
+    scenery.fair_weather_at(sky, at, light)
+  }
+
+  for storm in sky.storms {
+    color = scenery.with_storm(color, storm, at, sky.tick, light)
+  }
+
+  color
 }
 
 fn behind_arrow(color: Rgb) -> Rgb {
   color * (brightest_behind_arrow / max(brightness(color), brightest_behind_arrow))
 }
 
-fn daylight(tick: Size) -> Rgb {
-  hours_from_noon = F32((calendar.hour_at(tick) - 12.0).abs())
-  shading.white
-    .mix(twilight, smoothstep(4.5, 6.5, hours_from_noon))
-    .mix(moonlight, smoothstep(6.5, 8, hours_from_noon))
-}
-
-fn color_at(sky: Sky, medium: Medium, at: Point, light: Rgb = shading.white) -> Rgb {
-  surface = surface_color(medium, at) * light
-  var color = surface
-  for cloud in sky.clouds { color = with_cloud(color, cloud, medium, at, light) }
-  if medium is :poster and color != surface { color = poster_cloud(color, surface) }
-  for storm in sky.storms { color = with_storm(color, storm, at, sky.tick, light) }
-  color
-}
-
-// A cloud that's too faint to show any white is left out, or it would be a second blue in the sea.
-fn poster_cloud(color: Rgb, surface: Rgb) -> Rgb {
-  if cube_step(color.to_srgb().r) == 0 { surface } else { without_violet(color) }
-}
-
-// Violet is the storms' color, and 256 colors round many mixes of cloud and sea to it. A pale blue
-// leans that way once its green is nearer to its red than to its blue.
-fn without_violet(color: Rgb) -> Rgb {
-  encoded = color.to_srgb()
-  (red, green, blue) = (cube_step(encoded.r), cube_step(encoded.g), cube_step(encoded.b))
-  leans_violet = red > 0 and blue > green and blue - green > green - red
-  if not leans_violet { return color }
-  hazes.min_by(haze => (brightness(haze) - brightness(color)).abs()) else panic("there are hazes")
-}
-
-// Returns which of 256 colors' six levels is nearest: 0, 95, 135, 175, 215 or 255.
-fn cube_step(level: F32) -> Int {
-  [48, 115, 155, 195, 235].count(edge => byte_of(level) >= edge)
-}
-
-fn surface_color(medium: Medium, at: Point) -> Rgb {
-  offshore = F32(ocean.distance_offshore(at))
-  if offshore <= 0 {
-    return sand.mix(forest * (0.5 + texture(at, 12.0)), smoothstep(4, 11, -offshore))
-  }
-
-  if medium is :poster { return flat_sea }
-  deep_sea.mix(swell, texture(at, 45.0)).mix(shallows, smoothstep(24, 0, offshore))
-}
-
-// A cloud is as solid as its lift is strong. It's lit from the northwest, and casts a shadow.
-fn with_cloud(below: Rgb, cloud: Cloud, medium: Medium, at: Point, light: Rgb) -> Rgb {
-  offset = at - cloud.center
-  if offset.length() > 1.6 * cloud.radius() { return below }
-
-  strength = F32(cloud.strength())
-  puffs = texture(offset + point(0.0, cloud.center.y), 8.0)
-  cover = smoothstep(1, 0.75, F32(offset.length() / cloud.radius()) + 0.5 * (puffs - 0.5))
-  shadow = smoothstep(1, 0.7, F32((offset - point(7.0, -7.0)).length() / cloud.radius()))
-  shade = smoothstep(-0.4, 1, F32((offset.x - offset.y) / cloud.radius()) + puffs - 0.5)
-  shadowed = if medium is :poster { below } else { below * (1 - 0.45 * shadow * strength) }
-  shadowed.mix(cloud_top.mix(cloud_shade, shade) * light, cover * strength * strength)
-}
-
-fn with_storm(below: Rgb, storm: Storm, at: Point, tick: Size, light: Rgb) -> Rgb {
-  offset = at - storm.center
-  reach = F32(offset.length() / storm.radius)
-  if reach > 1.2 { return below }
-
-  arms = F32((3.0 * offset.y.atan2(offset.x) + 7.0 * F64(reach) - 0.25 * F64(tick)).sin())
-  body = storm_heart.mix(storm_rim, shading.saturate(0.8 * reach * reach + 0.14 * arms))
-  glow = smoothstep(0.5, 0, F32(distance_to_lightning(storm, at, tick) / storm.radius))
-  lit = body.mix(lightning, 0.4 * glow * glow) * light
-  below.mix(lit, smoothstep(1.06, 0.96, reach + 0.04 * arms))
-}
-
-// Lightning strikes somewhere else in the storm twice a second.
-fn distance_to_lightning(storm: Storm, at: Point, tick: Size) -> F64 {
-  strike = 2 * (tick / 5) + 1000 * storm.radius.to_int_clamped(0, 1000)
-  spot = point(F64(shading.random(strike)) - 0.5, F64(shading.random(strike + 1)) - 0.5)
-  (at - storm.center - spot * storm.radius).length()
-}
-
 fn mark_at(sky: Sky, at: Point, cell_size: Point) -> Mark? {
   for storm in sky.storms {
     if (at - storm.center).length() > storm.radius { continue }
-    if distance_to_lightning(storm, at, sky.tick) < 5.0 {
-      return Mark { symbol: '*', ink: lightning }
+    if scenery.distance_to_lightning(storm, at, sky.tick) < 5.0 {
+      return Mark { symbol: '*', ink: scenery.lightning }
     }
 
     // The rain shows which way the storm is heading, even in a frozen picture.
@@ -311,9 +205,6 @@ fn has_speck(at: Point, cell_size: Point, spacing: F64) -> Bool {
 fn is_in_cell(offset: Point, cell_size: Point) -> Bool {
   offset.x.abs() <= cell_size.x / 2.0 and offset.y.abs() <= cell_size.y / 2.0
 }
-
-// Returns smooth noise from 0 to 1, with bumps that are about `scale` kilometers apart.
-fn texture(at: Point, scale: F64) -> F32 { noise(vec2(F32(at.x / scale), F32(at.y / scale))) }
 
 // From one frame to the next, whatever keys come between, a side that sleeps keeps each of its
 // cells. If it has just fallen asleep, they're the cells of the frame before, dimmed.

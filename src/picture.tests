@@ -1,7 +1,12 @@
 import colors { ColorSupport }
 import crc
+import ./calendar
 import ./legibility { as_shown, contrast }
+import ./medium { medium_for }
 import ./pilot { Pilot }
+import ./poster { flat_sea }
+import ./scenery { daylight }
+import ./weather { Cloud, Storm }
 
 const grid = Grid { columns: 40, rows: 10 }
 
@@ -31,7 +36,7 @@ test "a sleeping side stays as it was last seen, dimmed, while the other moves o
 }
 
 test "a side that fell asleep at noon is darker than an open eye at midnight" {
-  for color in [deep_sea, swell, sand, forest, cloud_top, storm_rim, storm_heart, lightning] {
+  for color in scenery.main_colors {
     expect brightness(dimmed(color * daylight(100))) < 0.5 * brightness(color * daylight(400))
   }
 }

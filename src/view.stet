@@ -8,7 +8,8 @@ import ./flight { Command, Flight, Outcome }
 import ./gauges
 import ./guide
 import ./keyboard { Backlog }
-import ./picture { Medium }
+import ./medium { Medium }
+import ./picture
 import ./weather { Seed }
 
 const tick_length = 1s / calendar.ticks_per_second

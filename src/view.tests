@@ -3,6 +3,7 @@ import colors { ColorSupport }
 import extra/tui { Color, Frame, Run }
 import ./brain { Side }
 import ./legibility { as_shown, contrast }
+import ./medium { medium_for }
 import ./ocean { point }
 import ./pilot { Pilot }
 
@@ -240,7 +241,7 @@ test "on ocean 4, the marks turn to x as the bird sinks" {
 
 test "on ocean 2, the two clouds near the right edge are out of reach, in each palette" {
   palette = each(ColorSupport.true_color, :ansi256, :ansi16, :no_color)
-  var player = Player.on_ocean(2, picture.medium_for(palette))
+  var player = Player.on_ocean(2, medium_for(palette))
   player.glide_to(50)
   expect player.game.flight.bird.height == 850 and player.marks_by_distance() == "^^^xx"
   expect player.marks().all(((column, _, symbol)) => (symbol == 'x') == (column >= 70))
@@ -715,7 +716,7 @@ fn Player.fly_eventfully(edit self) {
 
 test "everything on the map is easy to read, in each palette" {
   palette = each(ColorSupport.true_color, :ansi256, :ansi16)
-  var player = Player.new(medium: picture.medium_for(palette))
+  var player = Player.new(medium: medium_for(palette))
   player.fly_eventfully()
   marks = marks_on_map(player.look())
   for words in ["km", "o", "L", "R", "!", "*"] { expect marks.any(run => run.text.contains(words)) }
@@ -738,7 +739,7 @@ test "without color, the legend tells awake from both" {
 
 test "without color, each stretch of the track matches its own entry of the legend, and no other" {
   (keys, meaning) = each(("", "awake"), ("a", "left nap"), ("d", "right nap"), ("s", "both"))
-  var player = Player.new(medium: picture.medium_for(:no_color))
+  var player = Player.new(medium: medium_for(:no_color))
   player.press(right_arrow.repeat(each(0, 2, 4)) + keys)
   player.wait(1)
   for _ in 0..140 { player.game.flight.tick() }
@@ -820,7 +821,7 @@ fn Player.left_marks(edit self) -> List<(Int, Int, Style)> {
 
 test "on ocean 108 at 17:00, four marks have 3 to 1 before the left eye closes and all through" {
   palette = each(ColorSupport.ansi256, :true_color)
-  var player = Player.on_ocean(108, picture.medium_for(palette))
+  var player = Player.on_ocean(108, medium_for(palette))
   player.game.flight.obey(:toggle_circling)
   player.glide_to(240)
   expect player.look().text().contains("17:00")
