@@ -2,12 +2,12 @@
 //
 // A picture depends on a Sky and nothing else, so one that was seen before a nap can be painted
 // again exactly, down to its lightning.
-import shading { Rgb, gray, srgb }
+import shading { Rgb, gray }
 import extra/tui { Color, Frame, Style }
-import ./bird
 import ./brain { Side }
 import ./flight { Command, Flight }
 import ./layout { Grid }
+import ./marks { Backing, Mark, mark_at }
 import ./medium { Medium }
 import ./ocean { Point, point }
 import ./pigment { brightness, color_of }
@@ -16,10 +16,6 @@ import ./scenery
 import ./sprite
 import ./weather { Sky }
 
-const foam = srgb(0x7fc0ea)
-const thermal = srgb(0x902c00)
-const rain = srgb(0xffffff)
-
 // The share of its light that a sleeping side keeps.
 const sleeping_light: F32 = 0.17
 
@@ -27,9 +23,9 @@ const sleeping_light: F32 = 0.17
 const brightest_behind_arrow: F32 = 0.11
 
 // A cell is two pixels, one above the other, unless a mark or the bird is on its backdrop.
-data Cell { top: Rgb, bottom: Rgb, backdrop: Rgb, mark: Mark? }
+data Cell { top: Rgb, bottom: Rgb, backdrop: Rgb, mark: Glyph? }
 
-data Mark { symbol: Char, ink: Rgb }
+data Glyph { symbol: Char, ink: Rgb }
 
 pub fn draw(edit frame: Frame, flight: Flight, medium: Medium) {
   // The rules at the end of this file are about `shown_at`, so each cell has to come from there.
@@ -66,7 +62,7 @@ fn shown_at(
 
 fn painted(cell: Cell, bird_part: Char?) -> (Char, Style) {
   backdrop = cell.backdrop
-  bird_mark = bird_part.map(symbol => Mark { symbol, ink: ink_against(backdrop) })
+  bird_mark = bird_part.map(symbol => Glyph { symbol, ink: ink_against(backdrop) })
   mark = (bird_mark else cell.mark)
     else return ('▀', Style { color: color_of(cell.top), background: color_of(cell.bottom) })
 
@@ -105,15 +101,13 @@ fn seen_cell(flight: Flight, medium: Medium, grid: Grid, column: Int, row: Int) 
 }
 
 fn Cell.tinted(self, tint: fn(Rgb) -> Rgb) -> Cell {
-  mark = @mark.map(mark => Mark { ..mark, ink: tint(mark.ink) })
+  mark = @mark.map(mark => Glyph { ..mark, ink: tint(mark.ink) })
   Cell { top: tint(@top), bottom: tint(@bottom), backdrop: tint(@backdrop), mark }
 }
 
 // Sleep drains the color as well as the light, so that it can't be mistaken for night.
 fn dimmed(color: Rgb) -> Rgb { color.mix(gray(brightness(color)), 0.8) * sleeping_light }
 
-// Night doesn't darken a storm's arrows, its outline or the cell of a cloud's mark, since sleep
-// would then hide them.
 fn paint(sky: Sky, medium: Medium, grid: Grid, column: Int, row: Int) -> Cell {
   at = sky.viewpoint + grid.offset_of(column, row)
   size = grid.cell_size()
@@ -121,26 +115,27 @@ fn paint(sky: Sky, medium: Medium, grid: Grid, column: Int, row: Int) -> Cell {
   light = scenery.daylight(sky.tick)
   top = pixel_at(sky, medium, at + quarter, size, light)
   bottom = pixel_at(sky, medium, at - quarter, size, light)
-  mark = mark_at(sky, at, size)
-  if mark?.symbol is some('«' | '»') {
-    (upper, lower) = (behind_arrow(top), behind_arrow(bottom))
-    return Cell { top: upper, bottom: lower, backdrop: upper.mix(lower, 0.5), mark }
+  found = mark_at(sky, at, size)
+  mark = found.map(unlit => glyph_for(unlit, light))
+  match found?.backing else Backing.weather {
+    :weather => Cell { top, bottom, backdrop: blend(top, bottom, sky, medium, at), mark }
+    :white => Cell { top, bottom, backdrop: scenery.cloud_top, mark }
+    :darkened_weather => {
+      (upper, lower) = (darkened(top), darkened(bottom))
+      Cell { top: upper, bottom: lower, backdrop: upper.mix(lower, 0.5), mark }
+    }
   }
-
-  // A thin cloud is too dark to show a mark once both are dimmed, so this is always at its whitest.
-  if mark?.symbol is some('^' | 'x') {
-    return Cell { top, bottom, backdrop: scenery.cloud_top, mark }
-  }
-
-  backdrop = if medium is :poster {
-    poster.blend(top, bottom, sky, at)
-  } else {
-    top.mix(bottom, 0.5)
-  }
-
-  Cell { top, bottom, backdrop, mark: mark.map(unlit => Mark { ..unlit, ink: unlit.ink * light }) }
 }
 
+fn glyph_for(mark: Mark, light: Rgb) -> Glyph {
+  Glyph { symbol: mark.symbol, ink: if mark.fades_at_night { mark.ink * light } else { mark.ink } }
+}
+
+fn blend(top: Rgb, bottom: Rgb, sky: Sky, medium: Medium, at: Point) -> Rgb {
+  if medium is :poster { poster.blend(top, bottom, sky, at) } else { top.mix(bottom, 0.5) }
+}
+
+// Night doesn't darken a storm's outline, since sleep would then hide it.
 fn pixel_at(sky: Sky, medium: Medium, at: Point, cell_size: Point, light: Rgb) -> Rgb {
   if scenery.is_beside_storm(sky, at, cell_size) { return scenery.storm_outline }
   color_at(sky, medium, at, light)
@@ -160,50 +155,8 @@ fn color_at(sky: Sky, medium: Medium, at: Point, light: Rgb = shading.white) -> 
   color
 }
 
-fn behind_arrow(color: Rgb) -> Rgb {
+fn darkened(color: Rgb) -> Rgb {
   color * (brightest_behind_arrow / max(brightness(color), brightest_behind_arrow))
-}
-
-fn mark_at(sky: Sky, at: Point, cell_size: Point) -> Mark? {
-  for storm in sky.storms {
-    if (at - storm.center).length() > storm.radius { continue }
-    if scenery.distance_to_lightning(storm, at, sky.tick) < 5.0 {
-      return Mark { symbol: '*', ink: scenery.lightning }
-    }
-
-    // The rain shows which way the storm is heading, even in a frozen picture.
-    if not has_speck(at - storm.center, cell_size, 22.0) { return none }
-    return Mark { symbol: if storm.east_speed > 0.0 { '»' } else { '«' }, ink: rain }
-  }
-
-  if sky.cloud_over(at) is some(cloud) {
-    // A cloud that will last a while longer is marked as worth the trip, or as too far.
-    is_fresh = 0.15 < cloud.age < 0.65
-    if is_fresh and is_in_cell(cloud.center - at, cell_size) {
-      is_in_reach = bird.can_glide(sky.height, (cloud.center - sky.viewpoint).length())
-      return Mark { symbol: if is_in_reach { '^' } else { 'x' }, ink: thermal }
-    }
-
-    return none
-  }
-
-  if ocean.distance_offshore(at) > 0.0 and has_speck(at, cell_size, 36.0) {
-    return Mark { symbol: '~', ink: foam }
-  }
-
-  none
-}
-
-// Scatters one speck in each square of this size, and returns whether a cell holds one.
-fn has_speck(at: Point, cell_size: Point, spacing: F64) -> Bool {
-  square = (at * (1.0 / spacing)).map(F64.floor)
-  name = 2 * (7919.0 * square.x + square.y).to_int_clamped(-1 << 40, 1 << 40)
-  jitter = point(F64(shading.random(name)), F64(shading.random(name + 1)))
-  is_in_cell((square + point(0.2, 0.2) + jitter * 0.6) * spacing - at, cell_size)
-}
-
-fn is_in_cell(offset: Point, cell_size: Point) -> Bool {
-  offset.x.abs() <= cell_size.x / 2.0 and offset.y.abs() <= cell_size.y / 2.0
 }
 
 // From one frame to the next, whatever keys come between, a side that sleeps keeps each of its
@@ -230,7 +183,7 @@ pub fn sleeping_side_is_frozen(
         top: dimmed(last_cell.top),
         bottom: dimmed(last_cell.bottom),
         backdrop: dimmed(last_cell.backdrop),
-        mark: last_cell.mark.map(mark => Mark { ..mark, ink: dimmed(mark.ink) }),
+        mark: last_cell.mark.map(mark => Glyph { ..mark, ink: dimmed(mark.ink) }),
       },
       none,
     )
@@ -266,25 +219,4 @@ pub fn open_side_is_live(
 
   shown = shown_at(flight, medium, grid, column, row, none)
   proof_only(flight.brain.half(side).is_asleep() or identical(shown, expected))
-}
-
-// A cloud's mark is ^ if its middle is within 1.5 km for each 7 m of height, which is 3 km for each
-// 14 m, and else x.
-pub proof fn marks_tell_reach(sky: Sky, at: Point, cell_size: Point) {
-  claim if mark_at(sky, at, cell_size) is some(mark) and mark.symbol is '^' | 'x' {
-    sky.cloud_over(at) is some(cloud)
-      and (mark.symbol == '^')
-        == ((cloud.center - sky.viewpoint).length() * 7.0 <= F64(sky.height) * 1.5)
-  }
-}
-
-// From any other height, a cell has a mark just if it has one from this, and in the same ink. The
-// only ones that can differ are ^ and x.
-pub proof fn reach_only_chooses_a_symbol(sky: Sky, height: Size, at: Point, cell_size: Point) {
-  claim match (mark_at(sky, at, cell_size), mark_at(Sky { ..sky, height }, at, cell_size)) {
-    (some(one), some(other)) => identical(one.ink, other.ink)
-      and (one.symbol == other.symbol or (one.symbol is '^' | 'x' and other.symbol is '^' | 'x'))
-    (none, none) => true
-    else => false
-  }
 }
