@@ -6,7 +6,7 @@ import ./scenery
 import ./weather { Sky }
 
 // With less blue or more green, 256 colors would round this or its faint clouds to green at dusk.
-pub const flat_sea = srgb(0x1450c2)
+const flat_sea = srgb(0x1450c2)
 
 // The shades of thin cloud. Each is one of the 256 colors, so none is rounded.
 const hazes = [srgb(0x5f87af), srgb(0x87afd7), srgb(0xafd7ff), srgb(0xdadada)]
