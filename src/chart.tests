@@ -1,5 +1,6 @@
 import ./brain { State }
 import ./pilot { Pilot }
+import ./ticks { tick_for }
 
 fn chart_of(flight: Flight) -> List<List<Char>> {
   var frame = Frame.new((80, 13))
@@ -21,11 +22,12 @@ fn places(chart: [List<Char>], symbol: Char) -> List<(Int, Int)> {
 
 test "naps are marked where they began, on their own side of the track" {
   var flight = Flight.new(1)
-  for tick in 0..120 {
-    if tick == 40 { flight.obey(:toggle_eye(:left)) }
-    if tick == 80 { flight.obey(:toggle_eye(:right)) }
-    flight.tick()
+  for side in Side.all {
+    tick_for(edit flight, 40)
+    flight.obey(:toggle_eye(side))
   }
+
+  tick_for(edit flight, 40)
 
   // A column is 31.75 km, and the map begins 100 km behind the start.
   chart = chart_of(flight)
@@ -36,9 +38,9 @@ test "naps are marked where they began, on their own side of the track" {
 test "on a flight to the east, the right half's naps don't hide the track or the left's" {
   var flight = Flight.new(1)
   for _ in 0..4 { flight.obey(:turn(:right)) }
-  for tick in 0..140 {
-    if tick % 10 == 0 { flight.obey(:toggle_both_eyes) }
-    flight.tick()
+  for _ in 0..14 {
+    flight.obey(:toggle_both_eyes)
+    tick_for(edit flight, 10)
   }
 
   // The last two of each half's seven naps begin in the same cell.
@@ -53,7 +55,7 @@ fn flight_of(seed: u32, legs: [(bird.Course, Side)]) -> Flight {
   for (points, side) in legs {
     for _ in 0..points { flight.obey(:turn(:right)) }
     flight.obey(:toggle_eye(side))
-    for _ in 0..15 { flight.tick() }
+    tick_for(edit flight, 15)
   }
 
   flight
@@ -159,8 +161,7 @@ test "a storm is marked where the bird met it, though one eye never saw it" {
   var flight = Flight.new(4), met = Set<(Int, Int)>(), track = List<Point>()
   flight.obey(:toggle_eye(side))
   while flight.outcome is none and flight.sky.tick < 900 {
-    Pilot { naps: false, dodges: false }.act(edit flight)
-    flight.tick()
+    Pilot { naps: false, dodges: false }.fly_one_tick(edit flight)
     if flight.sky.is_stormy(flight.bird.position) { track.push(flight.bird.position) }
   }
 

@@ -1,6 +1,7 @@
 import ./brain { State }
 import ./ocean { point }
 import ./pilot { Pilot }
+import ./ticks { tick_for, tick_to_end }
 
 fn screen_of(flight: Flight) -> List<Text> {
   var session = ui.Session.new((80, 24))
@@ -11,19 +12,15 @@ fn screen_of(flight: Flight) -> List<Text> {
   frame.text().lines().map(line => line.trim())
 }
 
-// Turns by this many points of the compass, and then glides for as long as it's told to.
-fn Flight.glide(edit self, points: Int, ticks: Int) {
+fn Flight.turn_right(edit self, points: Int) {
   for _ in 0..points { @obey(:turn(:right)) }
-  for _ in 0..ticks { @tick() }
 }
 
 fn flight_that_ends(outcome: Outcome) -> Flight {
   if outcome is :crossed { return Pilot {}.fly(2) }
   var flight = Flight.new(1)
-  flight.glide(
-    if outcome is :turned_back { 8 } else { 0 },
-    if outcome is :given_up { 100 } else { 999 },
-  )
+  if outcome is :turned_back { flight.turn_right(8) }
+  if outcome is :given_up { tick_for(edit flight, 100) } else { tick_to_end(edit flight) }
   flight.give_up()
   flight
 }
@@ -51,15 +48,17 @@ test "a flight that ends before its first tick has a map too" {
 
 test "the distance flown counts a detour, and the distance north doesn't" {
   var flight = Flight.new(1)
-  flight.glide(0, 21)
-  flight.glide(4, 20)
+  tick_for(edit flight, 21)
+  flight.turn_right(4)
+  tick_for(edit flight, 20)
   flight.give_up()
   expect screen_of(flight)[1].starts_with("32 km north, 62 km flown")
 }
 
 test "ten ticks of gliding are 15 km flown, on any course" {
   var flight = Flight.new(1)
-  flight.glide(each(0..16), 10)
+  flight.turn_right(each(0..16))
+  tick_for(edit flight, 10)
   flight.give_up()
   expect screen_of(flight)[1].contains(", 15 km flown")
 }
@@ -148,7 +147,7 @@ test "a nap of 60 ticks and its stirring end with 24 minutes of deep rest" {
   var flight = Flight.new(1)
   for ticks in [60, 4, 6] {
     flight.obey(:toggle_eye(side))
-    flight.glide(0, ticks)
+    tick_for(edit flight, ticks)
   }
 
   flight.give_up()
@@ -160,10 +159,7 @@ test "a nap of 60 ticks and its stirring end with 24 minutes of deep rest" {
 
 test "the deep end of a forced nap counts as deep rest" {
   var flight = Flight.new(2)
-  for _ in 0..420 {
-    Pilot { naps: false }.act(edit flight)
-    flight.tick()
-  }
+  Pilot { naps: false }.fly_for(edit flight, 420)
 
   // 18 of its 78 ticks are deep.
   expect nap_summary(flight.log, :left)

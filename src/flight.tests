@@ -3,10 +3,7 @@ import ./medium { Medium }
 import ./ocean { Point, point }
 import ./picture
 import ./pilot { Pilot }
-
-fn Flight.wait(edit self, ticks: Int) {
-  for _ in 0..ticks { @tick() }
-}
+import ./ticks { tick_for }
 
 fn flight_from(take bird: Bird) -> Flight {
   sky = weather.sky_at(1, 0, bird.position, bird.height)
@@ -17,9 +14,9 @@ fn flight_from(take bird: Bird) -> Flight {
 test "a closed eye keeps the old weather, and catches up as it opens" {
   side = each(Side.all)
   var flight = Flight.new(1)
-  flight.wait(5)
+  tick_for(edit flight, 5)
   flight.obey(:toggle_eye(side))
-  flight.wait(20)
+  tick_for(edit flight, 20)
   expect flight.sight(side).tick == 5 and flight.sight(side.other()).tick == 25
 
   flight.obey(:toggle_eye(side))
@@ -30,9 +27,9 @@ test "a closed eye keeps the old weather, and catches up as it opens" {
 test "a closed eye keeps the height that it last looked from" {
   side = each(Side.all)
   var flight = Flight.new(4)
-  flight.wait(50)
+  tick_for(edit flight, 50)
   flight.obey(:toggle_eye(side))
-  flight.wait(50)
+  tick_for(edit flight, 50)
   expect flight.sight(side).height == 850 and flight.sight(side.other()).height == 500
 }
 
@@ -42,8 +39,8 @@ test "a storm that nobody sees drives the bird down just the same" {
   var watcher = flight_from(Bird { position: storm.center })
   var sleeper = copy watcher
   sleeper.obey(:toggle_both_eyes)
-  watcher.wait(10)
-  sleeper.wait(10)
+  tick_for(edit watcher, 10)
+  tick_for(edit sleeper, 10)
   expect sleeper.bird == watcher.bird and sleeper.bird.height < 900
 }
 
@@ -56,8 +53,8 @@ test "a cloud that nobody sees lifts the bird just the same" {
   empty = Sky { ..watcher.sky, clouds: [], storms: [] }
   var sleeper = Flight { ..watcher, left_sight: empty, right_sight: empty }
   sleeper.obey(:toggle_both_eyes)
-  watcher.wait(10)
-  sleeper.wait(10)
+  tick_for(edit watcher, 10)
+  tick_for(edit sleeper, 10)
   expect sleeper.bird == watcher.bird and sleeper.bird.height > 1200
 }
 
@@ -91,12 +88,12 @@ test "steering takes one open eye, and flapping takes two" {
 test "every tick of flapping is paid for, and a warning stops it" {
   var flight = Flight.new(1)
   flight.obey(:flap)
-  flight.wait(10)
+  tick_for(edit flight, 10)
   expect flight.brain.right.energy == 900
 
   while flight.brain.left.energy > 150 { flight.brain.tick(:soaring) }
   flight.obey(:flap)
-  flight.wait(3)
+  tick_for(edit flight, 3)
   expect flight.brain.left.is_warned() and flight.bird.motion is :gliding
   flight.obey(:flap)
   expect flight.bird.motion is :gliding and flight.bird.flaps == 1
@@ -111,14 +108,14 @@ test "a refused flap uses none, and one that's cut short uses one" {
 
   flight = Flight.new(1)
   flight.obey(:flap)
-  flight.wait(3)
+  tick_for(edit flight, 3)
   flight.obey(each(Command.toggle_eye(:left), :toggle_circling))
   flight.tick()
   expect flight.bird.flaps == 2 and flight.bird.effort() is :soaring
 }
 
-// Flies in the middle of a strong cloud, or else in still air.
-fn Flight.soar(edit self, ticks: Int, circles: Bool = true, has_lift: Bool = true) {
+// Plays ticks in the middle of a strong cloud, or else in still air, in place of the real weather.
+fn Flight.tick_in_made_air(edit self, ticks: Int, circles: Bool = true, has_lift: Bool = true) {
   if circles != (@bird.motion is :circling(_)) { @obey(:toggle_circling) }
   for _ in 0..ticks {
     @sky.clouds = if has_lift { [weather.Cloud { center: @bird.position, age: 0.5 }] } else { [] }
@@ -130,23 +127,23 @@ fn Flight.soar(edit self, ticks: Int, circles: Bool = true, has_lift: Bool = tru
 
 test "30 ticks of circling and climbing earn a flap, in a row or not, with any eyes closed" {
   var flight = flight_from(Bird { height: 500, flaps: 1 })
-  flight.soar(29)
-  flight.soar(5, circles: false)
-  flight.soar(50, has_lift: false)
+  flight.tick_in_made_air(29)
+  flight.tick_in_made_air(5, circles: false)
+  flight.tick_in_made_air(50, has_lift: false)
   expect flight.bird.flaps == 1
   flight.obey(each(Command.toggle_both_eyes, :toggle_eye(:left), :toggle_eye(:right)))
-  flight.soar(1)
+  flight.tick_in_made_air(1)
   expect flight.bird.flaps == 2
 }
 
 test "nothing is saved up while the bird holds three flaps" {
   var flight = flight_from(Bird { height: 100 })
-  flight.soar(20)
+  flight.tick_in_made_air(20)
   flight.obey(:flap)
-  flight.wait(10)
-  flight.soar(29)
+  tick_for(edit flight, 10)
+  flight.tick_in_made_air(29)
   expect flight.bird.flaps == 2
-  flight.soar(1)
+  flight.tick_in_made_air(1)
   expect flight.bird.flaps == 3
 }
 
@@ -156,7 +153,7 @@ test "a warning to either half stops the wings" {
   flight.obey(:toggle_eye(side.other()))
   while not flight.brain.half(side).is_warned() { flight.brain.tick(:soaring) }
   flight.obey(:toggle_eye(side.other()))
-  flight.wait(10)  // The other half was deep, so it stirs first.
+  tick_for(edit flight, 10)  // The other half was deep, so it stirs first.
   flight.obey(:flap)
   expect flight.brain.is_fully_awake() and flight.bird.motion is :gliding
 }
@@ -165,7 +162,7 @@ test "a chosen nap goes on after the half is full, until its own key ends it" {
   side = each(Side.all)
   var flight = Flight.new(1)
   flight.obey(:toggle_eye(side))
-  flight.wait(80)
+  tick_for(edit flight, 80)
   for command in [Command.toggle_eye(side.other()), :turn(side), :toggle_circling, :flap] {
     flight.obey(command)
     flight.tick()
@@ -173,12 +170,12 @@ test "a chosen nap goes on after the half is full, until its own key ends it" {
   }
 
   flight.obey(:toggle_eye(side))
-  flight.wait(10)
+  tick_for(edit flight, 10)
   expect flight.brain.half(side).state is :awake
 }
 
-// Holds the bird up, for the cases that suppose that it stays aloft.
-fn Flight.fly_to(edit self, tick: Int) {
+// Plays on to a tick with the bird held at 1,200 m, for the cases that suppose that it stays aloft.
+fn Flight.hold_aloft_until(edit self, tick: Int) {
   while @sky.tick < tick {
     @bird.height = 1200
     @tick()
@@ -191,19 +188,19 @@ fn Flight.energies(self) -> (Int, Int) { (@brain.left.energy, @brain.right.energ
 test "an eye that's one tick short of deep opens at once" {
   var flight = Flight.new(1)
   flight.obey(:toggle_eye(:left))
-  flight.fly_to(59)
+  flight.hold_aloft_until(59)
   flight.obey(:toggle_eye(:left))
-  flight.fly_to(60)
+  flight.hold_aloft_until(60)
   expect flight.brain.is_fully_awake() and flight.brain.left.energy == 913
 }
 
 test "two deep eyes stir together, and the bird can't be flown until they open" {
   var flight = Flight.new(1)
-  flight.fly_to(100)
+  flight.hold_aloft_until(100)
   flight.obey(:toggle_both_eyes)
-  flight.fly_to(110)
+  flight.hold_aloft_until(110)
   expect flight.energies() == (520, 820)
-  flight.fly_to(130)
+  flight.hold_aloft_until(130)
   expect flight.energies() == (700, 1000)
   expect Side.all.all(side => flight.brain.half(side).stage() is :deep)
 
@@ -215,7 +212,7 @@ test "two deep eyes stir together, and the bird can't be flown until they open" 
       expect flight.bird == before
     }
 
-    flight.fly_to(tick)
+    flight.hold_aloft_until(tick)
   }
 
   expect flight.brain.is_fully_awake() and flight.energies() == (840, 1000)
@@ -225,21 +222,21 @@ test "two deep eyes stir together, and the bird can't be flown until they open" 
 
 test "when S opens both eyes, each goes by its own depth" {
   var flight = Flight.new(1)
-  flight.fly_to(100)
+  flight.hold_aloft_until(100)
   flight.obey(:toggle_eye(:left))
-  flight.fly_to(150)
+  flight.hold_aloft_until(150)
   flight.obey(:toggle_both_eyes)
-  flight.fly_to(155)
+  flight.hold_aloft_until(155)
   expect flight.brain.left.stage() is :deep and flight.brain.right.stage() is :dozing
   expect flight.energies() == (715, 710)
 
   flight.obey(:toggle_both_eyes)
-  flight.fly_to(156)
+  flight.hold_aloft_until(156)
   expect flight.brain.left.state is :stirring(_) and flight.brain.right.state is :awake
   expect flight.energies() == (723, 708)
-  flight.fly_to(164)
+  flight.hold_aloft_until(164)
   expect flight.brain.left.is_asleep()
-  flight.fly_to(165)
+  flight.hold_aloft_until(165)
   expect flight.brain.left.state is :awake and flight.brain.left.energy == 795
 }
 
@@ -271,7 +268,7 @@ test "swapping eyes every four seconds leaves both halves weary, and wears them 
 fn stirring_flight() -> Flight {
   var flight = Flight.new(1)
   flight.obey(:toggle_eye(:left))
-  flight.fly_to(60)
+  flight.hold_aloft_until(60)
   flight.obey(:toggle_eye(:left))
   flight
 }
@@ -299,9 +296,9 @@ test "no key hastens, restarts or cancels stirring" (keys: [Command; 10]) {
 
 test "stirring belongs to its nap, and closing the eye as it opens starts another" {
   var flight = stirring_flight()
-  flight.fly_to(70)
+  flight.hold_aloft_until(70)
   flight.obey(:toggle_eye(:left))
-  flight.fly_to(75)
+  flight.hold_aloft_until(75)
   expect flight.brain.left.depth == 5
   expect logbook.naps(flight.log, :left).map(nap => (nap.first, nap.ticks)) == [(0, 70), (70, 5)]
 }
@@ -313,16 +310,16 @@ test "a flight ends at the sea or at either shore" {
     (Bird { position: point(0.0, 2380.0) }, Outcome.crossed),
   )
   var flight = flight_from(bird)
-  flight.wait(30)
+  tick_for(edit flight, 30)
   flight.give_up()
   expect flight.outcome == outcome
 }
 
 test "the log has each nap, and no blink that was over within a tick" {
   var flight = Flight.new(1)
-  flight.wait(3)
+  tick_for(edit flight, 3)
   for side in [Side.left, :right, :right] { flight.obey(:toggle_eye(side)) }
-  flight.wait(7)
+  tick_for(edit flight, 7)
   expect logbook.naps(flight.log, :left)
     == [logbook.Nap { side: :left, first: 3, ticks: 7, is_forced: false }]
   expect logbook.naps(flight.log, :right).is_empty()
@@ -335,7 +332,7 @@ test "the log has a storm that the bird flew into with its eyes closed" {
   clear = Sky { ..start.sky, storms: [] }
   var flight = Flight { ..start, left_sight: clear, right_sight: clear }
   flight.obey(each(Command.toggle_eye(:left), :toggle_eye(:right), :toggle_both_eyes))
-  flight.wait(5)
+  tick_for(edit flight, 5)
   expect flight.log.size == 5 and flight.log.all(entry => entry.is_stormy)
   expect flight.log[4].height == flight.bird.height
 }
@@ -390,7 +387,7 @@ test "a climb turns an x to ^ once, on the tick that reaches it, and marks no fa
     expect flight.marks_for([fresh, fading], medium)
       == if flight.bird.height < 700 { "x" } else { "^" }
     expect flight.marks_for([fading], medium) == ""
-    flight.soar(1)
+    flight.tick_in_made_air(1)
   }
 }
 

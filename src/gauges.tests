@@ -1,4 +1,5 @@
 import ./pilot { Pilot }
+import ./ticks { tick_for }
 import ./weather
 
 // Returns the two rows below the picture.
@@ -32,7 +33,7 @@ test "the gauges tell what the bird feels, and not what a closed eye holds" {
 
 test "the advice for gliding explains both marks, and fits in 80 columns" {
   var flight = Flight.new(4)
-  for _ in 0..100 { flight.tick() }
+  tick_for(edit flight, 100)
   expect rows_of(flight)[1]
     == "Gliding. The whitest clouds lift best. ^ will last, and x is out of reach."
 }
@@ -44,8 +45,7 @@ test "two warnings at once are both shown, even on a narrow screen" {
   while not flight.brain.right.is_warned() {
     expect flight.outcome is none
     if flight.sky.tick == 54 { flight.obey(:toggle_eye(:left)) }
-    Pilot { naps: false }.act(edit flight)
-    flight.tick()
+    Pilot { naps: false }.fly_one_tick(edit flight)
   }
 
   expect rows_of(flight, 65)[1] == "Forced left nap in 4s: press A Forced right nap in 4s: press D"
@@ -62,8 +62,7 @@ test "from 28 columns up, every warning is shown to its end" {
   flight.obey(:toggle_eye(:left))
   while flight.outcome is none and flight.sky.tick < 500 {
     if flight.sky.tick == first_nap { flight.obey(:toggle_eye(:left)) }
-    Pilot { naps: false }.act(edit flight)
-    flight.tick()
+    Pilot { naps: false }.fly_one_tick(edit flight)
     if flight.sky.tick % 10 != 0 { continue }
 
     for (side, key) in [(Side.left, "A"), (Side.right, "D")] {
@@ -80,7 +79,7 @@ test "from 28 columns up, every warning is shown to its end" {
 
 fn after_four_ticks() -> Flight {
   var flight = Flight.new(2)
-  for _ in 0..4 { flight.tick() }
+  tick_for(edit flight, 4)
   flight
 }
 
@@ -94,15 +93,14 @@ test "every gauge is whole or gone, and the clock, the bar and the distance give
   for _ in 0..3 {
     flight.obey(:flap)
     expect_whole_gauges(flight)
-    for _ in 0..10 { flight.tick() }
+    tick_for(edit flight, 10)
   }
 
   // A crossing has heights and distances of several lengths.
   flight = Flight.new(2)
   while flight.outcome is none {
     if flight.sky.tick % 200 == 0 { expect_whole_gauges(flight) }
-    Pilot {}.act(edit flight)
-    flight.tick()
+    Pilot {}.fly_one_tick(edit flight)
   }
 
   expect flight.outcome == :crossed
@@ -136,35 +134,27 @@ fn readings(flight: Flight) -> List<Text> {
 }
 
 // Swaps eyes every four seconds up to a tick, so that neither half sleeps deeply.
-fn Flight.swap_until(edit self, tick: Int) {
+fn Flight.swap_eyes_until(edit self, tick: Int) {
   if @sky.tick == 0 { @obey(:toggle_eye(:left)) }
   while @sky.tick < tick {
     if @sky.tick > 0 and @sky.tick % 40 == 0 {
       for side in Side.all { @obey(:toggle_eye(side)) }
     }
 
-    @fly_for(1)
-  }
-}
-
-fn Flight.fly_for(edit self, ticks: Int) {
-  for _ in 0..ticks {
-    Pilot { naps: false }.act(edit self)
-    @tick()
-    expect @outcome is none
+    Pilot { naps: false }.fly_for(edit self, 1)
   }
 }
 
 test "an open half reads weary from tick 600, unless it's nodding off" {
   var flight = Flight.new(2)
-  flight.swap_until(599)
+  flight.swap_eyes_until(599)
   expect readings(flight)[1] == "awake" and not rows_of(flight)[1].contains("weary")
-  flight.swap_until(600)
+  flight.swap_eyes_until(600)
   expect readings(flight)[1] == "weary"
-  flight.swap_until(601)
+  flight.swap_eyes_until(601)
   expect readings(flight) == ["weary", "dozing, view 0s old"]
 
-  while not flight.brain.left.is_warned() { flight.fly_for(1) }
+  Pilot { naps: false }.fly_until(edit flight, now => now.brain.left.is_warned())
   expect flight.brain.left.is_weary() and readings(flight)[0] == "nodding off"
 }
 
@@ -172,30 +162,30 @@ test "the advice follows two weary halves as one and then the other sleeps deepl
   (first, second, names) =
     each((Side.left, Side.right, ["Left", "Right"]), (Side.right, Side.left, ["Right", "Left"]))
   var flight = Flight.new(2)
-  flight.swap_until(if first is :left { 600 } else { 601 })
+  flight.swap_eyes_until(if first is :left { 600 } else { 601 })
   expect rows_of(flight)[1] == "Both weary: tiring faster until deep sleep."
 
-  flight.fly_for(61)
+  Pilot { naps: false }.fly_for(edit flight, 61)
   weary = "{names[1]} weary: tiring faster until deep sleep."
   expect rows_of(flight)[1] == weary
   flight.obey(:toggle_eye(first))
   flight.obey(:toggle_eye(second))
-  flight.fly_for(1)
+  Pilot { naps: false }.fly_for(edit flight, 1)
   expect rows_of(flight)[1] == "{names[0]} stirring: about to wake up. {weary}"
 }
 
 test "the advice names no key while both eyes stir" {
   var flight = Flight.new(2)
   flight.obey(:toggle_both_eyes)
-  flight.fly_for(30)
+  Pilot { naps: false }.fly_for(edit flight, 30)
   expect rows_of(flight)[1].starts_with("Fast asleep.")
   flight.obey(:toggle_both_eyes)
   for _ in 0..9 {
-    flight.fly_for(1)
+    Pilot { naps: false }.fly_for(edit flight, 1)
     expect rows_of(flight)[1] == "Both stirring: about to wake up."
   }
 
-  flight.fly_for(1)
+  Pilot { naps: false }.fly_for(edit flight, 1)
   expect not rows_of(flight)[1].contains("stirring")
 }
 
@@ -219,8 +209,7 @@ test "only a warning, an alarm or a forced nap takes the line from a weary or st
         if applies { kinds.add("{word} {is_taken}") }
       }
 
-      pilot.act(edit flight)
-      flight.tick()
+      pilot.fly_one_tick(edit flight)
     }
   }
 

@@ -49,8 +49,7 @@ test "a pilot's flight, and the cells with a cloud's mark, are as they were befo
     each((2, 1089673399, 2721614068), (4, 1014706448, 3445772702), (7, 1447055626, 1770000546))
   var flight = Flight.new(weather.Seed(seed)), track = "", marks = ""
   while flight.outcome is none {
-    Pilot {}.act(edit flight)
-    flight.tick()
+    Pilot {}.fly_one_tick(edit flight)
     (flier, halves) = (flight.bird, flight.brain)
     track.add("{flier.position.x.to_fixed(3)} {flier.position.y.to_fixed(3)} {flier.height} ")
     track.add("{halves.left.energy} {halves.right.energy}\n")
@@ -98,8 +97,7 @@ test "the arrows of the storms on a sleeping side can be read all across oceans 
   var flight = Flight.new(each(2, 4)), arrows = 0
   palette = each(ColorSupport.true_color, :ansi256)
   while flight.outcome is none {
-    Pilot {}.act(edit flight)
-    flight.tick()
+    Pilot {}.fly_one_tick(edit flight)
     if flight.sky.tick % 25 != 0 { continue }
     for row in 0..grid.rows {
       for column in 0..grid.columns {

@@ -18,14 +18,27 @@ pub data Pilot {
 // Flies until the flight ends, or for ten minutes.
 pub fn Pilot.fly(self, seed: Seed) -> Flight {
   var flight = Flight.new(seed)
-  while flight.outcome is none and flight.sky.tick < 6000 {
-    @act(edit flight)
-    flight.tick()
-  }
-
+  while flight.outcome is none and flight.sky.tick < 6000 { @fly_one_tick(edit flight) }
   flight
 }
 
+pub fn Pilot.fly_one_tick(self, edit flight: Flight) {
+  @act(edit flight)
+  flight.tick()
+}
+
+// The flight has to outlast these ticks.
+pub fn Pilot.fly_for(self, edit flight: Flight, ticks: Int) {
+  for _ in 0..ticks { @fly_one_tick(edit flight) }
+  expect flight.outcome is none
+}
+
+// Flies until something is so, which has to be before the flight ends.
+pub fn Pilot.fly_until(self, edit flight: Flight, is_done: fn(Flight) -> Bool) {
+  while not is_done(flight) { @fly_for(edit flight, 1) }
+}
+
+// Presses the keys for the coming tick, and doesn't play it.
 pub fn Pilot.act(self, edit flight: Flight) {
   if flight.sky.tick % 4 != 0 { return }  // A person doesn't react on every tick.
   for command in @eye_commands(flight) + @wing_commands(flight) { flight.obey(command) }

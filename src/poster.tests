@@ -31,10 +31,7 @@ fn is_violet(color: (Int, Int, Int)) -> Bool {
 
 test "in 256 colors, nothing in the middle of the ocean is green at 18:00" {
   var flight = Flight.new(2)
-  for _ in 0..250 {
-    Pilot { naps: false }.act(edit flight)
-    flight.tick()
-  }
+  Pilot { naps: false }.fly_for(edit flight, 250)
 
   expect calendar.hour_at(flight.sky.tick) == 18.0
   for row in 0..grid.rows {

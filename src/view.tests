@@ -6,6 +6,7 @@ import ./legibility { as_shown, contrast }
 import ./medium { medium_for }
 import ./ocean { point }
 import ./pilot { Pilot }
+import ./ticks { tick_for, tick_to_end, tick_until }
 
 const left_arrow = "\x1b[D"
 const right_arrow = "\x1b[C"
@@ -97,12 +98,7 @@ fn Player.find_storm(edit self, side: Side) {
   middle = point(if side is :left { -100.0 } else { 100.0 }, 50.0)
   @game = Game.new(2)
   edit flight = @game.flight
-  while not flight.sky.is_stormy(flight.bird.position + middle) {
-    if flight.outcome is not none { panic("the flight met no such storm") }
-    Pilot {}.act(edit flight)
-    flight.tick()
-  }
-
+  Pilot {}.fly_until(edit flight, now => now.sky.is_stormy(now.bird.position + middle))
   for eye in Side.all {
     if flight.brain.half(eye).is_asleep() { flight.obey(:toggle_eye(eye)) }
   }
@@ -133,7 +129,7 @@ test "a storm stands still on a sleeping side, and has moved on when the eye ope
 
   player.press(key)
   player.wait(1)
-  for _ in 0..12 { watcher.game.flight.tick() }
+  tick_for(edit watcher.game.flight, 12)
   awake = cells_on(player.look(), side)
   expect awake == cells_on(watcher.look(), side) and awake != last_seen
 }
@@ -175,17 +171,15 @@ test "a nap deepens, stirs behind its frozen side, and ends with a live view" {
   expect player.left_gauge() == (1000, "awake")
 
   var watcher = Player.new(medium: player.medium)
-  for _ in 0..70 { watcher.game.flight.tick() }
+  tick_for(edit watcher.game.flight, 70)
   expect cells_on(player.look(), :left) == cells_on(watcher.look(), :left)
 }
 
 test "a forced nap freezes its side on the last frame too" {
   var player = Player.new(medium: each(Medium.all))
-  while player.game.flight.brain.left.warned_ticks < brain.warning_ticks {
-    expect player.game.flight.outcome is none
-    Pilot { naps: false }.act(edit player.game.flight)
-    player.game.flight.tick()
-  }
+  Pilot { naps: false }.fly_until(edit player.game.flight, now => {
+    now.brain.left.warned_ticks == brain.warning_ticks
+  })
 
   last_seen = cells_on(player.look(), :left)
   player.wait(5)
@@ -216,10 +210,6 @@ fn Player.on_ocean(seed: Seed, medium: Medium, size: (Int, Int) = (80, 24)) -> P
   Player { ..Player.new(size, medium), game: Game.new(seed) }
 }
 
-fn Player.glide_to(edit self, tick: Int) {
-  while @game.flight.sky.tick < tick { @game.flight.tick() }
-}
-
 test "on ocean 4, the marks turn to x as the bird sinks" {
   var player = Player.on_ocean(4, each(Medium.all))
   for (tick, height, marks) in [
@@ -228,13 +218,13 @@ test "on ocean 4, the marks turn to x as the bird sinks" {
     (100, 500, "^^xxx"),
     (140, 220, "xxxx"),
   ] {
-    player.glide_to(tick)
+    tick_until(edit player.game.flight, tick)
     expect player.game.flight.bird.height == height and player.marks_by_distance() == marks
   }
 
-  player.glide_to(171)
+  tick_until(edit player.game.flight, 171)
   expect player.game.flight.outcome is none
-  player.glide_to(172)
+  tick_until(edit player.game.flight, 172)
   expect player.look().text().contains("You touched the sea")
   expect player.look().text().contains("258 km north")
 }
@@ -242,7 +232,7 @@ test "on ocean 4, the marks turn to x as the bird sinks" {
 test "on ocean 2, the two clouds near the right edge are out of reach, in each palette" {
   palette = each(ColorSupport.true_color, :ansi256, :ansi16, :no_color)
   var player = Player.on_ocean(2, medium_for(palette))
-  player.glide_to(50)
+  tick_until(edit player.game.flight, 50)
   expect player.game.flight.bird.height == 850 and player.marks_by_distance() == "^^^xx"
   expect player.marks().all(((column, _, symbol)) => (symbol == 'x') == (column >= 70))
 }
@@ -250,7 +240,7 @@ test "on ocean 2, the two clouds near the right edge are out of reach, in each p
 test "a larger or smaller screen tells reach in the same way" {
   var player = Player.on_ocean(4, each(Medium.all), each((40, 16), (133, 41), (200, 60)))
   for (tick, kinds) in [(50, ['^'][..]), (100, ['^', 'x'][..]), (140, ['x'][..])] {
-    player.glide_to(tick)
+    tick_until(edit player.game.flight, tick)
     expect Set.of(player.marks().map(mark => mark.2)) == Set.of(kinds)
   }
 }
@@ -258,20 +248,20 @@ test "a larger or smaller screen tells reach in the same way" {
 test "a sleeping side keeps its ^ as the bird sinks, and has x once the eye opens" {
   side = each(Side.all)
   var player = Player.on_ocean(4, each(Medium.all))
-  player.glide_to(50)
+  tick_until(edit player.game.flight, 50)
   last_seen = cells_on(player.look(), side)
   expect last_seen.any(cell => cell.0 == '^')
 
   player.game.flight.obey(:toggle_eye(side))
-  player.glide_to(130)
+  tick_until(edit player.game.flight, 130)
   expect is_dimmed_copy(cells_on(player.look(), side), last_seen, player.medium)
   expect player.marks()
     .all(((column, _, symbol)) => { (symbol == '^') == ((column < 40) == (side is :left)) })
 
   player.game.flight.obey(:toggle_eye(side))
-  player.glide_to(139)
+  tick_until(edit player.game.flight, 139)
   expect is_dimmed_copy(cells_on(player.look(), side), last_seen, player.medium)
-  player.glide_to(140)
+  tick_until(edit player.game.flight, 140)
   expect cells_on(player.look(), side).any(cell => cell.0 == 'x')
   expect player.marks().all(mark => mark.2 == 'x')
 }
@@ -393,11 +383,7 @@ test "a forced nap follows four seconds of warning on the screen, even a small o
 fn Player.get_drowsy(edit self, side: Side) {
   edit flight = @game.flight
   flight.obey(:toggle_eye(side.other()))
-  while not flight.brain.half(side).is_warned() {
-    if flight.outcome is not none { panic("the flight ended before its warning") }
-    Pilot { naps: false }.act(edit flight)
-    flight.tick()
-  }
+  Pilot { naps: false }.fly_until(edit flight, now => now.brain.half(side).is_warned())
 }
 
 fn Player.notice(edit self) -> Text {
@@ -454,8 +440,7 @@ test "a whole crossing tells of each storm that it meets, and ends in landfall" 
       expect player.look().text().contains("STORM!")
     }
 
-    Pilot {}.act(edit player.game.flight)
-    player.game.flight.tick()
+    Pilot {}.fly_one_tick(edit player.game.flight)
   }
 
   expect stormy_ticks > 0
@@ -495,7 +480,7 @@ test "no key that worked before a flight ended can close its map in the first se
   if gives_up { player.press("p") }
   late_keys = player.session.active_events()
   if gives_up { player.press("q") }
-  while player.game.flight.outcome is none { player.game.flight.tick() }
+  tick_to_end(edit player.game.flight)
 
   map = player.look().text()
   for _ in 0..9 {
@@ -659,7 +644,7 @@ test "any screen that's tall enough to show the ocean ends with a map of the fli
   var player = Player.new((each(40, 80), each(5..=24)), :sketch)
   player.press("a")
   player.wait(1)
-  for _ in 0..100 { player.game.flight.tick() }
+  tick_for(edit player.game.flight, 100)
   player.press("qq")
 
   // Each row of the map begins on the home shore.
@@ -704,13 +689,12 @@ test "the map's scale and left naps are easy to read in 16 colors" {
 fn Player.fly_eventfully(edit self) {
   edit flight = @game.flight
   for side in [Side.left, :right, :left, :right] {
-    for _ in 0..25 { flight.tick() }
+    tick_for(edit flight, 25)
     flight.obey(:toggle_eye(side))
   }
 
   while flight.outcome is none {
-    Pilot { naps: false, dodges: false }.act(edit flight)
-    flight.tick()
+    Pilot { naps: false, dodges: false }.fly_one_tick(edit flight)
   }
 }
 
@@ -742,7 +726,7 @@ test "without color, each stretch of the track matches its own entry of the lege
   var player = Player.new(medium: medium_for(:no_color))
   player.press(right_arrow.repeat(each(0, 2, 4)) + keys)
   player.wait(1)
-  for _ in 0..140 { player.game.flight.tick() }
+  tick_for(edit player.game.flight, 140)
   player.press("qq")
 
   // Any pattern of dots counts as the legend's dots.
@@ -782,14 +766,14 @@ fn Player.aims_along(edit self, columns_per_row: F64) -> Bool {
 test "on ocean 17 at 80 by 48, the arrow points at a cloud only if the bird will find its lift" {
   (presses, columns_per_row, finds_lift) = each((2, 0.9, false), (3, 2.2, true))
   var player = Player.on_ocean(17, :sketch, (80, 48))
-  player.glide_to(33)
+  tick_until(edit player.game.flight, 33)
   expect player.game.flight.bird.height == 969
   player.press(left_arrow.repeat(presses))
   player.wait(1)
   expect player.marks().has((25, 22, '^'))
   expect player.aims_along(columns_per_row) and player.aims_along(15.0 / 8.0) == finds_lift
 
-  player.glide_to(120)
+  tick_until(edit player.game.flight, 120)
   expect (player.game.flight.bird.height > 1200 - 7 * 120) == finds_lift
 }
 
@@ -823,7 +807,7 @@ test "on ocean 108 at 17:00, four marks have 3 to 1 before the left eye closes a
   palette = each(ColorSupport.ansi256, :true_color)
   var player = Player.on_ocean(108, medium_for(palette))
   player.game.flight.obey(:toggle_circling)
-  player.glide_to(240)
+  tick_until(edit player.game.flight, 240)
   expect player.look().text().contains("17:00")
   player.press("a")
   for tick in [240, 241, 270, 300] {
@@ -939,7 +923,7 @@ test "a half's bar is green, then red while it's warned, and cyan in its forced 
 test "the height's bar turns red below 350 m" {
   var player = Player.on_ocean(4, :sketch)
   for (tick, height, color) in [(121, 353, Color.cyan), (122, 346, Color.red)] {
-    player.glide_to(tick)
+    tick_until(edit player.game.flight, tick)
     expect player.game.flight.bird.height == height and player.bar_color(21) == color
   }
 }
