@@ -1,23 +1,17 @@
 import ./brain { State }
 import ./pilot { Pilot }
+import ./screen { Screen }
 import ./ticks { tick_for }
 
-fn chart_of(flight: Flight) -> List<List<Char>> {
+fn chart_of(flight: Flight) -> Screen {
   var frame = Frame.new((80, 13))
   draw(edit frame, flight, flight.outcome else Outcome.given_up, :painting)
-  frame.text().lines().map(line => line.char_list())
+  Screen { frame }
 }
 
 // Returns the column and row of each place where a symbol is shown.
-fn places(chart: [List<Char>], symbol: Char) -> List<(Int, Int)> {
-  var found = List<(Int, Int)>()
-  for row, line in chart {
-    for column, char in line {
-      if char == symbol { found.push((column, row)) }
-    }
-  }
-
-  found
+fn places(chart: Screen, symbol: Char) -> List<(Int, Int)> {
+  chart.cells().filter(cell => cell.symbol == symbol).map(cell => (cell.column, cell.row))
 }
 
 test "naps are marked where they began, on their own side of the track" {
@@ -70,11 +64,12 @@ fn steps_between(from: (Int, Int), to: (Int, Int)) -> Int {
 fn expect_whole_story(flight: Flight, rows: Int) {
   var frame = Frame.new((80, rows))
   draw(edit frame, flight, :given_up, :painting)
-  chart = frame.text().lines().map(line => line.pad_end(80).char_list())
+  chart = Screen { frame }
+  cells = chart.cells()
   projection = Projection.new(flight.log, frame)
   for entry in flight.log {
     (column, row) = projection.cell_of(entry.position)
-    symbol = chart[row][column]
+    symbol = cells[80 * row + column].symbol
     expect symbol is 'o' | '@' | '*' or (symbol is '⠁'..='⣿' and not entry.is_stormy)
   }
 

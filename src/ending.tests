@@ -1,15 +1,13 @@
 import ./brain { State }
 import ./ocean { point }
 import ./pilot { Pilot }
+import ./player { screen_of }
 import ./ticks { tick_for, tick_to_end }
 
-fn screen_of(flight: Flight) -> List<Text> {
-  var session = ui.Session.new((80, 24))
-  frame = session.render((edit provider) => with ui.View = edit provider {
-    show(flight, flight.outcome else panic("the flight has ended"), :painting)
-  })
-
-  frame.text().lines().map(line => line.trim())
+// Returns the rows of the last screen, which has 24 above the line of keys.
+fn lines_of(flight: Flight) -> List<Text> {
+  expect flight.outcome is not none
+  screen_of(flight, (80, 25)).lines().map(line => "{line.trim()}")
 }
 
 fn Flight.turn_right(edit self, points: Int) {
@@ -32,7 +30,7 @@ test "every ending says what happened, and has a map with the bird's last place"
     (Outcome.turned_back, "You came back", "@"),
     (Outcome.given_up, "You gave up", "@"),
   )
-  lines = screen_of(flight_that_ends(outcome))
+  lines = lines_of(flight_that_ends(outcome))
   expect lines[0].starts_with(words)
   map = lines[2..17].join("\n")
   expect map.count(end) == 1 and map.contains("▒") and map.contains("2,000 km")
@@ -41,7 +39,7 @@ test "every ending says what happened, and has a map with the bird's last place"
 test "a flight that ends before its first tick has a map too" {
   var flight = Flight.new(1)
   flight.give_up()
-  lines = screen_of(flight)
+  lines = lines_of(flight)
   expect lines[1] == "0 km north, 0 km flown, 0 h 0 min aloft over ocean 1"
   expect lines[2..17].join("\n").count("@") == 1
 }
@@ -52,7 +50,7 @@ test "the distance flown counts a detour, and the distance north doesn't" {
   flight.turn_right(4)
   tick_for(edit flight, 20)
   flight.give_up()
-  expect screen_of(flight)[1].starts_with("32 km north, 62 km flown")
+  expect lines_of(flight)[1].starts_with("32 km north, 62 km flown")
 }
 
 test "ten ticks of gliding are 15 km flown, on any course" {
@@ -60,7 +58,7 @@ test "ten ticks of gliding are 15 km flown, on any course" {
   flight.turn_right(each(0..16))
   tick_for(edit flight, 10)
   flight.give_up()
-  expect screen_of(flight)[1].contains(", 15 km flown")
+  expect lines_of(flight)[1].contains(", 15 km flown")
 }
 
 test "the ending counts the forced naps that a flight really had" {
@@ -89,7 +87,7 @@ test "the ending counts the forced naps that a flight really had" {
   }
 
   flight.give_up()
-  lines = screen_of(flight)
+  lines = lines_of(flight)
   for at, side in Side.all {
     expect chosen[at] > 0 and forced[at] > 0
     expect lines[22 + at].starts_with(
@@ -151,7 +149,7 @@ test "a nap of 60 ticks and its stirring end with 24 minutes of deep rest" {
   }
 
   flight.give_up()
-  lines = screen_of(flight)
+  lines = lines_of(flight)
   expect lines[22 + at] == "{side.name} half: 1 nap, 0 forced, 2 h 48 min asleep, 0 h 24 min deep"
   expect lines[23 - at].ends_with(" 0 h 0 min asleep, 0 h 0 min deep")
   expect lines[19 + at].ends_with("Z" + "D".repeat(10)) and not lines[20 - at].contains("D")

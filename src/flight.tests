@@ -1,4 +1,4 @@
-import extra/term_ui as ui
+import extra/tui { Frame }
 import ./medium { Medium }
 import ./ocean { Point, point }
 import ./picture
@@ -348,12 +348,9 @@ test "a flight goes on a meter above the sea" {
 fn Flight.marks_for(take self, clouds: List<weather.Cloud>, medium: Medium) -> Text {
   @left_sight = Sky { ..@sky, clouds, storms: [] }
   @right_sight = @left_sight
-  var session = ui.Session.new((80, 20))
-  screen = session.render((edit provider) => with ui.View = edit provider {
-    ui.canvas((edit frame) => picture.draw(edit frame, self, medium))
-  })
-
-  ["^", "x"].filter(mark => screen.text().contains(mark)).join("")
+  var frame = Frame.new((80, 20))
+  picture.draw(edit frame, self, medium)
+  ["^", "x"].filter(mark => frame.text().contains(mark)).join("")
 }
 
 fn Flight.cloud_at(self, offset: Point, age: F64 = 0.5) -> weather.Cloud {

@@ -1,40 +1,39 @@
 import ./pilot { Pilot }
+import ./player { screen_of }
+import ./screen { Screen }
 import ./ticks { tick_for }
 import ./weather
 
-// Returns the two rows below the picture.
-fn rows_of(flight: Flight, columns: Int = 80) -> List<Text> {
-  var session = ui.Session.new((columns, 2))
-  frame = session.render((edit provider) => with ui.View = edit provider { show_progress(flight) })
-  frame.text().lines().map(line => line.words().list().join(" "))
-}
+// Four rows hold the gauges and the keys, and leave none for the picture.
+fn gauges_of(flight: Flight, columns: Int = 80) -> Screen { screen_of(flight, (columns, 4)) }
 
 test "the gauges tell what the bird feels, and not what a closed eye holds" {
   var flight = Flight.new(4), notices = Set<Text>()
   flight.obey(:toggle_eye(each(Side.all)))
   while flight.outcome is none {
     Pilot { naps: false, dodges: false }.act(edit flight)
-    rows = rows_of(flight)
+    screen = gauges_of(flight)
+    notice = screen.notice()
     (before, air) = (flight.bird, flight.sky.updraft(flight.bird.position))
-    expect rows[1].contains("STORM!") == (air < 0.0)
-    expect rows[1].contains("The sea is close!") == (air >= 0.0 and before.height < 350)
-    if rows[1].starts_with("Rising air!") { expect air > 12.0 }
-    if rows[1].starts_with("Gliding.") { expect air <= 12.0 or before.height > 1800 }
-    notices.add(rows[1])
+    expect notice.contains("STORM!") == (air < 0.0)
+    expect notice.contains("The sea is close!") == (air >= 0.0 and before.height < 350)
+    if notice.starts_with("Rising air!") { expect air > 12.0 }
+    if notice.starts_with("Gliding.") { expect air <= 12.0 or before.height > 1800 }
+    notices.add(notice)
 
     flight.tick()
-    expect rows[0].contains("↑") == (flight.bird.height > before.height)
-    expect rows[0].contains("↓") == (flight.bird.height < before.height)
+    expect screen.progress().contains("↑") == (flight.bird.height > before.height)
+    expect screen.progress().contains("↓") == (flight.bird.height < before.height)
   }
 
   kinds = ["STORM!", "The sea is close!", "Rising air!", "Gliding."]
-  expect kinds.filter(kind => notices.any(notice => notice.contains(kind))) == kinds[..]
+  expect kinds.filter(kind => notices.any(seen => seen.contains(kind))) == kinds[..]
 }
 
 test "the advice for gliding explains both marks, and fits in 80 columns" {
   var flight = Flight.new(4)
   tick_for(edit flight, 100)
-  expect rows_of(flight)[1]
+  expect gauges_of(flight).notice()
     == "Gliding. The whitest clouds lift best. ^ will last, and x is out of reach."
 }
 
@@ -48,11 +47,12 @@ test "two warnings at once are both shown, even on a narrow screen" {
     Pilot { naps: false }.fly_one_tick(edit flight)
   }
 
-  expect rows_of(flight, 65)[1] == "Forced left nap in 4s: press A Forced right nap in 4s: press D"
-  expect rows_of(flight, each(28, 40, 64))[1] == "Nap in 4s: A Nap in 4s: D"
+  expect gauges_of(flight, 65).notice()
+    == "Forced left nap in 4s: press A Forced right nap in 4s: press D"
+  expect gauges_of(flight, each(28, 40, 64)).notice() == "Nap in 4s: A Nap in 4s: D"
 
   flight.obey(:toggle_eye(:left))
-  expect rows_of(flight, 28)[1] == "Stay asleep Nap in 4s: D"
+  expect gauges_of(flight, 28).notice() == "Stay asleep Nap in 4s: D"
 }
 
 test "from 28 columns up, every warning is shown to its end" {
@@ -69,7 +69,7 @@ test "from 28 columns up, every warning is shown to its end" {
       if not flight.brain.half(side).is_warned() { continue }
       warnings += 1
       for columns in 28..=80 {
-        expect rows_of(flight, columns)[1].replace("…", " ").words().has(key)
+        expect gauges_of(flight, columns).notice().replace("…", " ").words().has(key)
       }
     }
   }
@@ -84,7 +84,7 @@ fn after_four_ticks() -> Flight {
 }
 
 test "a narrow screen shows the height and the flaps" {
-  row = rows_of(after_four_ticks(), each(28..=80))[0]
+  row = gauges_of(after_four_ticks(), each(28..=80)).progress()
   expect row.contains("1,172 m ↓") and row.contains("3 flaps")
 }
 
@@ -113,7 +113,7 @@ fn expect_whole_gauges(flight: Flight) {
   distance = "{ocean.kilometers_to_go(flier.position).with_commas()} km to go"
   blocks = "█".repeat(flier.height.ceil_div(125)) + "░".repeat(16 - flier.height.ceil_div(125))
 
-  var layouts = List.filled_by(53, extra => rows_of(flight, 28 + extra)[0])
+  var layouts = List.filled_by(53, extra => gauges_of(flight, 28 + extra).progress())
   layouts.dedup()
   expect layouts == [
     "height {vital}",
@@ -121,16 +121,6 @@ fn expect_whole_gauges(flight: Flight) {
     "height {blocks} {vital} {distance}",
     "height {blocks} {vital} {distance} {calendar.day_and_hour(flight.sky.tick)}",
   ]
-}
-
-// Returns what each half's gauge says after its bar.
-fn readings(flight: Flight) -> List<Text> {
-  var session = ui.Session.new((80, 1))
-  frame = session.render((edit provider) => with ui.View = edit provider { show_halves(flight) })
-  frame.text()
-    .split_text("right")
-    .map(gauge => gauge.cut_text("█").1 else "")
-    .map(words => { words.replace("█", "").replace("░", "").trim() })
 }
 
 // Swaps eyes every four seconds up to a tick, so that neither half sleeps deeply.
@@ -148,14 +138,16 @@ fn Flight.swap_eyes_until(edit self, tick: Int) {
 test "an open half reads weary from tick 600, unless it's nodding off" {
   var flight = Flight.new(2)
   flight.swap_eyes_until(599)
-  expect readings(flight)[1] == "awake" and not rows_of(flight)[1].contains("weary")
+  expect gauges_of(flight).reading(:right) == "awake"
+    and not gauges_of(flight).notice().contains("weary")
   flight.swap_eyes_until(600)
-  expect readings(flight)[1] == "weary"
+  expect gauges_of(flight).reading(:right) == "weary"
   flight.swap_eyes_until(601)
-  expect readings(flight) == ["weary", "dozing, view 0s old"]
+  expect gauges_of(flight).reading(:left) == "weary"
+  expect gauges_of(flight).reading(:right) == "dozing, view 0s old"
 
   Pilot { naps: false }.fly_until(edit flight, now => now.brain.left.is_warned())
-  expect flight.brain.left.is_weary() and readings(flight)[0] == "nodding off"
+  expect flight.brain.left.is_weary() and gauges_of(flight).reading(:left) == "nodding off"
 }
 
 test "the advice follows two weary halves as one and then the other sleeps deeply" {
@@ -163,30 +155,30 @@ test "the advice follows two weary halves as one and then the other sleeps deepl
     each((Side.left, Side.right, ["Left", "Right"]), (Side.right, Side.left, ["Right", "Left"]))
   var flight = Flight.new(2)
   flight.swap_eyes_until(if first is :left { 600 } else { 601 })
-  expect rows_of(flight)[1] == "Both weary: tiring faster until deep sleep."
+  expect gauges_of(flight).notice() == "Both weary: tiring faster until deep sleep."
 
   Pilot { naps: false }.fly_for(edit flight, 61)
   weary = "{names[1]} weary: tiring faster until deep sleep."
-  expect rows_of(flight)[1] == weary
+  expect gauges_of(flight).notice() == weary
   flight.obey(:toggle_eye(first))
   flight.obey(:toggle_eye(second))
   Pilot { naps: false }.fly_for(edit flight, 1)
-  expect rows_of(flight)[1] == "{names[0]} stirring: about to wake up. {weary}"
+  expect gauges_of(flight).notice() == "{names[0]} stirring: about to wake up. {weary}"
 }
 
 test "the advice names no key while both eyes stir" {
   var flight = Flight.new(2)
   flight.obey(:toggle_both_eyes)
   Pilot { naps: false }.fly_for(edit flight, 30)
-  expect rows_of(flight)[1].starts_with("Fast asleep.")
+  expect gauges_of(flight).notice().starts_with("Fast asleep.")
   flight.obey(:toggle_both_eyes)
   for _ in 0..9 {
     Pilot { naps: false }.fly_for(edit flight, 1)
-    expect rows_of(flight)[1] == "Both stirring: about to wake up."
+    expect gauges_of(flight).notice() == "Both stirring: about to wake up."
   }
 
   Pilot { naps: false }.fly_for(edit flight, 1)
-  expect not rows_of(flight)[1].contains("stirring")
+  expect not gauges_of(flight).notice().contains("stirring")
 }
 
 test "only a warning, an alarm or a forced nap takes the line from a weary or stirring half" {
@@ -196,7 +188,7 @@ test "only a warning, an alarm or a forced nap takes the line from a weary or st
     pilot = [Pilot {}, Pilot { sleeps_deeply: false }, Pilot { dodges: false }][index % 3]
     var flight = Flight.new(weather.Seed(index))
     while flight.outcome is none {
-      line = rows_of(flight)[1]
+      line = gauges_of(flight).notice()
       halves = [flight.brain.left, flight.brain.right]
       is_taken = halves.any(half => half.is_warned() or half.state is :forced)
         or flight.sky.is_stormy(flight.bird.position)

@@ -6,6 +6,7 @@ import tasks
 import unix { FakeTerminal }
 import extra/tui
 import ./legibility
+import ./player { Player }
 
 with Env = FakeEnv.new(),
   Log = FakeLog.new(),
@@ -190,36 +191,15 @@ test "Ctrl-C leaves from a stall's pause" with Stdout = StallingScreen {} {
   expect code == 130
 }
 
-// Runs the view with no terminal, and so with no keys held back from it.
-type Direct { game: Game, session: ui.Session }
-
-fn Direct.look(edit self) -> Text {
-  frame = @session.render((edit provider) => with ui.View = edit provider {
-    view.show(edit @game, :sketch)
-  })
-
-  frame.text()
-}
-
-fn Direct.wait(edit self, time: Duration) {
-  var left = time
-  while left > 0s {
-    _ = @look()
-    step = min(@session.next_timeout() else left, left)
-    @session.advance(step)
-    left = left - step
-  }
-}
-
-fn Direct.after(typed: [Text]) -> Direct {
-  game = Game { ..Game.new(2), pause: :ordinary }
-  var direct = Direct { game, session: ui.Session.new((80, 24)) }
+// Types the same as `screen_after` does, with no terminal.
+fn player_after(typed: [Text]) -> Player {
+  var player = Player.new(ocean: 2, medium: :sketch, pause: :ordinary)
   for burst in typed {
-    direct.session.send_keys(burst)
-    direct.wait(61ms)
+    player.press(burst)
+    player.wait(61ms)
   }
 
-  direct
+  player
 }
 
 // Types these 61 ms apart, so that none comes just as a tick does, and returns the screen then.
@@ -251,8 +231,8 @@ test "keys that are held back from the UI do just what they would if it got them
   typed: List<Text> = [" "]
     + bursts.map(((first, second)) => keys[first % keys.size] + keys[second % keys.size])
     + ["", ""]
-  var direct = Direct.after(typed)
-  expect screen_after(typed) == direct.look()
+  var player = player_after(typed)
+  expect screen_after(typed) == player.look().text()
 }
 
 test "each repeat of a held key counts, so sixteen of ← bring the course back" {
@@ -309,13 +289,11 @@ test "whatever came before, Ctrl-Z suspends, and then nothing moves until I fly 
   keys: List<Text> = [" ", "", "a", "p", "\r", "\x1b[D"]
   var before = presses.map(press => keys[press % keys.size])
   if each(false, true) { before += ["\r", "", "", "qq"] + idle(20) }  // This ends on the map.
-  var direct = Direct.after(before)
-  if direct.game.flight.outcome is none and direct.game.pause is none {
-    direct.session.send_keys("p")
-  }
+  var player = player_after(before)
+  if player.game.flight.outcome is none and player.game.pause is none { player.press("p") }
 
   // Keys that were typed along with the Ctrl-Z were meant for the shell.
-  left = direct.look()
+  left = player.look().text()
   typed: List<Text> = before + ["\x1a{["", "fg\r", " "][behind % 3]}"] + idle(30)
   expect screen_after(typed) == left and suspensions() == 1
 }

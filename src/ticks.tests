@@ -1,6 +1,6 @@
 // Plays ticks straight on a flight, with no keys and no screen, so the bird goes on as it was.
 //
-// To have the bird flown meanwhile, use a Pilot. To let time pass on a screen, use `Player.wait`.
+// To have the bird flown meanwhile, use a Pilot. To let time pass on a screen, use a Player.
 import ./flight { Flight }
 
 // Any ticks after the flight's end do nothing.

@@ -1,55 +1,13 @@
-// A Session runs the view with no terminal.
 import colors { ColorSupport }
-import extra/tui { Color, Frame, Run }
+import extra/tui { Color, Run }
 import ./brain { Side }
 import ./legibility { as_shown, contrast }
 import ./medium { medium_for }
 import ./ocean { point }
 import ./pilot { Pilot }
+import ./player { Player, enter, escape, left_arrow, right_arrow, up_arrow }
+import ./screen { Screen, ScreenCell }
 import ./ticks { tick_for, tick_to_end, tick_until }
-
-const left_arrow = "\x1b[D"
-const right_arrow = "\x1b[C"
-const up_arrow = "\x1b[A"
-
-type Player { game: Game, session: ui.Session, medium: Medium }
-
-fn Player.new(size: (Int, Int) = (80, 24), medium: Medium = :painting) -> Player {
-  var player = Player { game: Game.new(1), session: ui.Session.new(size), medium }
-  _ = player.look()
-  player
-}
-
-fn Player.look(edit self) -> Frame {
-  @session.render((edit provider) => with ui.View = edit provider { show(edit @game, @medium) })
-}
-
-fn Player.press(edit self, keys: Str) {
-  @session.send_keys(keys)
-  _ = @look()
-}
-
-fn Player.wait(edit self, ticks: Int) {
-  for _ in 0..ticks {
-    @session.advance(100ms)
-    _ = @look()
-  }
-}
-
-// Returns the cells of one side of an 80 by 24 screen, apart from the gauges and the bird.
-fn cells_on(frame: Frame, side: Side) -> List<(Char, Style)> {
-  var cells = List<(Char, Style)>()
-  for row, runs in frame.runs()[1..21] {
-    var line = runs.flat_map(run => run.text.char_list().map(char => (char, run.style)))
-    line.grow_to(80, (' ', Style {}))
-    for column, cell in line {
-      is_near_bird = 32 <= column < 48 and 9 <= row < 18
-      if (column < 40) == (side is :left) and not is_near_bird { cells.push(cell) }
-    }
-  }
-
-  cells
-}
 
 fn level(color: Color) -> Int {
   :rgb(red, green, blue) = color else panic("a painting is all in RGB")
@@ -58,16 +16,16 @@ fn level(color: Color) -> Int {
 
 fn is_dimmer(color: Color, than: Color) -> Bool { 10 * level(color) < 6 * level(than) }
 
-fn is_dimmed_copy(now: [(Char, Style)], last_seen: [(Char, Style)], medium: Medium) -> Bool {
-  for at, (symbol, style) in now {
-    (seen_symbol, seen_style) = last_seen[at]
+fn is_dimmed_copy(now: [ScreenCell], last_seen: [ScreenCell], medium: Medium) -> Bool {
+  for at, cell in now {
+    seen = last_seen[at]
     is_dimmed = match medium {
-      :painting | :poster => is_dimmer(style.color, seen_style.color)
-        and is_dimmer(style.background, seen_style.background)
-      :sketch => symbol == ' ' or (style.dim and not seen_style.dim)
+      :painting | :poster => is_dimmer(cell.style.color, seen.style.color)
+        and is_dimmer(cell.style.background, seen.style.background)
+      :sketch => cell.symbol == ' ' or (cell.style.dim and not seen.style.dim)
     }
 
-    if symbol != seen_symbol or not is_dimmed { return false }
+    if cell.symbol != seen.symbol or not is_dimmed { return false }
   }
 
   true
@@ -76,21 +34,21 @@ fn is_dimmed_copy(now: [(Char, Style)], last_seen: [(Char, Style)], medium: Medi
 test "a side freezes on the last frame that was shown there, through a resize too" {
   (side, key) = each((Side.left, "a"), (Side.right, "d"))
   var player = Player.new(medium: each(Medium.all))
-  player.wait(7)
+  player.wait_ticks(7)
 
   // A key and a tick can arrive together, with no frame between them.
   player.session.advance(each(0ms, 100ms))
   player.session.send_keys(key)
   last_seen = player.look()
-  player.wait(1)
-  frozen = cells_on(player.look(), side)
-  expect is_dimmed_copy(frozen, cells_on(last_seen, side), player.medium)
+  player.wait_ticks(1)
+  frozen = player.look().side(side)
+  expect is_dimmed_copy(frozen, last_seen.side(side), player.medium)
 
   player.session.resize((50, 15))
-  player.wait(15)
+  player.wait_ticks(15)
   player.session.resize((80, 24))
-  expect cells_on(player.look(), side) == frozen
-  expect cells_on(player.look(), side.other()) != cells_on(last_seen, side.other())
+  expect player.look().side(side) == frozen
+  expect player.look().side(side.other()) != last_seen.side(side.other())
 }
 
 // Flies until a storm is in the middle of one side, and then opens both eyes.
@@ -107,13 +65,13 @@ fn Player.find_storm(edit self, side: Side) {
   while not flight.brain.is_fully_awake() { flight.tick() }
 }
 
-fn has_rain(cells: [(Char, Style)]) -> Bool { cells.any(((symbol, _)) => symbol is '«' | '»') }
+fn has_rain(cells: [ScreenCell]) -> Bool { cells.any(cell => cell.symbol is '«' | '»') }
 
 test "a storm stands still on a sleeping side, and has moved on when the eye opens" {
   (side, key) = each((Side.left, "a"), (Side.right, "d"), (Side.left, "s"), (Side.right, "s"))
   var player = Player.new(medium: each(Medium.all))
   player.find_storm(side)
-  last_seen = cells_on(player.look(), side)
+  last_seen = player.look().side(side)
   expect has_rain(last_seen)
 
   // This one flies the same way, and never closes an eye.
@@ -121,58 +79,57 @@ test "a storm stands still on a sleeping side, and has moved on when the eye ope
   watcher.game = player.game
 
   player.press(key)
-  player.wait(1)
-  frozen = cells_on(player.look(), side)
+  player.wait_ticks(1)
+  frozen = player.look().side(side)
   expect is_dimmed_copy(frozen, last_seen, player.medium)
-  player.wait(10)
-  expect cells_on(player.look(), side) == frozen
+  player.wait_ticks(10)
+  expect player.look().side(side) == frozen
 
   player.press(key)
-  player.wait(1)
+  player.wait_ticks(1)
   tick_for(edit watcher.game.flight, 12)
-  awake = cells_on(player.look(), side)
-  expect awake == cells_on(watcher.look(), side) and awake != last_seen
+  awake = player.look().side(side)
+  expect awake == watcher.look().side(side) and awake != last_seen
 }
 
 test "opening and closing an eye between two frames shows nothing new" {
   var player = Player.new()
   player.press("a")
-  player.wait(5)
-  frozen = cells_on(player.look(), :left)
+  player.wait_ticks(5)
+  frozen = player.look().side(:left)
   player.press("aa")
-  player.wait(1)
-  expect cells_on(player.look(), :left) == frozen
+  player.wait_ticks(1)
+  expect player.look().side(:left) == frozen
 }
 
 fn Player.left_gauge(edit self) -> (Int, Text) {
-  words = @look().text().lines()[0].cut_text("right").0.words().list()
-  (@game.flight.brain.left.energy, words[2..].join(" "))
+  (@game.flight.brain.left.energy, @look().reading(:left))
 }
 
 test "a nap deepens, stirs behind its frozen side, and ends with a live view" {
   var player = Player.new(medium: each(Medium.all))
-  at_takeoff = cells_on(player.look(), :left)
+  at_takeoff = player.look().side(:left)
   player.press("a")
-  player.wait(19)
+  player.wait_ticks(19)
   expect player.left_gauge() == (719, "dozing, view 1s old")
-  player.wait(1)
+  player.wait_ticks(1)
   expect player.left_gauge() == (720, "asleep, view 2s old")
-  player.wait(40)
+  player.wait_ticks(40)
   expect player.left_gauge() == (920, "deep, view 6s old")
 
   for ticks in [4, 5] {
     player.press("a")
-    player.wait(ticks)
+    player.wait_ticks(ticks)
   }
 
   expect player.left_gauge() == (992, "stirring, view 6s old")
-  expect is_dimmed_copy(cells_on(player.look(), :left), at_takeoff, player.medium)
-  player.wait(1)
+  expect is_dimmed_copy(player.look().side(:left), at_takeoff, player.medium)
+  player.wait_ticks(1)
   expect player.left_gauge() == (1000, "awake")
 
   var watcher = Player.new(medium: player.medium)
   tick_for(edit watcher.game.flight, 70)
-  expect cells_on(player.look(), :left) == cells_on(watcher.look(), :left)
+  expect player.look().side(:left) == watcher.look().side(:left)
 }
 
 test "a forced nap freezes its side on the last frame too" {
@@ -181,37 +138,20 @@ test "a forced nap freezes its side on the last frame too" {
     now.brain.left.warned_ticks == brain.warning_ticks
   })
 
-  last_seen = cells_on(player.look(), :left)
-  player.wait(5)
-  expect player.look().text().contains("FORCED")
-  expect is_dimmed_copy(cells_on(player.look(), :left), last_seen, player.medium)
-}
-
-// Returns the clouds' marks on the picture, as (column, row, symbol).
-fn Player.marks(edit self) -> List<(Int, Int, Char)> {
-  var marks = List<(Int, Int, Char)>()
-  lines = @look().text().lines().map(line => line.char_list())
-  for row in 1..lines.size - 3 {
-    for column, symbol in lines[row] {
-      if symbol is '^' | 'x' { marks.push((column, row, symbol)) }
-    }
-  }
-
-  marks
+  last_seen = player.look().side(:left)
+  player.wait_ticks(5)
+  expect player.look().shows("FORCED")
+  expect is_dimmed_copy(player.look().side(:left), last_seen, player.medium)
 }
 
 // Returns the marks of an 80 by 24 screen, from the nearest to the farthest.
-fn Player.marks_by_distance(edit self) -> Text {
-  marks = @marks().sorted_by(((column, row, _)) => (column - 40).pow(2) + 4 * (row - 14).pow(2))
-  marks.map(((_, _, symbol)) => "{symbol}").join("")
-}
-
-fn Player.on_ocean(seed: Seed, medium: Medium, size: (Int, Int) = (80, 24)) -> Player {
-  Player { ..Player.new(size, medium), game: Game.new(seed) }
+fn Screen.marks_by_distance(self) -> Text {
+  marks = @cloud_marks().sorted_by(mark => (mark.column - 40).pow(2) + 4 * (mark.row - 14).pow(2))
+  marks.map(mark => "{mark.symbol}").join("")
 }
 
 test "on ocean 4, the marks turn to x as the bird sinks" {
-  var player = Player.on_ocean(4, each(Medium.all))
+  var player = Player.new(ocean: 4, medium: each(Medium.all))
   for (tick, height, marks) in [
     (0, 1200, "^^"),
     (50, 850, "^^^^^^"),
@@ -219,51 +159,53 @@ test "on ocean 4, the marks turn to x as the bird sinks" {
     (140, 220, "xxxx"),
   ] {
     tick_until(edit player.game.flight, tick)
-    expect player.game.flight.bird.height == height and player.marks_by_distance() == marks
+    expect player.game.flight.bird.height == height and player.look().marks_by_distance() == marks
   }
 
   tick_until(edit player.game.flight, 171)
   expect player.game.flight.outcome is none
   tick_until(edit player.game.flight, 172)
-  expect player.look().text().contains("You touched the sea")
-  expect player.look().text().contains("258 km north")
+  expect player.look().shows("You touched the sea")
+  expect player.look().shows("258 km north")
 }
 
 test "on ocean 2, the two clouds near the right edge are out of reach, in each palette" {
   palette = each(ColorSupport.true_color, :ansi256, :ansi16, :no_color)
-  var player = Player.on_ocean(2, medium_for(palette))
+  var player = Player.new(ocean: 2, medium: medium_for(palette))
   tick_until(edit player.game.flight, 50)
-  expect player.game.flight.bird.height == 850 and player.marks_by_distance() == "^^^xx"
-  expect player.marks().all(((column, _, symbol)) => (symbol == 'x') == (column >= 70))
+  expect player.game.flight.bird.height == 850 and player.look().marks_by_distance() == "^^^xx"
+  expect player.look().cloud_marks().all(mark => (mark.symbol == 'x') == (mark.column >= 70))
 }
 
 test "a larger or smaller screen tells reach in the same way" {
-  var player = Player.on_ocean(4, each(Medium.all), each((40, 16), (133, 41), (200, 60)))
+  var player =
+    Player.new(ocean: 4, size: each((40, 16), (133, 41), (200, 60)), medium: each(Medium.all))
   for (tick, kinds) in [(50, ['^'][..]), (100, ['^', 'x'][..]), (140, ['x'][..])] {
     tick_until(edit player.game.flight, tick)
-    expect Set.of(player.marks().map(mark => mark.2)) == Set.of(kinds)
+    expect Set.of(player.look().cloud_marks().map(mark => mark.symbol)) == Set.of(kinds)
   }
 }
 
 test "a sleeping side keeps its ^ as the bird sinks, and has x once the eye opens" {
   side = each(Side.all)
-  var player = Player.on_ocean(4, each(Medium.all))
+  var player = Player.new(ocean: 4, medium: each(Medium.all))
   tick_until(edit player.game.flight, 50)
-  last_seen = cells_on(player.look(), side)
-  expect last_seen.any(cell => cell.0 == '^')
+  last_seen = player.look().side(side)
+  expect last_seen.any(cell => cell.symbol == '^')
 
   player.game.flight.obey(:toggle_eye(side))
   tick_until(edit player.game.flight, 130)
-  expect is_dimmed_copy(cells_on(player.look(), side), last_seen, player.medium)
-  expect player.marks()
-    .all(((column, _, symbol)) => { (symbol == '^') == ((column < 40) == (side is :left)) })
+  expect is_dimmed_copy(player.look().side(side), last_seen, player.medium)
+  expect player.look()
+    .cloud_marks()
+    .all(mark => (mark.symbol == '^') == ((mark.column < 40) == (side is :left)))
 
   player.game.flight.obey(:toggle_eye(side))
   tick_until(edit player.game.flight, 139)
-  expect is_dimmed_copy(cells_on(player.look(), side), last_seen, player.medium)
+  expect is_dimmed_copy(player.look().side(side), last_seen, player.medium)
   tick_until(edit player.game.flight, 140)
-  expect cells_on(player.look(), side).any(cell => cell.0 == 'x')
-  expect player.marks().all(mark => mark.2 == 'x')
+  expect player.look().side(side).any(cell => cell.symbol == 'x')
+  expect player.look().cloud_marks().all(mark => mark.symbol == 'x')
 }
 
 test "each eye has a key, in either case, and so do both together" {
@@ -271,7 +213,7 @@ test "each eye has a key, in either case, and so do both together" {
     each(("a", true, false), ("D", false, true), ("s", true, true), ("sA", false, true))
   var player = Player.new()
   player.press(keys)
-  player.wait(1)
+  player.wait_ticks(1)
   expect player.game.flight.brain.left.is_asleep() == left
   expect player.game.flight.brain.right.is_asleep() == right
 }
@@ -279,22 +221,22 @@ test "each eye has a key, in either case, and so do both together" {
 test "the arrows steer and flap, and Space circles" {
   var player = Player.new()
   player.press("{right_arrow}{right_arrow}{left_arrow} ")
-  player.wait(1)
+  player.wait_ticks(1)
   expect player.game.flight.bird.course == 1 and player.game.flight.bird.motion is :circling(_)
   player.press(up_arrow)
-  player.wait(1)
+  player.wait_ticks(1)
   expect player.game.flight.bird.motion is :flapping(_)
 }
 
 test "holding ↑ from takeoff gives three flaps, which the gauge counts down" {
-  var player = Player.new((80, 6), :sketch)
+  var player = Player.new(size: (80, 6), medium: :sketch)
   for tick in 1..=40 {
     energy = player.game.flight.brain.left.energy
     player.press(up_arrow)
-    player.wait(1)
+    player.wait_ticks(1)
     expect energy - player.game.flight.brain.left.energy == if tick <= 30 { 10 } else { 2 }
     gauge = if tick <= 10 { " 2 flaps " } else if tick <= 20 { " 1 flap " } else { " 0 flaps " }
-    expect player.look().text().contains(gauge)
+    expect player.look().shows(gauge)
   }
 
   halves = player.game.flight.brain
@@ -304,21 +246,15 @@ test "holding ↑ from takeoff gives three flaps, which the gauge counts down" {
 test "the guide says how to earn flaps, and leaves the gauges in sight after a stall too" {
   var player = Player.new()
   player.game.pause = each(Pause.all)
-  expect player.look().text().contains("3 seconds of circling upward earn one back")
-  expect player.look().text().contains("1,200 m")
-}
-
-// Returns the words inside the guide's box, without any scroll bar.
-fn Player.read_guide(edit self) -> Text {
-  rows = @look().text().lines().filter_map(line => line.split_text("│").get(1))
-  rows.join(" ").replace("┃", "").words().list().join(" ")
+  expect player.look().shows("3 seconds of circling upward earn one back")
+  expect player.look().shows("1,200 m")
 }
 
 test "the whole guide shows at 80 by 24, with depth, stirring and weariness" {
   var player = Player.new()
-  player.wait(each(0, 1))
+  player.wait_ticks(each(0, 1))
   player.game.pause = each(Pause.all)
-  guide = player.read_guide()
+  guide = player.look().guide()
   for words in [
     "You're a frigatebird",
     "as it deepens: dozing, asleep, then deep",
@@ -329,14 +265,14 @@ test "the whole guide shows at 80 by 24, with depth, stirring and weariness" {
   }
 
   expect guide.ends_with("earn one back") and not guide.contains("…")
-  lines = player.look().text().lines()
+  lines = player.look().lines()
   expect lines[2].contains("╭") and lines[20].contains("╰")
 }
 
 test "a stall's pause gives its cause and its key on a narrow screen too" {
-  var player = Player.new((each(28, 40, 60), 24), :sketch)
+  var player = Player.new(size: (each(28, 40, 60), 24), medium: :sketch)
   player.game.pause = :stalled
-  guide = player.read_guide()
+  guide = player.look().guide()
   expect guide.starts_with("The terminal fell behind. Paused. Enter flies on.")
 }
 
@@ -344,7 +280,7 @@ test "time moves ten ticks a second, however many keys are pressed" {
   var player = Player.new()
   for _ in 0..10 {
     player.press("aa")
-    player.wait(1)
+    player.wait_ticks(1)
   }
 
   expect player.game.flight.sky.tick == 10
@@ -353,10 +289,10 @@ test "time moves ten ticks a second, however many keys are pressed" {
 test "the gauges show height, distance, time, and how old each view is" {
   var player = Player.new()
   player.press("d")
-  player.wait(30)
-  lines = player.look().text().lines().map(line => line.words().list().join(" "))
-  expect lines[0] == "left ███████░░░ awake right ██████████ asleep, view 3s old"
-  expect lines[21] == "height █████████░░░░░░░ 1,080 m ↓ 3 flaps 2,322 km to go day 1, 09:00"
+  player.wait_ticks(30)
+  expect player.look().words_in(0) == "left ███████░░░ awake right ██████████ asleep, view 3s old"
+  expect player.look().words_in(21)
+    == "height █████████░░░░░░░ 1,080 m ↓ 3 flaps 2,322 km to go day 1, 09:00"
 }
 
 test "a forced nap follows four seconds of warning on the screen, even a small one" {
@@ -364,16 +300,16 @@ test "a forced nap follows four seconds of warning on the screen, even a small o
   (columns, is_shortened) = each((80, false), (33, false), (30, true))
   key = if side is :left { "A" } else { "D" }
   warning: Text = if is_shortened { "s: {key}" } else { "Forced {side.name} nap in" }
-  var player = Player.new((columns, 6))
+  var player = Player.new(size: (columns, 6))
   if side is :right { player.press("a") }
 
   var warned_frames = 0
   while player.game.flight.brain.half(side).state is :awake {
     expect player.game.flight.outcome is none
-    is_warned = player.look().text().contains(warning)
+    is_warned = player.look().shows(warning)
     warned_frames = if is_warned { warned_frames + 1 } else { 0 }
     Pilot { naps: false }.act(edit player.game.flight)
-    player.wait(1)
+    player.wait_ticks(1)
   }
 
   expect warned_frames == 40
@@ -386,44 +322,40 @@ fn Player.get_drowsy(edit self, side: Side) {
   Pilot { naps: false }.fly_until(edit flight, now => now.brain.half(side).is_warned())
 }
 
-fn Player.notice(edit self) -> Text {
-  lines = @look().text().lines()
-  lines[lines.size - 2].words().list().join(" ")
-}
-
 test "a warning counts down, and the key that it names calls it off" {
   (side, key) = each((Side.left, "A"), (Side.right, "D"))
-  var player = Player.new((80, 6))
+  var player = Player.new(size: (80, 6))
   player.get_drowsy(side)
   for seconds in reverse 1..=4 {
-    expect player.notice().starts_with("Forced {side.name} nap in {seconds}s: press {key}")
-    player.wait(if seconds > 1 { 10 } else { 8 })
+    expect player.look().notice().starts_with("Forced {side.name} nap in {seconds}s: press {key}")
+    player.wait_ticks(if seconds > 1 { 10 } else { 8 })
   }
 
   player.press(key)
-  player.wait(1)
-  expect player.notice().starts_with("Keep the {side.name} eye shut")
-  player.wait(31)
+  player.wait_ticks(1)
+  expect player.look().notice().starts_with("Keep the {side.name} eye shut")
+  player.wait_ticks(31)
   half = player.game.flight.brain.half(side)
   expect half.state is :napping and not half.is_warned()
-  expect not player.notice().contains("Keep") and not player.notice().contains("Forced")
+  expect not player.look().notice().contains("Keep")
+    and not player.look().notice().contains("Forced")
 }
 
 test "a lone warning names its key on a screen where two would" {
-  var player = Player.new((28, 6))
+  var player = Player.new(size: (28, 6))
   player.get_drowsy(:right)
-  expect player.notice().words().has("D")
+  expect player.look().notice().words().has("D")
 }
 
 test "a flight ends with its distance and its naps" {
   var player = Player.new()
   for keys in ["a", "d", "s", "a"] {
     player.press(keys)
-    player.wait(10)
+    player.wait_ticks(10)
   }
 
   player.press("qq")
-  lines = player.look().text().lines().map(line => line.trim())
+  lines = player.look().lines().map(line => "{line.trim()}")
   expect lines[1] == "60 km north, 60 km flown, 1 h 36 min aloft over ocean 1"
   expect lines[18] == "left   {"Z".repeat(36)}{"·".repeat(18)}{"Z".repeat(17)}"
   expect lines[19] == "right  {"·".repeat(18)}{"Z".repeat(18)}{"·".repeat(35)}"
@@ -432,49 +364,49 @@ test "a flight ends with its distance and its naps" {
 }
 
 test "a whole crossing tells of each storm that it meets, and ends in landfall" {
-  var player = Player.new((80, 12), :sketch), stormy_ticks = 0
+  var player = Player.new(size: (80, 12), medium: :sketch), stormy_ticks = 0
   player.game = Game.new(2)
   while player.game.flight.outcome is none {
     if player.game.flight.log.last()?.is_stormy == true {
       stormy_ticks += 1
-      expect player.look().text().contains("STORM!")
+      expect player.look().shows("STORM!")
     }
 
     Pilot {}.fly_one_tick(edit player.game.flight)
   }
 
   expect stormy_ticks > 0
-  expect player.look().text().contains("Landfall!")
-  expect player.look().text().contains("2,370 km north")
+  expect player.look().shows("Landfall!")
+  expect player.look().shows("2,370 km north")
 }
 
 test "the map stays up through late keys, and then R flies the same ocean again" {
-  var player = Player.new((80, 12))
-  while player.game.flight.outcome is none { player.wait(1) }
+  var player = Player.new(size: (80, 12))
+  while player.game.flight.outcome is none { player.wait_ticks(1) }
   player.press("asd {up_arrow}{left_arrow}")
-  expect player.look().text().contains("You touched the sea")
+  expect player.look().shows("You touched the sea")
   now = 100ms * player.game.flight.log.size
   player.press("r")
   expect player.game == Game.new(1, now)
 }
 
 test "a Q that was meant to pause, just as the bird touched the sea, doesn't quit" {
-  var player = Player.new((80, 12), :sketch)
-  while player.game.flight.outcome is none { player.wait(1) }
-  player.wait(1)
+  var player = Player.new(size: (80, 12), medium: :sketch)
+  while player.game.flight.outcome is none { player.wait_ticks(1) }
+  player.wait_ticks(1)
   player.press("q")
   expect not player.session.has_quit()
 }
 
 test "no key that worked before a flight ended can close its map in the first second" {
-  var player = Player.new((80, 12), :sketch)
+  var player = Player.new(size: (80, 12), medium: :sketch)
 
   // The map of an earlier flight has had its second already.
-  player.wait(1)
+  player.wait_ticks(1)
   player.press("qq")
-  player.wait(10)
+  player.wait_ticks(10)
   player.press("r")
-  player.wait(1)
+  player.wait_ticks(1)
 
   gives_up = each(false, true)
   if gives_up { player.press("p") }
@@ -485,13 +417,13 @@ test "no key that worked before a flight ended can close its map in the first se
   map = player.look().text()
   for _ in 0..9 {
     for key in late_keys { player.session.send_event(key) }
-    player.press("adspqADSPQ {left_arrow}{right_arrow}{up_arrow}\x1b")
-    player.wait(1)
+    player.press("adspqADSPQ {left_arrow}{right_arrow}{up_arrow}{escape}")
+    player.wait_ticks(1)
     expect not player.session.has_quit() and player.look().text() == map
   }
 
-  player.wait(1)
-  expect player.look().text().contains("Q quit")
+  player.wait_ticks(1)
+  expect player.look().shows("Q quit")
   player.press("qq")
   expect player.session.has_quit()
 }
@@ -499,19 +431,19 @@ test "no key that worked before a flight ended can close its map in the first se
 test "nothing moves or rests during a pause" {
   var player = Player.new()
   player.press("a")
-  player.wait(3)
+  player.wait_ticks(3)
   before = player.game.flight
-  player.press(each("p", "q", "\x1b"))
+  player.press(each("p", "q", escape))
   player.press("ds{left_arrow}")
-  player.wait(10)
-  expect player.look().text().contains("Paused") and player.game.flight == before
+  player.wait_ticks(10)
+  expect player.look().shows("Paused") and player.game.flight == before
 
   player.press(" ")
-  player.wait(1)
+  player.wait_ticks(1)
   expect player.game.flight.sky.tick == 4 and player.game.flight.bird.motion is :gliding
 }
 
-fn Player.has_fallen_behind(edit self) -> Bool { @look().text().contains("terminal fell behind") }
+fn Player.has_fallen_behind(edit self) -> Bool { @look().shows("terminal fell behind") }
 
 type Gap = Int where 100 <= it <= 700
 
@@ -529,15 +461,15 @@ test "a tick is played if it's on time, and else nothing happens until I fly on"
     (up_arrow, Command.flap),
   ]
 
-  var player = Player.new((40, 6), :sketch), expected = Flight.new(1)
+  var player = Player.new(size: (40, 6), medium: :sketch), expected = Flight.new(1)
   for (choice, gap) in steps {
     (key, command) = keys[choice % keys.size]
     player.press(key)
     player.session.advance(Duration.from_ms(gap))
     expect player.has_fallen_behind() == (gap >= 400)
     if gap >= 400 {
-      player.wait(5)
-      player.press("\r")
+      player.wait_ticks(5)
+      player.press(enter)
     } else {
       expected.obey(command)
       expected.tick()
@@ -548,7 +480,7 @@ test "a tick is played if it's on time, and else nothing happens until I fly on"
 }
 
 test "ticks that come 0.3 seconds apart never pause the game" {
-  var player = Player.new((80, 6), :sketch)
+  var player = Player.new(size: (80, 6), medium: :sketch)
   for tick in 1..=20 {
     player.session.advance(300ms)
     expect not player.has_fallen_behind() and player.game.flight.sky.tick == tick
@@ -556,9 +488,9 @@ test "ticks that come 0.3 seconds apart never pause the game" {
 }
 
 test "taking off or flying on starts the count afresh, after a minute on any screen" {
-  (before, after) = each(("", " "), ("p", " "), ("p", "p"), ("q", "\r"), ("qq", "r"), ("qq", "n"))
-  var player = Player.new((80, 6), :sketch)
-  if before == "" { player.game.pause = :ordinary } else { player.wait(1) }
+  (before, after) = each(("", " "), ("p", " "), ("p", "p"), ("q", enter), ("qq", "r"), ("qq", "n"))
+  var player = Player.new(size: (80, 6), medium: :sketch)
+  if before == "" { player.game.pause = :ordinary } else { player.wait_ticks(1) }
   player.press(before)
   player.session.advance(1m)
   _ = player.look()
@@ -573,53 +505,53 @@ test "taking off or flying on starts the count afresh, after a minute on any scr
 
 test "a key that was waiting for a late tick is dropped, and the next pause is an ordinary one" {
   var player = Player.new()
-  player.wait(1)
+  player.wait_ticks(1)
   player.press("a")
   player.session.advance(400ms)
-  expect player.has_fallen_behind() and player.look().text().contains("Enter flies on")
-  player.press("\r")
-  player.wait(1)
+  expect player.has_fallen_behind() and player.look().shows("Enter flies on")
+  player.press(enter)
+  player.wait_ticks(1)
   expect player.game.flight.sky.tick == 2 and player.game.flight.brain.is_fully_awake()
   player.press("p")
-  expect player.look().text().contains("Paused") and not player.has_fallen_behind()
+  expect player.look().shows("Paused") and not player.has_fallen_behind()
 }
 
 test "a stall drops a key that asks a deep eye to open, so it has to be asked again" {
   key = each("a", "s")
-  var player = Player.new((80, 24), :sketch)
+  var player = Player.new(size: (80, 24), medium: :sketch)
   player.press(key)
-  player.wait(60)
+  player.wait_ticks(60)
   player.press(key)
   player.session.advance(400ms)
   expect player.has_fallen_behind()
-  player.press("\r")
-  player.wait(15)
-  expect player.left_gauge().1 == "deep, view 7s old"
+  player.press(enter)
+  player.wait_ticks(15)
+  expect player.look().reading(:left) == "deep, view 7s old"
 
   player.press(key)
-  player.wait(9)
-  expect player.left_gauge().1 == "stirring, view 8s old"
-  player.wait(1)
-  expect player.left_gauge().1 == "awake"
+  player.wait_ticks(9)
+  expect player.look().reading(:left) == "stirring, view 8s old"
+  player.wait_ticks(1)
+  expect player.look().reading(:left) == "awake"
 }
 
 test "only Enter answers a stall's pause, even on the first tick" {
-  var player = Player.new((80, 24), :sketch)
-  player.wait(each(0, 3))
+  var player = Player.new(size: (80, 24), medium: :sketch)
+  player.wait_ticks(each(0, 3))
   before = player.game.flight
   player.session.advance(3s)
 
   // The keys may be read after the late tick, or along with it.
   if each(true, false) { _ = player.look() }
-  player.press(each(" ", "p", "P", "q", "Q", "\x1b", " pq", "qq", "pp", "p ", "as"))
-  player.wait(10)
+  player.press(each(" ", "p", "P", "q", "Q", escape, " pq", "qq", "pp", "p ", "as"))
+  player.wait_ticks(10)
   screen = player.look().text()
   expect player.has_fallen_behind() and screen.contains("Enter flies on")
   expect not screen.contains("Space flies") and not screen.contains("Space takes")
   expect player.game.flight == before and not player.session.has_quit()
 
-  player.press("\r")
-  player.wait(1)
+  player.press(enter)
+  player.wait_ticks(1)
   var expected = copy before
   expected.tick()
   expect player.game.flight == expected
@@ -628,27 +560,27 @@ test "only Enter answers a stall's pause, even on the first tick" {
 test "N flies a new ocean" {
   var player = Player.new()
   Random.below.answer_next(77)
-  player.wait(1)
+  player.wait_ticks(1)
   player.press("qqn")
   expect player.game == Game.new(77, 100ms)
 }
 
 test "a flight in a pane of nine rows ends with a map" {
-  var player = Player.new((80, 9))
-  player.wait(1)
+  var player = Player.new(size: (80, 9))
+  player.wait_ticks(1)
   player.press("qq")
-  expect player.look().text().contains("@")
+  expect player.look().shows("@")
 }
 
 test "any screen that's tall enough to show the ocean ends with a map of the flight" {
-  var player = Player.new((each(40, 80), each(5..=24)), :sketch)
+  var player = Player.new(size: (each(40, 80), each(5..=24)), medium: :sketch)
   player.press("a")
-  player.wait(1)
+  player.wait_ticks(1)
   tick_for(edit player.game.flight, 100)
   player.press("qq")
 
   // Each row of the map begins on the home shore.
-  lines = player.look().text().lines()
+  lines = player.look().lines()
   map = lines.filter(line => line.starts_with("▒")).join("\n")
   expect map.contains("o") and map.contains("@") and map.contains("L")
   expect lines[1].contains("km north") and lines[lines.size - 1].contains("N new ocean")
@@ -656,16 +588,16 @@ test "any screen that's tall enough to show the ocean ends with a map of the fli
 
 test "a screen of any size can be drawn" (columns: u8, rows: u8) {
   set_time_limit(120s)
-  var player = Player.new((Int(columns), Int(rows) / 4), each(Medium.all))
+  var player = Player.new(size: (Int(columns), Int(rows) / 4), medium: each(Medium.all))
   player.press("a")
-  player.wait(2)
+  player.wait_ticks(2)
   player.press("q")
   player.press("q")
 }
 
 // Returns all that's drawn on the map of an 80 by 24 screen, apart from land and open sea.
-fn marks_on_map(frame: Frame) -> List<Run> {
-  frame.runs()[2..16]
+fn marks_on_map(screen: Screen) -> List<Run> {
+  screen.frame.runs()[2..16]
     .flat_map(row => row.filter(run => { not run.text.is_blank() and not run.text.contains("▒") }))
 }
 
@@ -678,7 +610,7 @@ fn is_easy_to_read(style: Style, palette: ColorSupport) -> Bool {
 test "the map's scale and left naps are easy to read in 16 colors" {
   var player = Player.new(medium: :sketch)
   player.press("a")
-  player.wait(1)
+  player.wait_ticks(1)
   player.press("qq")
   words = each("500 km", "L")
   marks = marks_on_map(player.look()).filter(run => run.text.contains(words))
@@ -708,15 +640,15 @@ test "everything on the map is easy to read, in each palette" {
 }
 
 // Returns the symbols that the legend of an 80 by 24 screen gives for a meaning.
-fn legend_for(frame: Frame, meaning: Str) -> Set<Char> {
-  entries = frame.text().lines()[16].split_text("   ").map(entry => entry.trim().cut(' '))
+fn legend_for(screen: Screen, meaning: Str) -> Set<Char> {
+  entries = screen.text().lines()[16].split_text("   ").map(entry => entry.trim().cut(' '))
   (symbols, _) = entries.first_where(((_, words)) => words == meaning) else panic("no {meaning}")
   Set.of(symbols.char_list())
 }
 
 test "without color, the legend tells awake from both" {
   var player = Player.new(medium: :sketch)
-  player.wait(1)
+  player.wait_ticks(1)
   player.press("qq")
   expect legend_for(player.look(), "awake") != legend_for(player.look(), "both")
 }
@@ -725,7 +657,7 @@ test "without color, each stretch of the track matches its own entry of the lege
   (keys, meaning) = each(("", "awake"), ("a", "left nap"), ("d", "right nap"), ("s", "both"))
   var player = Player.new(medium: medium_for(:no_color))
   player.press(right_arrow.repeat(each(0, 2, 4)) + keys)
-  player.wait(1)
+  player.wait_ticks(1)
   tick_for(edit player.game.flight, 140)
   player.press("qq")
 
@@ -742,36 +674,31 @@ test "without color, each stretch of the track matches its own entry of the lege
   }
 }
 
-// Returns the course arrow, as (column, row, symbol).
-fn Player.arrow(edit self) -> (Int, Int, Char) {
-  lines = @look().text().lines().map(line => line.char_list())
-  for row in 1..lines.size - 3 {
-    for column, symbol in lines[row] {
-      if "↑↗→↘↓↙←↖".char_list().has(symbol) { return (column, row, symbol) }
-    }
-  }
-
-  panic("the picture has no arrow")
+fn Screen.arrow(self) -> ScreenCell {
+  @picture().first_where(cell => "↑↗→↘↓↙←↖".char_list().has(cell.symbol))
+    else panic("the picture has no arrow")
 }
 
 // Returns whether the arrow is within a cell of a line that runs up and to the left from the bird.
-fn Player.aims_along(edit self, columns_per_row: F64) -> Bool {
-  screen = @look()
-  (column, row, _) = @arrow()
-  left = F64(screen.columns / 2 - column) - 0.5
-  up = F64(1 + (screen.rows - 4) * 135 / 200 - row) - 0.5
+fn Screen.aims_along(self, columns_per_row: F64) -> Bool {
+  arrow = @arrow()
+  left = F64(@frame.columns / 2 - arrow.column) - 0.5
+  up = F64(1 + (@frame.rows - 4) * 135 / 200 - arrow.row) - 0.5
   left > 0.0 and (left - columns_per_row * up).abs() <= max(columns_per_row, 1.0)
 }
 
 test "on ocean 17 at 80 by 48, the arrow points at a cloud only if the bird will find its lift" {
   (presses, columns_per_row, finds_lift) = each((2, 0.9, false), (3, 2.2, true))
-  var player = Player.on_ocean(17, :sketch, (80, 48))
+  var player = Player.new(ocean: 17, size: (80, 48), medium: :sketch)
   tick_until(edit player.game.flight, 33)
   expect player.game.flight.bird.height == 969
   player.press(left_arrow.repeat(presses))
-  player.wait(1)
-  expect player.marks().has((25, 22, '^'))
-  expect player.aims_along(columns_per_row) and player.aims_along(15.0 / 8.0) == finds_lift
+  player.wait_ticks(1)
+  expect player.look()
+    .cloud_marks()
+    .any(mark => (mark.column, mark.row, mark.symbol) == (25, 22, '^'))
+  expect player.look().aims_along(columns_per_row)
+    and player.look().aims_along(15.0 / 8.0) == finds_lift
 
   tick_until(edit player.game.flight, 120)
   expect (player.game.flight.bird.height > 1200 - 7 * 120) == finds_lift
@@ -782,58 +709,46 @@ test "the arrow suits a new size at once" {
   sizes = [((240, 24), 5.7, '←'), ((80, 24), 1.9, '↖'), ((80, 48), 0.9, '↖')]
   for (size, _, _) in sizes {
     player.session.resize(size)
-    expect player.arrow().2 == '↑'
+    expect player.look().arrow().symbol == '↑'
   }
 
   player.press(left_arrow.repeat(2))
-  player.wait(1)
+  player.wait_ticks(1)
   for (size, columns_per_row, symbol) in sizes {
     player.session.resize(size)
-    expect player.aims_along(columns_per_row) and player.arrow().2 == symbol
+    expect player.look().aims_along(columns_per_row) and player.look().arrow().symbol == symbol
   }
-}
-
-// Returns the style of each ^ on the left side of an 80 by 24 screen, with its column and row.
-fn Player.left_marks(edit self) -> List<(Int, Int, Style)> {
-  rows = @look().runs()
-  @marks()
-    .filter(((column, _, symbol)) => column < 40 and symbol == '^')
-    .map(((column, row, _)) => {
-      (column, row, rows[row].flat_map(run => run.text.char_list().map(_ => run.style))[column])
-    })
 }
 
 test "on ocean 108 at 17:00, four marks have 3 to 1 before the left eye closes and all through" {
   palette = each(ColorSupport.ansi256, :true_color)
-  var player = Player.on_ocean(108, medium_for(palette))
+  var player = Player.new(ocean: 108, medium: medium_for(palette))
   player.game.flight.obey(:toggle_circling)
   tick_until(edit player.game.flight, 240)
-  expect player.look().text().contains("17:00")
+  expect player.look().shows("17:00")
   player.press("a")
   for tick in [240, 241, 270, 300] {
-    player.wait(tick - player.game.flight.sky.tick)
-    marks = player.left_marks()
-    expect marks.size == 4 and marks.any(((column, row, _)) => (column, row) == (7, 4))
-    for (_, _, style) in marks {
-      expect contrast(style.color, style.background, palette) >= 3.0
+    player.wait_ticks(tick - player.game.flight.sky.tick)
+    marks = player.look().cloud_marks().filter(mark => mark.column < 40 and mark.symbol == '^')
+    expect marks.size == 4 and marks.any(mark => (mark.column, mark.row) == (7, 4))
+    for mark in marks {
+      expect contrast(mark.style.color, mark.style.background, palette) >= 3.0
     }
   }
 }
 
-fn Player.last_line(edit self) -> Text { @look().text().lines().last() else panic("it has lines") }
-
 test "a Q at one map doesn't count at the next" {
-  var player = Player.new((80, 12), :sketch)
-  player.wait(1)
+  var player = Player.new(size: (80, 12), medium: :sketch)
+  player.wait_ticks(1)
   player.press("qq")
-  player.wait(20)
+  player.wait_ticks(20)
   player.press("qr")
-  player.wait(1)
+  player.wait_ticks(1)
   player.press("qq")
-  player.wait(10)
-  expect player.last_line().ends_with("Q quit")
+  player.wait_ticks(10)
+  expect player.look().last_line().ends_with("Q quit")
   player.press("q")
-  expect player.last_line().ends_with("Q again quits") and not player.session.has_quit()
+  expect player.look().last_line().ends_with("Q again quits") and not player.session.has_quit()
   player.press("q")
   expect player.session.has_quit()
 }
@@ -844,18 +759,18 @@ type MapSteps = List<(u8, u8)> where it.size <= 12
 test "however late it comes, no Q closes a map but the second after its first second" (
   steps: MapSteps,
 ) {
-  var player = Player.new((80, 6), :sketch)
-  player.wait(1)
+  var player = Player.new(size: (80, 6), medium: :sketch)
+  player.wait_ticks(1)
   player.press("qq")
   var age = 0, asked = 0
   for (choice, tenths) in steps {
-    player.wait(tenths % 16)
+    player.wait_ticks(tenths % 16)
     age += tenths % 16
-    key = ["q", "Q", "q", " ", "p", "\r", "r", "n"][choice % 8]
+    key = ["q", "Q", "q", " ", "p", enter, "r", "n"][choice % 8]
     player.press(key)
     if key is "q" | "Q" and age >= 10 { asked += 1 }
     if key is "r" | "n" {
-      player.wait(1)
+      player.wait_ticks(1)
       player.press("qq")
       (age, asked) = (0, 0)
     }
@@ -870,88 +785,81 @@ test "however late it comes, no Q closes a map but the second after its first se
       "Q again quits"
     }
 
-    expect player.last_line().ends_with(last_key)
+    expect player.look().last_line().ends_with(last_key)
   }
 }
 
 test "the advice follows a circling bird up to the cloud's base" {
-  var player = Player.on_ocean(108, :sketch)
+  var player = Player.new(ocean: 108, medium: :sketch)
   player.press(" ")
-  player.wait(1)
+  player.wait_ticks(1)
   expect player.game.flight.bird.height == 1214
   while player.game.flight.bird.height < 1812 {
-    expect player.notice() == "Climbing. This is a good time for a nap."
-    player.wait(1)
+    expect player.look().notice() == "Climbing. This is a good time for a nap."
+    player.wait_ticks(1)
   }
 
   expect player.game.flight.bird.height == 1812
-  expect player.notice() == "You're at the cloud's base. Space glides on."
+  expect player.look().notice() == "You're at the cloud's base. Space glides on."
 }
 
 test "the advice tells a bird that circles with no lift to glide on" {
-  var player = Player.on_ocean(4, :sketch)
+  var player = Player.new(ocean: 4, medium: :sketch)
   player.press(" ")
-  player.wait(1)
+  player.wait_ticks(1)
   expect player.game.flight.bird.height == 1193
-  expect player.notice() == "There's too little lift here. Space glides on."
+  expect player.look().notice() == "There's too little lift here. Space glides on."
 }
 
 // Returns the color of the first bar in a row.
-fn Player.bar_color(edit self, row: Int) -> Color {
-  runs = @look().runs()[row]
-  (runs.first_where(run => run.text.contains("█")) else panic("the row has no bar")).style.color
+fn Screen.bar_color(self, row: Int) -> Color {
+  block = @cells().first_where(cell => cell.row == row and cell.symbol == '█')
+  block?.style.color else panic("the row has no bar")
 }
 
 test "a half's bar is green, then red while it's warned, and cyan in its forced nap" {
-  var player = Player.on_ocean(108, :sketch, (80, 6))
+  var player = Player.new(ocean: 108, size: (80, 6), medium: :sketch)
   player.press(" ")
   for tick in 1..=408 {
-    player.wait(1)
+    player.wait_ticks(1)
     (color, reading) = match tick {
       290..=329 => (Color.red, "nodding off")
       330..=407 => (Color.cyan, "FORCED")
       else => (Color.green, "awake")
     }
 
-    expect player.bar_color(0) == color and player.left_gauge().1.starts_with(reading)
+    expect player.look().bar_color(0) == color and player.look().reading(:left).starts_with(reading)
     if tick == 330 {
-      expect player.notice() == "A wing droops until the forced nap is over."
+      expect player.look().notice() == "A wing droops until the forced nap is over."
     }
   }
 }
 
 test "the height's bar turns red below 350 m" {
-  var player = Player.on_ocean(4, :sketch)
+  var player = Player.new(ocean: 4, medium: :sketch)
   for (tick, height, color) in [(121, 353, Color.cyan), (122, 346, Color.red)] {
     tick_until(edit player.game.flight, tick)
-    expect player.game.flight.bird.height == height and player.bar_color(21) == color
+    expect player.game.flight.bird.height == height and player.look().bar_color(21) == color
   }
 }
 
 test "the advice warns of flapping's cost until the flap is over" {
-  var player = Player.on_ocean(4, :sketch)
+  var player = Player.new(ocean: 4, medium: :sketch)
   player.press(up_arrow)
-  player.wait(1)
+  player.wait_ticks(1)
   expect player.game.flight.bird.height == 1206
-  expect player.notice() == "Flapping tires both halves quickly."
-  player.wait(9)
-  expect player.game.flight.bird.height == 1260 and player.notice().starts_with("Gliding.")
+  expect player.look().notice() == "Flapping tires both halves quickly."
+  player.wait_ticks(9)
+  expect player.game.flight.bird.height == 1260 and player.look().notice().starts_with("Gliding.")
 }
 
 // Returns how many columns the bird covers.
-fn Player.wingspan(edit self) -> Int {
-  var columns = Set<Int>()
-  for line in @look().text().lines() {
-    for column, symbol in line.char_list() {
-      if symbol is '⠁'..='⣿' { columns.add(column) }
-    }
-  }
-
-  columns.size
+fn Screen.wingspan(self) -> Int {
+  Set.of(@picture().filter(cell => cell.symbol is '⠁'..='⣿').map(cell => cell.column)).size
 }
 
 test "the wings beat through a flap, and are spread again after it" {
-  var player = Player.on_ocean(4, each(Medium.all))
+  var player = Player.new(ocean: 4, medium: each(Medium.all))
   player.press(up_arrow)
   for (ticks, height, columns) in [
     (0, 1200, 8),
@@ -960,14 +868,14 @@ test "the wings beat through a flap, and are spread again after it" {
     (2, 1230, 6),
     (5, 1260, 8),
   ] {
-    player.wait(ticks)
-    expect player.game.flight.bird.height == height and player.wingspan() == columns
+    player.wait_ticks(ticks)
+    expect player.game.flight.bird.height == height and player.look().wingspan() == columns
   }
 }
 
 test "a short last screen drops its timeline, its legend and its counts, to keep three rows of map" {
   var player = Player.new()
-  player.wait(1)
+  player.wait_ticks(1)
   player.press("qq")
   for (rows, has_timeline, has_legend, has_counts) in [
     (13, true, true, true),
@@ -988,34 +896,35 @@ test "a short last screen drops its timeline, its legend and its counts, to keep
 }
 
 test "a key that's pressed just before a pause waits for the first tick after it" {
-  var player = Player.on_ocean(4, :sketch)
-  player.wait(4)
+  var player = Player.new(ocean: 4, medium: :sketch)
+  player.wait_ticks(4)
   player.press("ap")
   paused = player.look().text()
   expect paused.contains("Paused") and paused.contains("1,172 m")
-  expect player.left_gauge().1 == "awake"
+  expect player.look().reading(:left) == "awake"
 
-  player.press("\x1b")
-  player.wait(1)
+  player.press(escape)
+  player.wait_ticks(1)
   expect player.look().text() == paused
 
   player.press("P")
-  player.wait(1)
-  expect player.look().text().contains("1,165 m") and player.left_gauge().1 == "dozing, view 0s old"
+  player.wait_ticks(1)
+  expect player.look().shows("1,165 m") and player.look().reading(:left) == "dozing, view 0s old"
 }
 
 test "Caps Lock changes no key of the pause or the map, and the last line names each screen's keys" {
-  var player = Player.on_ocean(4, :sketch)
-  player.wait(1)
-  expect player.last_line() == " A D eyes   S both   ← → steer   Space circle   ↑ flap   P pause"
+  var player = Player.new(ocean: 4, medium: :sketch)
+  player.wait_ticks(1)
+  expect player.look().last_line()
+    == " A D eyes   S both   ← → steer   Space circle   ↑ flap   P pause"
   player.press("QQ")
-  expect player.last_line() == " R fly this ocean again   N new ocean"
+  expect player.look().last_line() == " R fly this ocean again   N new ocean"
 
   player.press("R")
   expect player.game == Game.new(4, 100ms)
-  expect player.look().text().contains("1,200 m") and player.read_guide() == ""
+  expect player.look().shows("1,200 m") and player.look().guide() == ""
 
-  player.wait(1)
+  player.wait_ticks(1)
   Random.below.answer_next(77)
   player.press("QQN")
   expect player.game == Game.new(77, 200ms)
