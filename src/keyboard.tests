@@ -1,6 +1,5 @@
 import extra/tui { InputParser }
-
-const left_arrow = "\x1b[D"
+import ./player { ctrl_c, ctrl_l, left_arrow }
 
 // Gives a backlog each piece of input after its pause, in a flight that's drawn between the pieces.
 // Returns what the UI gets, and what's held.
@@ -34,11 +33,11 @@ test "of all characters, alone or with Alt, only those that pause or leave go on
 }
 
 test "Ctrl-L redraws again once it has been let go" {
-  expect sift_in_flight([(0s, "\x0c"), (499ms, "\x0c"), (500ms, "\x0c")]).0 == "\x0c\x0c"
+  expect sift_in_flight([(0s, ctrl_l), (499ms, ctrl_l), (500ms, ctrl_l)]).0 == ctrl_l.repeat(2)
 }
 
 test "the keys that come with a Ctrl-L are still held" {
-  expect sift_in_flight([(0s, "a\x0cd\x0c")]) == ("\x0c", events_in("ad"))
+  expect sift_in_flight([(0s, "a{ctrl_l}d{ctrl_l}")]) == (ctrl_l, events_in("ad"))
 }
 
 test "the keys after one that pauses go to the UI with it, until the view holds keys again" {
@@ -63,7 +62,7 @@ test "however input is split, each key is held or sent, once and in order" (
     "a",
     " ",
     "p",
-    "\x03",
+    ctrl_c,
     "\x07",
     "é",
     left_arrow,
