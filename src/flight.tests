@@ -1,15 +1,50 @@
-import extra/tui { Frame }
-import ./medium { Medium }
-import ./ocean { Point, point }
-import ./picture
+import ./ocean { point }
 import ./pilot { Pilot }
 import ./ticks { tick_for }
 
-fn flight_from(take bird: Bird) -> Flight {
+pub fn flight_from(take bird: Bird) -> Flight {
   sky = weather.sky_at(1, 0, bird.position, bird.height)
   outcome = outcome_for(bird)
   Flight { seed: 1, bird, brain: Brain.new(), sky, left_sight: sky, right_sight: sky, outcome }
 }
+
+// Returns the flight with both eyes shown a sky that has just these clouds.
+pub fn seeing_only(flight: Flight, clouds: List<weather.Cloud>) -> Flight {
+  sight = Sky { ..flight.sky, clouds, storms: [] }
+  Flight { ..flight, left_sight: sight, right_sight: sight }
+}
+
+// Plays ticks in the middle of a strong cloud, or else in still air, in place of the real weather.
+pub fn tick_in_made_air(
+  edit flight: Flight,
+  ticks: Int,
+  circles: Bool = true,
+  has_lift: Bool = true,
+) {
+  if circles != (flight.bird.motion is :circling(_)) { flight.obey(:toggle_circling) }
+  for _ in 0..ticks {
+    flight.sky.clouds = if has_lift {
+      [weather.Cloud { center: flight.bird.position, age: 0.5 }]
+    } else {
+      []
+    }
+
+    height = flight.bird.height
+    flight.tick()
+    expect (flight.bird.height > height) == has_lift
+  }
+}
+
+// Plays on to a tick with the bird held at 1,200 m, for the cases that suppose that it stays aloft.
+fn Flight.hold_aloft_until(edit self, tick: Int) {
+  while @sky.tick < tick {
+    @bird.height = 1200
+    @tick()
+    expect @outcome is none
+  }
+}
+
+fn Flight.energies(self) -> (Int, Int) { (@brain.left.energy, @brain.right.energy) }
 
 test "a closed eye keeps the old weather, and catches up as it opens" {
   side = each(Side.all)
@@ -114,36 +149,25 @@ test "a refused flap uses none, and one that's cut short uses one" {
   expect flight.bird.flaps == 2 and flight.bird.effort() is :soaring
 }
 
-// Plays ticks in the middle of a strong cloud, or else in still air, in place of the real weather.
-fn Flight.tick_in_made_air(edit self, ticks: Int, circles: Bool = true, has_lift: Bool = true) {
-  if circles != (@bird.motion is :circling(_)) { @obey(:toggle_circling) }
-  for _ in 0..ticks {
-    @sky.clouds = if has_lift { [weather.Cloud { center: @bird.position, age: 0.5 }] } else { [] }
-    height = @bird.height
-    @tick()
-    expect (@bird.height > height) == has_lift
-  }
-}
-
 test "30 ticks of circling and climbing earn a flap, in a row or not, with any eyes closed" {
   var flight = flight_from(Bird { height: 500, flaps: 1 })
-  flight.tick_in_made_air(29)
-  flight.tick_in_made_air(5, circles: false)
-  flight.tick_in_made_air(50, has_lift: false)
+  tick_in_made_air(edit flight, 29)
+  tick_in_made_air(edit flight, 5, circles: false)
+  tick_in_made_air(edit flight, 50, has_lift: false)
   expect flight.bird.flaps == 1
   flight.obey(each(Command.toggle_both_eyes, :toggle_eye(:left), :toggle_eye(:right)))
-  flight.tick_in_made_air(1)
+  tick_in_made_air(edit flight, 1)
   expect flight.bird.flaps == 2
 }
 
 test "nothing is saved up while the bird holds three flaps" {
   var flight = flight_from(Bird { height: 100 })
-  flight.tick_in_made_air(20)
+  tick_in_made_air(edit flight, 20)
   flight.obey(:flap)
   tick_for(edit flight, 10)
-  flight.tick_in_made_air(29)
+  tick_in_made_air(edit flight, 29)
   expect flight.bird.flaps == 2
-  flight.tick_in_made_air(1)
+  tick_in_made_air(edit flight, 1)
   expect flight.bird.flaps == 3
 }
 
@@ -173,17 +197,6 @@ test "a chosen nap goes on after the half is full, until its own key ends it" {
   tick_for(edit flight, 10)
   expect flight.brain.half(side).state is :awake
 }
-
-// Plays on to a tick with the bird held at 1,200 m, for the cases that suppose that it stays aloft.
-fn Flight.hold_aloft_until(edit self, tick: Int) {
-  while @sky.tick < tick {
-    @bird.height = 1200
-    @tick()
-    expect @outcome is none
-  }
-}
-
-fn Flight.energies(self) -> (Int, Int) { (@brain.left.energy, @brain.right.energy) }
 
 test "an eye that's one tick short of deep opens at once" {
   var flight = Flight.new(1)
@@ -342,50 +355,6 @@ test "a flight goes on a meter above the sea" {
   flight.sky.clouds.clear()
   flight.tick()
   expect flight.bird.height == 1 and flight.outcome is none
-}
-
-// Shows both eyes a sky with just these clouds, and returns the kinds of mark that they're given.
-fn Flight.marks_for(take self, clouds: List<weather.Cloud>, medium: Medium) -> Text {
-  @left_sight = Sky { ..@sky, clouds, storms: [] }
-  @right_sight = @left_sight
-  var frame = Frame.new((80, 20))
-  picture.draw(edit frame, self, medium)
-  ["^", "x"].filter(mark => frame.text().contains(mark)).join("")
-}
-
-fn Flight.cloud_at(self, offset: Point, age: F64 = 0.5) -> weather.Cloud {
-  weather.Cloud { center: @bird.position + offset, age }
-}
-
-test "a cloud that's exactly a glide away is within reach, whatever the course and the flaps" {
-  set_time_limit(120s)
-  (offset, height) = each((point(90.0, 120.0), 700), (point(0.0, -60.0), 280))
-  medium = each(Medium.all)
-  for course in 0..16 {
-    for (lost, mark) in [(0, "^"), (1, "x")] {
-      flight = flight_from(Bird {
-        position: point(0.0, 1000.0),
-        height: bird.Height(height - lost),
-        course: bird.Course(course),
-        flaps: bird.Flaps(course % 4),
-      })
-
-      expect flight.marks_for([flight.cloud_at(offset)], medium) == mark
-    }
-  }
-}
-
-test "a climb turns an x to ^ once, on the tick that reaches it, and marks no fading cloud" {
-  medium = each(Medium.all)
-  var flight = flight_from(Bird { position: point(0.0, 100.0), height: 600, motion: :circling(0) })
-  while flight.bird.height <= 800 {
-    (fresh, fading) =
-      (flight.cloud_at(point(90.0, 120.0)), flight.cloud_at(point(140.0, 90.0), 0.7))
-    expect flight.marks_for([fresh, fading], medium)
-      == if flight.bird.height < 700 { "x" } else { "^" }
-    expect flight.marks_for([fading], medium) == ""
-    flight.tick_in_made_air(1)
-  }
 }
 
 fn crossings(pilot: Pilot) -> Int {

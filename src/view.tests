@@ -3,210 +3,10 @@ import extra/tui { Color, Run }
 import ./brain { Side }
 import ./legibility { as_shown, contrast }
 import ./medium { medium_for }
-import ./ocean { point }
 import ./pilot { Pilot }
 import ./player { Player, enter, escape, left_arrow, right_arrow, up_arrow }
 import ./screen { Screen, ScreenCell }
 import ./ticks { tick_for, tick_to_end, tick_until }
-
-fn level(color: Color) -> Int {
-  :rgb(red, green, blue) = color else panic("a painting is all in RGB")
-  Int(red) + Int(green) + Int(blue)
-}
-
-fn is_dimmer(color: Color, than: Color) -> Bool { 10 * level(color) < 6 * level(than) }
-
-fn is_dimmed_copy(now: [ScreenCell], last_seen: [ScreenCell], medium: Medium) -> Bool {
-  for at, cell in now {
-    seen = last_seen[at]
-    is_dimmed = match medium {
-      :painting | :poster => is_dimmer(cell.style.color, seen.style.color)
-        and is_dimmer(cell.style.background, seen.style.background)
-      :sketch => cell.symbol == ' ' or (cell.style.dim and not seen.style.dim)
-    }
-
-    if cell.symbol != seen.symbol or not is_dimmed { return false }
-  }
-
-  true
-}
-
-test "a side freezes on the last frame that was shown there, through a resize too" {
-  (side, key) = each((Side.left, "a"), (Side.right, "d"))
-  var player = Player.new(medium: each(Medium.all))
-  player.wait_ticks(7)
-
-  // A key and a tick can arrive together, with no frame between them.
-  player.session.advance(each(0ms, 100ms))
-  player.session.send_keys(key)
-  last_seen = player.look()
-  player.wait_ticks(1)
-  frozen = player.look().side(side)
-  expect is_dimmed_copy(frozen, last_seen.side(side), player.medium)
-
-  player.session.resize((50, 15))
-  player.wait_ticks(15)
-  player.session.resize((80, 24))
-  expect player.look().side(side) == frozen
-  expect player.look().side(side.other()) != last_seen.side(side.other())
-}
-
-// Flies until a storm is in the middle of one side, and then opens both eyes.
-fn Player.find_storm(edit self, side: Side) {
-  middle = point(if side is :left { -100.0 } else { 100.0 }, 50.0)
-  @game = Game.new(2)
-  edit flight = @game.flight
-  Pilot {}.fly_until(edit flight, now => now.sky.is_stormy(now.bird.position + middle))
-  for eye in Side.all {
-    if flight.brain.half(eye).is_asleep() { flight.obey(:toggle_eye(eye)) }
-  }
-
-  flight.tick()
-  while not flight.brain.is_fully_awake() { flight.tick() }
-}
-
-fn has_rain(cells: [ScreenCell]) -> Bool { cells.any(cell => cell.symbol is '«' | '»') }
-
-test "a storm stands still on a sleeping side, and has moved on when the eye opens" {
-  (side, key) = each((Side.left, "a"), (Side.right, "d"), (Side.left, "s"), (Side.right, "s"))
-  var player = Player.new(medium: each(Medium.all))
-  player.find_storm(side)
-  last_seen = player.look().side(side)
-  expect has_rain(last_seen)
-
-  // This one flies the same way, and never closes an eye.
-  var watcher = Player.new(medium: player.medium)
-  watcher.game = player.game
-
-  player.press(key)
-  player.wait_ticks(1)
-  frozen = player.look().side(side)
-  expect is_dimmed_copy(frozen, last_seen, player.medium)
-  player.wait_ticks(10)
-  expect player.look().side(side) == frozen
-
-  player.press(key)
-  player.wait_ticks(1)
-  tick_for(edit watcher.game.flight, 12)
-  awake = player.look().side(side)
-  expect awake == watcher.look().side(side) and awake != last_seen
-}
-
-test "opening and closing an eye between two frames shows nothing new" {
-  var player = Player.new()
-  player.press("a")
-  player.wait_ticks(5)
-  frozen = player.look().side(:left)
-  player.press("aa")
-  player.wait_ticks(1)
-  expect player.look().side(:left) == frozen
-}
-
-fn Player.left_gauge(edit self) -> (Int, Text) {
-  (@game.flight.brain.left.energy, @look().reading(:left))
-}
-
-test "a nap deepens, stirs behind its frozen side, and ends with a live view" {
-  var player = Player.new(medium: each(Medium.all))
-  at_takeoff = player.look().side(:left)
-  player.press("a")
-  player.wait_ticks(19)
-  expect player.left_gauge() == (719, "dozing, view 1s old")
-  player.wait_ticks(1)
-  expect player.left_gauge() == (720, "asleep, view 2s old")
-  player.wait_ticks(40)
-  expect player.left_gauge() == (920, "deep, view 6s old")
-
-  for ticks in [4, 5] {
-    player.press("a")
-    player.wait_ticks(ticks)
-  }
-
-  expect player.left_gauge() == (992, "stirring, view 6s old")
-  expect is_dimmed_copy(player.look().side(:left), at_takeoff, player.medium)
-  player.wait_ticks(1)
-  expect player.left_gauge() == (1000, "awake")
-
-  var watcher = Player.new(medium: player.medium)
-  tick_for(edit watcher.game.flight, 70)
-  expect player.look().side(:left) == watcher.look().side(:left)
-}
-
-test "a forced nap freezes its side on the last frame too" {
-  var player = Player.new(medium: each(Medium.all))
-  Pilot { naps: false }.fly_until(edit player.game.flight, now => {
-    now.brain.left.warned_ticks == brain.warning_ticks
-  })
-
-  last_seen = player.look().side(:left)
-  player.wait_ticks(5)
-  expect player.look().shows("FORCED")
-  expect is_dimmed_copy(player.look().side(:left), last_seen, player.medium)
-}
-
-// Returns the marks of an 80 by 24 screen, from the nearest to the farthest.
-fn Screen.marks_by_distance(self) -> Text {
-  marks = @cloud_marks().sorted_by(mark => (mark.column - 40).pow(2) + 4 * (mark.row - 14).pow(2))
-  marks.map(mark => "{mark.symbol}").join("")
-}
-
-test "on ocean 4, the marks turn to x as the bird sinks" {
-  var player = Player.new(ocean: 4, medium: each(Medium.all))
-  for (tick, height, marks) in [
-    (0, 1200, "^^"),
-    (50, 850, "^^^^^^"),
-    (100, 500, "^^xxx"),
-    (140, 220, "xxxx"),
-  ] {
-    tick_until(edit player.game.flight, tick)
-    expect player.game.flight.bird.height == height and player.look().marks_by_distance() == marks
-  }
-
-  tick_until(edit player.game.flight, 171)
-  expect player.game.flight.outcome is none
-  tick_until(edit player.game.flight, 172)
-  expect player.look().shows("You touched the sea")
-  expect player.look().shows("258 km north")
-}
-
-test "on ocean 2, the two clouds near the right edge are out of reach, in each palette" {
-  palette = each(ColorSupport.true_color, :ansi256, :ansi16, :no_color)
-  var player = Player.new(ocean: 2, medium: medium_for(palette))
-  tick_until(edit player.game.flight, 50)
-  expect player.game.flight.bird.height == 850 and player.look().marks_by_distance() == "^^^xx"
-  expect player.look().cloud_marks().all(mark => (mark.symbol == 'x') == (mark.column >= 70))
-}
-
-test "a larger or smaller screen tells reach in the same way" {
-  var player =
-    Player.new(ocean: 4, size: each((40, 16), (133, 41), (200, 60)), medium: each(Medium.all))
-  for (tick, kinds) in [(50, ['^'][..]), (100, ['^', 'x'][..]), (140, ['x'][..])] {
-    tick_until(edit player.game.flight, tick)
-    expect Set.of(player.look().cloud_marks().map(mark => mark.symbol)) == Set.of(kinds)
-  }
-}
-
-test "a sleeping side keeps its ^ as the bird sinks, and has x once the eye opens" {
-  side = each(Side.all)
-  var player = Player.new(ocean: 4, medium: each(Medium.all))
-  tick_until(edit player.game.flight, 50)
-  last_seen = player.look().side(side)
-  expect last_seen.any(cell => cell.symbol == '^')
-
-  player.game.flight.obey(:toggle_eye(side))
-  tick_until(edit player.game.flight, 130)
-  expect is_dimmed_copy(player.look().side(side), last_seen, player.medium)
-  expect player.look()
-    .cloud_marks()
-    .all(mark => (mark.symbol == '^') == ((mark.column < 40) == (side is :left)))
-
-  player.game.flight.obey(:toggle_eye(side))
-  tick_until(edit player.game.flight, 139)
-  expect is_dimmed_copy(player.look().side(side), last_seen, player.medium)
-  tick_until(edit player.game.flight, 140)
-  expect player.look().side(side).any(cell => cell.symbol == 'x')
-  expect player.look().cloud_marks().all(mark => mark.symbol == 'x')
-}
 
 test "each eye has a key, in either case, and so do both together" {
   (keys, left, right) =
@@ -717,23 +517,6 @@ test "the arrow suits a new size at once" {
   for (size, columns_per_row, symbol) in sizes {
     player.session.resize(size)
     expect player.look().aims_along(columns_per_row) and player.look().arrow().symbol == symbol
-  }
-}
-
-test "on ocean 108 at 17:00, four marks have 3 to 1 before the left eye closes and all through" {
-  palette = each(ColorSupport.ansi256, :true_color)
-  var player = Player.new(ocean: 108, medium: medium_for(palette))
-  player.game.flight.obey(:toggle_circling)
-  tick_until(edit player.game.flight, 240)
-  expect player.look().shows("17:00")
-  player.press("a")
-  for tick in [240, 241, 270, 300] {
-    player.wait_ticks(tick - player.game.flight.sky.tick)
-    marks = player.look().cloud_marks().filter(mark => mark.column < 40 and mark.symbol == '^')
-    expect marks.size == 4 and marks.any(mark => (mark.column, mark.row) == (7, 4))
-    for mark in marks {
-      expect contrast(mark.style.color, mark.style.background, palette) >= 3.0
-    }
   }
 }
 
