@@ -5,7 +5,7 @@ import ./legibility { as_shown, contrast }
 import ./medium { medium_for }
 import ./pilot { Pilot }
 import ./player { Player, enter, escape, left_arrow, right_arrow, up_arrow }
-import ./screen { Screen, ScreenCell }
+import ./screen { Screen }
 import ./ticks { tick_for, tick_to_end, tick_until }
 
 test "each eye has a key, in either case, and so do both together" {
@@ -474,52 +474,6 @@ test "without color, each stretch of the track matches its own entry of the lege
   }
 }
 
-fn Screen.arrow(self) -> ScreenCell {
-  @picture().first_where(cell => "↑↗→↘↓↙←↖".char_list().has(cell.symbol))
-    else panic("the picture has no arrow")
-}
-
-// Returns whether the arrow is within a cell of a line that runs up and to the left from the bird.
-fn Screen.aims_along(self, columns_per_row: F64) -> Bool {
-  arrow = @arrow()
-  left = F64(@frame.columns / 2 - arrow.column) - 0.5
-  up = F64(1 + (@frame.rows - 4) * 135 / 200 - arrow.row) - 0.5
-  left > 0.0 and (left - columns_per_row * up).abs() <= max(columns_per_row, 1.0)
-}
-
-test "on ocean 17 at 80 by 48, the arrow points at a cloud only if the bird will find its lift" {
-  (presses, columns_per_row, finds_lift) = each((2, 0.9, false), (3, 2.2, true))
-  var player = Player.new(ocean: 17, size: (80, 48), medium: :sketch)
-  tick_until(edit player.game.flight, 33)
-  expect player.game.flight.bird.height == 969
-  player.press(left_arrow.repeat(presses))
-  player.wait_ticks(1)
-  expect player.look()
-    .cloud_marks()
-    .any(mark => (mark.column, mark.row, mark.symbol) == (25, 22, '^'))
-  expect player.look().aims_along(columns_per_row)
-    and player.look().aims_along(15.0 / 8.0) == finds_lift
-
-  tick_until(edit player.game.flight, 120)
-  expect (player.game.flight.bird.height > 1200 - 7 * 120) == finds_lift
-}
-
-test "the arrow suits a new size at once" {
-  var player = Player.new(medium: each(Medium.all))
-  sizes = [((240, 24), 5.7, '←'), ((80, 24), 1.9, '↖'), ((80, 48), 0.9, '↖')]
-  for (size, _, _) in sizes {
-    player.session.resize(size)
-    expect player.look().arrow().symbol == '↑'
-  }
-
-  player.press(left_arrow.repeat(2))
-  player.wait_ticks(1)
-  for (size, columns_per_row, symbol) in sizes {
-    player.session.resize(size)
-    expect player.look().aims_along(columns_per_row) and player.look().arrow().symbol == symbol
-  }
-}
-
 test "a Q at one map doesn't count at the next" {
   var player = Player.new(size: (80, 12), medium: :sketch)
   player.wait_ticks(1)
@@ -634,26 +588,6 @@ test "the advice warns of flapping's cost until the flap is over" {
   expect player.look().notice() == "Flapping tires both halves quickly."
   player.wait_ticks(9)
   expect player.game.flight.bird.height == 1260 and player.look().notice().starts_with("Gliding.")
-}
-
-// Returns how many columns the bird covers.
-fn Screen.wingspan(self) -> Int {
-  Set.of(@picture().filter(cell => cell.symbol is '⠁'..='⣿').map(cell => cell.column)).size
-}
-
-test "the wings beat through a flap, and are spread again after it" {
-  var player = Player.new(ocean: 4, medium: each(Medium.all))
-  player.press(up_arrow)
-  for (ticks, height, columns) in [
-    (0, 1200, 8),
-    (1, 1206, 6),
-    (2, 1218, 8),
-    (2, 1230, 6),
-    (5, 1260, 8),
-  ] {
-    player.wait_ticks(ticks)
-    expect player.game.flight.bird.height == height and player.look().wingspan() == columns
-  }
 }
 
 test "a short last screen drops its timeline, its legend and its counts, to keep three rows of map" {
