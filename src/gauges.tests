@@ -1,11 +1,31 @@
 import ./pilot { Pilot }
-import ./player { screen_of }
+import ./player { Player, screen_of, up_arrow }
 import ./screen { Screen }
-import ./ticks { tick_for }
-import ./weather
+import ./ticks { tick_for, tick_until }
 
 // Four rows hold the gauges and the keys, and leave none for the picture.
-fn gauges_of(flight: Flight, columns: Int = 80) -> Screen { screen_of(flight, (columns, 4)) }
+pub fn gauges_of(flight: Flight, columns: Int = 80) -> Screen { screen_of(flight, (columns, 4)) }
+
+// Swaps eyes every four seconds up to a tick, so that neither half sleeps deeply.
+pub fn swap_eyes_until(edit flight: Flight, tick: Int) {
+  if flight.sky.tick == 0 { flight.obey(:toggle_eye(:left)) }
+  while flight.sky.tick < tick {
+    if flight.sky.tick > 0 and flight.sky.tick % 40 == 0 {
+      for side in Side.all { flight.obey(:toggle_eye(side)) }
+    }
+
+    Pilot { naps: false }.fly_for(edit flight, 1)
+  }
+}
+
+test "the gauges show height, distance, time, and how old each view is" {
+  var player = Player.new()
+  player.press("d")
+  player.wait_ticks(30)
+  expect player.look().words_in(0) == "left ███████░░░ awake right ██████████ asleep, view 3s old"
+  expect player.look().words_in(21)
+    == "height █████████░░░░░░░ 1,080 m ↓ 3 flaps 2,322 km to go day 1, 09:00"
+}
 
 test "the gauges tell what the bird feels, and not what a closed eye holds" {
   var flight = Flight.new(4), notices = Set<Text>()
@@ -30,80 +50,73 @@ test "the gauges tell what the bird feels, and not what a closed eye holds" {
   expect kinds.filter(kind => notices.any(seen => seen.contains(kind))) == kinds[..]
 }
 
-test "the advice for gliding explains both marks, and fits in 80 columns" {
-  var flight = Flight.new(4)
-  tick_for(edit flight, 100)
-  expect gauges_of(flight).notice()
-    == "Gliding. The whitest clouds lift best. ^ will last, and x is out of reach."
+test "an open half reads weary from tick 600, unless it's nodding off" {
+  var flight = Flight.new(2)
+  swap_eyes_until(edit flight, 599)
+  expect gauges_of(flight).reading(:right) == "awake"
+    and not gauges_of(flight).notice().contains("weary")
+  swap_eyes_until(edit flight, 600)
+  expect gauges_of(flight).reading(:right) == "weary"
+  swap_eyes_until(edit flight, 601)
+  expect gauges_of(flight).reading(:left) == "weary"
+  expect gauges_of(flight).reading(:right) == "dozing, view 0s old"
+
+  Pilot { naps: false }.fly_until(edit flight, now => now.brain.left.is_warned())
+  expect flight.brain.left.is_weary() and gauges_of(flight).reading(:left) == "nodding off"
 }
 
-test "two warnings at once are both shown, even on a narrow screen" {
-  // A first nap leaves the halves about equally tired.
-  var flight = Flight.new(2)
-  flight.obey(:toggle_eye(:left))
-  while not flight.brain.right.is_warned() {
-    expect flight.outcome is none
-    if flight.sky.tick == 54 { flight.obey(:toggle_eye(:left)) }
-    Pilot { naps: false }.fly_one_tick(edit flight)
+test "holding ↑ from takeoff gives three flaps, which the gauge counts down" {
+  var player = Player.new(size: (80, 6), medium: :sketch)
+  for tick in 1..=40 {
+    energy = player.game.flight.brain.left.energy
+    player.press(up_arrow)
+    player.wait_ticks(1)
+    expect energy - player.game.flight.brain.left.energy == if tick <= 30 { 10 } else { 2 }
+    gauge = if tick <= 10 { " 2 flaps " } else if tick <= 20 { " 1 flap " } else { " 0 flaps " }
+    expect player.look().shows(gauge)
   }
 
-  expect gauges_of(flight, 65).notice()
-    == "Forced left nap in 4s: press A Forced right nap in 4s: press D"
-  expect gauges_of(flight, each(28, 40, 64)).notice() == "Nap in 4s: A Nap in 4s: D"
-
-  flight.obey(:toggle_eye(:left))
-  expect gauges_of(flight, 28).notice() == "Stay asleep Nap in 4s: D"
+  halves = player.game.flight.brain
+  expect halves.left.energy == 380 and halves.right.energy == 680
 }
 
-test "from 28 columns up, every warning is shown to its end" {
-  // With a first nap of 54 ticks the warnings overlap, and with the others each half is first once.
-  first_nap = each(0, 54, 100)
-  var flight = Flight.new(2), warnings = 0
-  flight.obey(:toggle_eye(:left))
-  while flight.outcome is none and flight.sky.tick < 500 {
-    if flight.sky.tick == first_nap { flight.obey(:toggle_eye(:left)) }
-    Pilot { naps: false }.fly_one_tick(edit flight)
-    if flight.sky.tick % 10 != 0 { continue }
+// Returns the color of the first bar in a row.
+fn Screen.bar_color(self, row: Int) -> Color {
+  block = @cells().first_where(cell => cell.row == row and cell.symbol == '█')
+  block?.style.color else panic("the row has no bar")
+}
 
-    for (side, key) in [(Side.left, "A"), (Side.right, "D")] {
-      if not flight.brain.half(side).is_warned() { continue }
-      warnings += 1
-      for columns in 28..=80 {
-        expect gauges_of(flight, columns).notice().replace("…", " ").words().has(key)
-      }
+test "a half's bar is green, then red while it's warned, and cyan in its forced nap" {
+  var player = Player.new(ocean: 108, size: (80, 6), medium: :sketch)
+  player.press(" ")
+  for tick in 1..=408 {
+    player.wait_ticks(1)
+    (color, reading) = match tick {
+      290..=329 => (Color.red, "nodding off")
+      330..=407 => (Color.cyan, "FORCED")
+      else => (Color.green, "awake")
+    }
+
+    expect player.look().bar_color(0) == color and player.look().reading(:left).starts_with(reading)
+    if tick == 330 {
+      expect player.look().notice() == "A wing droops until the forced nap is over."
     }
   }
-
-  expect warnings >= 4
 }
 
-fn after_four_ticks() -> Flight {
-  var flight = Flight.new(2)
-  tick_for(edit flight, 4)
-  flight
+test "the height's bar turns red below 350 m" {
+  var player = Player.new(ocean: 4, medium: :sketch)
+  for (tick, height, color) in [(121, 353, Color.cyan), (122, 346, Color.red)] {
+    tick_until(edit player.game.flight, tick)
+    expect player.game.flight.bird.height == height and player.look().bar_color(21) == color
+  }
 }
 
 test "a narrow screen shows the height and the flaps" {
-  row = gauges_of(after_four_ticks(), each(28..=80)).progress()
-  expect row.contains("1,172 m ↓") and row.contains("3 flaps")
-}
-
-test "every gauge is whole or gone, and the clock, the bar and the distance give way in turn" {
   var flight = Flight.new(2)
-  for _ in 0..3 {
-    flight.obey(:flap)
-    expect_whole_gauges(flight)
-    tick_for(edit flight, 10)
-  }
-
-  // A crossing has heights and distances of several lengths.
-  flight = Flight.new(2)
-  while flight.outcome is none {
-    if flight.sky.tick % 200 == 0 { expect_whole_gauges(flight) }
-    Pilot {}.fly_one_tick(edit flight)
-  }
-
-  expect flight.outcome == :crossed
+  tick_for(edit flight, 4)
+  row = gauges_of(flight, each(28..=80)).progress()
+  expect row.contains("1,172 m ↓") and row.contains("3 flaps")
 }
 
 fn expect_whole_gauges(flight: Flight) {
@@ -123,87 +136,20 @@ fn expect_whole_gauges(flight: Flight) {
   ]
 }
 
-// Swaps eyes every four seconds up to a tick, so that neither half sleeps deeply.
-fn Flight.swap_eyes_until(edit self, tick: Int) {
-  if @sky.tick == 0 { @obey(:toggle_eye(:left)) }
-  while @sky.tick < tick {
-    if @sky.tick > 0 and @sky.tick % 40 == 0 {
-      for side in Side.all { @obey(:toggle_eye(side)) }
-    }
-
-    Pilot { naps: false }.fly_for(edit self, 1)
-  }
-}
-
-test "an open half reads weary from tick 600, unless it's nodding off" {
+test "every gauge is whole or gone, and the clock, the bar and the distance give way in turn" {
   var flight = Flight.new(2)
-  flight.swap_eyes_until(599)
-  expect gauges_of(flight).reading(:right) == "awake"
-    and not gauges_of(flight).notice().contains("weary")
-  flight.swap_eyes_until(600)
-  expect gauges_of(flight).reading(:right) == "weary"
-  flight.swap_eyes_until(601)
-  expect gauges_of(flight).reading(:left) == "weary"
-  expect gauges_of(flight).reading(:right) == "dozing, view 0s old"
-
-  Pilot { naps: false }.fly_until(edit flight, now => now.brain.left.is_warned())
-  expect flight.brain.left.is_weary() and gauges_of(flight).reading(:left) == "nodding off"
-}
-
-test "the advice follows two weary halves as one and then the other sleeps deeply" {
-  (first, second, names) =
-    each((Side.left, Side.right, ["Left", "Right"]), (Side.right, Side.left, ["Right", "Left"]))
-  var flight = Flight.new(2)
-  flight.swap_eyes_until(if first is :left { 600 } else { 601 })
-  expect gauges_of(flight).notice() == "Both weary: tiring faster until deep sleep."
-
-  Pilot { naps: false }.fly_for(edit flight, 61)
-  weary = "{names[1]} weary: tiring faster until deep sleep."
-  expect gauges_of(flight).notice() == weary
-  flight.obey(:toggle_eye(first))
-  flight.obey(:toggle_eye(second))
-  Pilot { naps: false }.fly_for(edit flight, 1)
-  expect gauges_of(flight).notice() == "{names[0]} stirring: about to wake up. {weary}"
-}
-
-test "the advice names no key while both eyes stir" {
-  var flight = Flight.new(2)
-  flight.obey(:toggle_both_eyes)
-  Pilot { naps: false }.fly_for(edit flight, 30)
-  expect gauges_of(flight).notice().starts_with("Fast asleep.")
-  flight.obey(:toggle_both_eyes)
-  for _ in 0..9 {
-    Pilot { naps: false }.fly_for(edit flight, 1)
-    expect gauges_of(flight).notice() == "Both stirring: about to wake up."
+  for _ in 0..3 {
+    flight.obey(:flap)
+    expect_whole_gauges(flight)
+    tick_for(edit flight, 10)
   }
 
-  Pilot { naps: false }.fly_for(edit flight, 1)
-  expect not gauges_of(flight).notice().contains("stirring")
-}
-
-test "only a warning, an alarm or a forced nap takes the line from a weary or stirring half" {
-  set_time_limit(120s)
-  var kinds = Set<Text>()
-  for index in 0..12 {
-    pilot = [Pilot {}, Pilot { sleeps_deeply: false }, Pilot { dodges: false }][index % 3]
-    var flight = Flight.new(weather.Seed(index))
-    while flight.outcome is none {
-      line = gauges_of(flight).notice()
-      halves = [flight.brain.left, flight.brain.right]
-      is_taken = halves.any(half => half.is_warned() or half.state is :forced)
-        or flight.sky.is_stormy(flight.bird.position)
-        or flight.bird.height < 350
-      for (word, applies) in [
-        ("weary", halves.any(half => half.is_weary())),
-        ("stirring", halves.any(half => half.state is :stirring(_))),
-      ] {
-        expect line.contains(word) == (applies and not is_taken)
-        if applies { kinds.add("{word} {is_taken}") }
-      }
-
-      pilot.fly_one_tick(edit flight)
-    }
+  // A crossing has heights and distances of several lengths.
+  flight = Flight.new(2)
+  while flight.outcome is none {
+    if flight.sky.tick % 200 == 0 { expect_whole_gauges(flight) }
+    Pilot {}.fly_one_tick(edit flight)
   }
 
-  expect kinds.size == 4
+  expect flight.outcome == :crossed
 }

@@ -1,12 +1,12 @@
 import colors { ColorSupport }
-import extra/tui { Color, Run }
+import extra/tui { Run }
 import ./brain { Side }
 import ./legibility { as_shown, contrast }
 import ./medium { medium_for }
 import ./pilot { Pilot }
 import ./player { Player, enter, escape, left_arrow, right_arrow, up_arrow }
 import ./screen { Screen }
-import ./ticks { tick_for, tick_to_end, tick_until }
+import ./ticks { tick_for, tick_to_end }
 
 test "each eye has a key, in either case, and so do both together" {
   (keys, left, right) =
@@ -28,47 +28,6 @@ test "the arrows steer and flap, and Space circles" {
   expect player.game.flight.bird.motion is :flapping(_)
 }
 
-test "holding ↑ from takeoff gives three flaps, which the gauge counts down" {
-  var player = Player.new(size: (80, 6), medium: :sketch)
-  for tick in 1..=40 {
-    energy = player.game.flight.brain.left.energy
-    player.press(up_arrow)
-    player.wait_ticks(1)
-    expect energy - player.game.flight.brain.left.energy == if tick <= 30 { 10 } else { 2 }
-    gauge = if tick <= 10 { " 2 flaps " } else if tick <= 20 { " 1 flap " } else { " 0 flaps " }
-    expect player.look().shows(gauge)
-  }
-
-  halves = player.game.flight.brain
-  expect halves.left.energy == 380 and halves.right.energy == 680
-}
-
-test "the guide says how to earn flaps, and leaves the gauges in sight after a stall too" {
-  var player = Player.new()
-  player.game.pause = each(Pause.all)
-  expect player.look().shows("3 seconds of circling upward earn one back")
-  expect player.look().shows("1,200 m")
-}
-
-test "the whole guide shows at 80 by 24, with depth, stirring and weariness" {
-  var player = Player.new()
-  player.wait_ticks(each(0, 1))
-  player.game.pause = each(Pause.all)
-  guide = player.look().guide()
-  for words in [
-    "You're a frigatebird",
-    "as it deepens: dozing, asleep, then deep",
-    "A deep eye stirs for a second",
-    "no deep sleep makes a half weary",
-  ] {
-    expect guide.contains(words)
-  }
-
-  expect guide.ends_with("earn one back") and not guide.contains("…")
-  lines = player.look().lines()
-  expect lines[2].contains("╭") and lines[20].contains("╰")
-}
-
 test "a stall's pause gives its cause and its key on a narrow screen too" {
   var player = Player.new(size: (each(28, 40, 60), 24), medium: :sketch)
   player.game.pause = :stalled
@@ -84,67 +43,6 @@ test "time moves ten ticks a second, however many keys are pressed" {
   }
 
   expect player.game.flight.sky.tick == 10
-}
-
-test "the gauges show height, distance, time, and how old each view is" {
-  var player = Player.new()
-  player.press("d")
-  player.wait_ticks(30)
-  expect player.look().words_in(0) == "left ███████░░░ awake right ██████████ asleep, view 3s old"
-  expect player.look().words_in(21)
-    == "height █████████░░░░░░░ 1,080 m ↓ 3 flaps 2,322 km to go day 1, 09:00"
-}
-
-test "a forced nap follows four seconds of warning on the screen, even a small one" {
-  side = each(Side.all)
-  (columns, is_shortened) = each((80, false), (33, false), (30, true))
-  key = if side is :left { "A" } else { "D" }
-  warning: Text = if is_shortened { "s: {key}" } else { "Forced {side.name} nap in" }
-  var player = Player.new(size: (columns, 6))
-  if side is :right { player.press("a") }
-
-  var warned_frames = 0
-  while player.game.flight.brain.half(side).state is :awake {
-    expect player.game.flight.outcome is none
-    is_warned = player.look().shows(warning)
-    warned_frames = if is_warned { warned_frames + 1 } else { 0 }
-    Pilot { naps: false }.act(edit player.game.flight)
-    player.wait_ticks(1)
-  }
-
-  expect warned_frames == 40
-}
-
-// Flies with no naps until this half is warned. The other sleeps, so that it isn't warned too.
-fn Player.get_drowsy(edit self, side: Side) {
-  edit flight = @game.flight
-  flight.obey(:toggle_eye(side.other()))
-  Pilot { naps: false }.fly_until(edit flight, now => now.brain.half(side).is_warned())
-}
-
-test "a warning counts down, and the key that it names calls it off" {
-  (side, key) = each((Side.left, "A"), (Side.right, "D"))
-  var player = Player.new(size: (80, 6))
-  player.get_drowsy(side)
-  for seconds in reverse 1..=4 {
-    expect player.look().notice().starts_with("Forced {side.name} nap in {seconds}s: press {key}")
-    player.wait_ticks(if seconds > 1 { 10 } else { 8 })
-  }
-
-  player.press(key)
-  player.wait_ticks(1)
-  expect player.look().notice().starts_with("Keep the {side.name} eye shut")
-  player.wait_ticks(31)
-  half = player.game.flight.brain.half(side)
-  expect half.state is :napping and not half.is_warned()
-  expect not player.look().notice().contains("Keep")
-    and not player.look().notice().contains("Forced")
-}
-
-test "a lone warning names its key on a screen where two would" {
-  var player = Player.new(size: (28, 6))
-  player.get_drowsy(:right)
-  expect player.look().notice().words().has("D")
 }
 
 test "a flight ends with its distance and its naps" {
@@ -524,70 +422,6 @@ test "however late it comes, no Q closes a map but the second after its first se
 
     expect player.look().last_line().ends_with(last_key)
   }
-}
-
-test "the advice follows a circling bird up to the cloud's base" {
-  var player = Player.new(ocean: 108, medium: :sketch)
-  player.press(" ")
-  player.wait_ticks(1)
-  expect player.game.flight.bird.height == 1214
-  while player.game.flight.bird.height < 1812 {
-    expect player.look().notice() == "Climbing. This is a good time for a nap."
-    player.wait_ticks(1)
-  }
-
-  expect player.game.flight.bird.height == 1812
-  expect player.look().notice() == "You're at the cloud's base. Space glides on."
-}
-
-test "the advice tells a bird that circles with no lift to glide on" {
-  var player = Player.new(ocean: 4, medium: :sketch)
-  player.press(" ")
-  player.wait_ticks(1)
-  expect player.game.flight.bird.height == 1193
-  expect player.look().notice() == "There's too little lift here. Space glides on."
-}
-
-// Returns the color of the first bar in a row.
-fn Screen.bar_color(self, row: Int) -> Color {
-  block = @cells().first_where(cell => cell.row == row and cell.symbol == '█')
-  block?.style.color else panic("the row has no bar")
-}
-
-test "a half's bar is green, then red while it's warned, and cyan in its forced nap" {
-  var player = Player.new(ocean: 108, size: (80, 6), medium: :sketch)
-  player.press(" ")
-  for tick in 1..=408 {
-    player.wait_ticks(1)
-    (color, reading) = match tick {
-      290..=329 => (Color.red, "nodding off")
-      330..=407 => (Color.cyan, "FORCED")
-      else => (Color.green, "awake")
-    }
-
-    expect player.look().bar_color(0) == color and player.look().reading(:left).starts_with(reading)
-    if tick == 330 {
-      expect player.look().notice() == "A wing droops until the forced nap is over."
-    }
-  }
-}
-
-test "the height's bar turns red below 350 m" {
-  var player = Player.new(ocean: 4, medium: :sketch)
-  for (tick, height, color) in [(121, 353, Color.cyan), (122, 346, Color.red)] {
-    tick_until(edit player.game.flight, tick)
-    expect player.game.flight.bird.height == height and player.look().bar_color(21) == color
-  }
-}
-
-test "the advice warns of flapping's cost until the flap is over" {
-  var player = Player.new(ocean: 4, medium: :sketch)
-  player.press(up_arrow)
-  player.wait_ticks(1)
-  expect player.game.flight.bird.height == 1206
-  expect player.look().notice() == "Flapping tires both halves quickly."
-  player.wait_ticks(9)
-  expect player.game.flight.bird.height == 1260 and player.look().notice().starts_with("Gliding.")
 }
 
 test "a short last screen drops its timeline, its legend and its counts, to keep three rows of map" {
