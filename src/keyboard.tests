@@ -1,5 +1,6 @@
 import extra/tui { InputParser }
-import ./player { ctrl_c, ctrl_l, left_arrow }
+import ./main { player_after, screen_after }
+import ./player { ctrl_c, ctrl_l, enter, left_arrow, right_arrow, up_arrow }
 
 // Gives a backlog each piece of input after its pause, in a flight that's drawn between the pieces.
 // Returns what the UI gets, and what's held.
@@ -94,4 +95,41 @@ test "however input is split, each key is held or sent, once and in order" (
   ui_parser.flush()
   while ui_parser.next() is some(event) { handled.push(event) }
   expect handled == events_in(typed)
+}
+
+type Bursts = List<(u8, u8)> where it.size <= 12
+
+test "keys that are held back from the UI do just what they would if it got them" (bursts: Bursts)
+    with main {
+  run_as_written()
+  set_time_limit(120s)
+  keys: List<Text> = ["", "a", "D", "s", " ", "p", "z", enter, up_arrow, right_arrow, left_arrow]
+  typed: List<Text> = [" "]
+    + bursts.map(((first, second)) => keys[first % keys.size] + keys[second % keys.size])
+    + ["", ""]
+  var player = player_after(typed)
+  expect screen_after(typed).text() == player.look().text()
+}
+
+test "each repeat of a held key counts, so sixteen of ← bring the course back" with main {
+  run_as_written()
+  (presses, arrow) = each((12, '→'), (16, '↑'))
+  typed: List<Text> = [" "] + List.filled(presses / 2, left_arrow.repeat(2)) + ["", ""]
+  expect screen_after(typed).picture().any(cell => cell.symbol == arrow)
+}
+
+test "a paste is no keys at all, whole or in pieces, and the next key works" with main {
+  run_as_written()
+  paste: List<Text> = if each(false, true) {
+    ["\x1b[200~a", " q", "\x1b[201~"]
+  } else {
+    ["\x1b[200~a q\x1b[201~"]
+  }
+
+  presses_d = each(false, true)
+  typed: List<Text> = [" "] + paste + ["", if presses_d { "d" } else { "" }, "", ""]
+  screen = screen_after(typed)
+  right = if presses_d { "dozing, view 0s old" } else { "awake" }
+  expect screen.words_in(0) == "left ███████░░░ awake right ██████████ {right}"
+  expect screen.notice().starts_with("Gliding.") and not screen.shows("Paused")
 }

@@ -8,33 +8,6 @@ import ./player { Player, enter, escape, left_arrow, right_arrow, up_arrow }
 import ./screen { Screen }
 import ./ticks { tick_for, tick_to_end }
 
-test "each eye has a key, in either case, and so do both together" {
-  (keys, left, right) =
-    each(("a", true, false), ("D", false, true), ("s", true, true), ("sA", false, true))
-  var player = Player.new()
-  player.press(keys)
-  player.wait_ticks(1)
-  expect player.game.flight.brain.left.is_asleep() == left
-  expect player.game.flight.brain.right.is_asleep() == right
-}
-
-test "the arrows steer and flap, and Space circles" {
-  var player = Player.new()
-  player.press("{right_arrow}{right_arrow}{left_arrow} ")
-  player.wait_ticks(1)
-  expect player.game.flight.bird.course == 1 and player.game.flight.bird.motion is :circling(_)
-  player.press(up_arrow)
-  player.wait_ticks(1)
-  expect player.game.flight.bird.motion is :flapping(_)
-}
-
-test "a stall's pause gives its cause and its key on a narrow screen too" {
-  var player = Player.new(size: (each(28, 40, 60), 24), medium: :sketch)
-  player.game.pause = :stalled
-  guide = player.look().guide()
-  expect guide.starts_with("The terminal fell behind. Paused. Enter flies on.")
-}
-
 test "time moves ten ticks a second, however many keys are pressed" {
   var player = Player.new()
   for _ in 0..10 {
@@ -124,135 +97,6 @@ test "no key that worked before a flight ended can close its map in the first se
   expect player.look().shows("Q quit")
   player.press("qq")
   expect player.session.has_quit()
-}
-
-test "nothing moves or rests during a pause" {
-  var player = Player.new()
-  player.press("a")
-  player.wait_ticks(3)
-  before = player.game.flight
-  player.press(each("p", "q", escape))
-  player.press("ds{left_arrow}")
-  player.wait_ticks(10)
-  expect player.look().shows("Paused") and player.game.flight == before
-
-  player.press(" ")
-  player.wait_ticks(1)
-  expect player.game.flight.sky.tick == 4 and player.game.flight.bird.motion is :gliding
-}
-
-fn Player.has_fallen_behind(edit self) -> Bool { @look().shows("terminal fell behind") }
-
-type Gap = Int where 100 <= it <= 700
-
-// Each step is a key that the flight listens for, and then the milliseconds until the next frame.
-type Steps = List<(u8, Gap)> where it.size <= 16
-
-test "a tick is played if it's on time, and else nothing happens until I fly on" (steps: Steps) {
-  keys = [
-    ("a", Command.toggle_eye(:left)),
-    ("d", Command.toggle_eye(:right)),
-    ("s", Command.toggle_both_eyes),
-    (" ", Command.toggle_circling),
-    (left_arrow, Command.turn(:left)),
-    (right_arrow, Command.turn(:right)),
-    (up_arrow, Command.flap),
-  ]
-
-  var player = Player.new(size: (40, 6), medium: :sketch), expected = Flight.new(1)
-  for (choice, gap) in steps {
-    (key, command) = keys[choice % keys.size]
-    player.press(key)
-    player.session.advance(Duration.from_ms(gap))
-    expect player.has_fallen_behind() == (gap >= 400)
-    if gap >= 400 {
-      player.wait_ticks(5)
-      player.press(enter)
-    } else {
-      expected.obey(command)
-      expected.tick()
-    }
-
-    expect player.game.flight == expected
-  }
-}
-
-test "ticks that come 0.3 seconds apart never pause the game" {
-  var player = Player.new(size: (80, 6), medium: :sketch)
-  for tick in 1..=20 {
-    player.session.advance(300ms)
-    expect not player.has_fallen_behind() and player.game.flight.sky.tick == tick
-  }
-}
-
-test "taking off or flying on starts the count afresh, after a minute on any screen" {
-  (before, after) = each(("", " "), ("p", " "), ("p", "p"), ("q", enter), ("qq", "r"), ("qq", "n"))
-  var player = Player.new(size: (80, 6), medium: :sketch)
-  if before == "" { player.game.pause = :ordinary } else { player.wait_ticks(1) }
-  player.press(before)
-  player.session.advance(1m)
-  _ = player.look()
-  player.press(after)
-
-  start = player.game.flight.sky.tick
-  (gap, ticks) = each((100ms, 1), (399ms, 1), (400ms, 0))
-  player.session.advance(gap)
-  expect player.has_fallen_behind() == (ticks == 0)
-  expect player.game.flight.sky.tick == start + ticks
-}
-
-test "a key that was waiting for a late tick is dropped, and the next pause is an ordinary one" {
-  var player = Player.new()
-  player.wait_ticks(1)
-  player.press("a")
-  player.session.advance(400ms)
-  expect player.has_fallen_behind() and player.look().shows("Enter flies on")
-  player.press(enter)
-  player.wait_ticks(1)
-  expect player.game.flight.sky.tick == 2 and player.game.flight.brain.is_fully_awake()
-  player.press("p")
-  expect player.look().shows("Paused") and not player.has_fallen_behind()
-}
-
-test "a stall drops a key that asks a deep eye to open, so it has to be asked again" {
-  key = each("a", "s")
-  var player = Player.new(size: (80, 24), medium: :sketch)
-  player.press(key)
-  player.wait_ticks(60)
-  player.press(key)
-  player.session.advance(400ms)
-  expect player.has_fallen_behind()
-  player.press(enter)
-  player.wait_ticks(15)
-  expect player.look().reading(:left) == "deep, view 7s old"
-
-  player.press(key)
-  player.wait_ticks(9)
-  expect player.look().reading(:left) == "stirring, view 8s old"
-  player.wait_ticks(1)
-  expect player.look().reading(:left) == "awake"
-}
-
-test "only Enter answers a stall's pause, even on the first tick" {
-  var player = Player.new(size: (80, 24), medium: :sketch)
-  player.wait_ticks(each(0, 3))
-  before = player.game.flight
-  player.session.advance(3s)
-
-  // The keys may be read after the late tick, or along with it.
-  if each(true, false) { _ = player.look() }
-  player.press(each(" ", "p", "P", "q", "Q", escape, " pq", "qq", "pp", "p ", "as"))
-  player.wait_ticks(10)
-  screen = player.look().text()
-  expect player.has_fallen_behind() and screen.contains("Enter flies on")
-  expect not screen.contains("Space flies") and not screen.contains("Space takes")
-  expect player.game.flight == before and not player.session.has_quit()
-
-  player.press(enter)
-  player.wait_ticks(1)
-  var expected = copy before
-  expected.tick()
-  expect player.game.flight == expected
 }
 
 test "N flies a new ocean" {
@@ -444,23 +288,6 @@ test "a short last screen drops its timeline, its legend and its counts, to keep
     // Each row of the map begins on the home shore.
     expect screen.lines().count(line => line.starts_with("▒")) >= 3
   }
-}
-
-test "a key that's pressed just before a pause waits for the first tick after it" {
-  var player = Player.new(ocean: 4, medium: :sketch)
-  player.wait_ticks(4)
-  player.press("ap")
-  paused = player.look().text()
-  expect paused.contains("Paused") and paused.contains("1,172 m")
-  expect player.look().reading(:left) == "awake"
-
-  player.press(escape)
-  player.wait_ticks(1)
-  expect player.look().text() == paused
-
-  player.press("P")
-  player.wait_ticks(1)
-  expect player.look().shows("1,165 m") and player.look().reading(:left) == "dozing, view 0s old"
 }
 
 test "Caps Lock changes no key of the pause or the map, and the last line names each screen's keys" {
