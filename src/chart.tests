@@ -1,5 +1,9 @@
+import colors { ColorSupport }
 import ./brain { State }
+import ./legibility { as_shown, contrast }
+import ./medium { medium_for }
 import ./pilot { Pilot }
+import ./player { Player, right_arrow }
 import ./screen { Screen }
 import ./ticks { tick_for }
 
@@ -165,4 +169,83 @@ test "a storm is marked where the bird met it, though one eye never saw it" {
   met.swap_remove(projection.cell_of(flight.bird.position))
   expect flight.sight(side).storms.is_empty() and not met.is_empty()
   expect Set.of(places(chart_of(flight), '*')) == met
+}
+
+// Returns all that's drawn on the map of an 80 by 24 screen, apart from land and open sea.
+fn marks_on_map(screen: Screen) -> List<Run> {
+  screen.frame.runs()[2..16]
+    .flat_map(row => row.filter(run => { not run.text.is_blank() and not run.text.contains("▒") }))
+}
+
+// A mark needs WCAG's 4.5 to 1. Even with that, the owner can't read one on the blue of 16 colors.
+fn is_easy_to_read(style: Style, palette: ColorSupport) -> Bool {
+  contrast(style.color, style.background, palette) >= 4.5
+    and as_shown(style.background, palette) != as_shown(:blue, :ansi16)
+}
+
+test "the map's scale and left naps are easy to read in 16 colors" {
+  var player = Player.new(medium: :sketch)
+  player.press("a")
+  player.wait_ticks(1)
+  player.press("qq")
+  words = each("500 km", "L")
+  marks = marks_on_map(player.look()).filter(run => run.text.contains(words))
+  expect not marks.is_empty() and marks.all(run => is_easy_to_read(run.style, :ansi16))
+}
+
+// Has each kind of sleep for a stretch, and then flies on through storms and forced naps.
+fn Player.fly_eventfully(edit self) {
+  edit flight = @game.flight
+  for side in [Side.left, :right, :left, :right] {
+    tick_for(edit flight, 25)
+    flight.obey(:toggle_eye(side))
+  }
+
+  while flight.outcome is none {
+    Pilot { naps: false, dodges: false }.fly_one_tick(edit flight)
+  }
+}
+
+test "everything on the map is easy to read, in each palette" {
+  palette = each(ColorSupport.true_color, :ansi256, :ansi16)
+  var player = Player.new(medium: medium_for(palette))
+  player.fly_eventfully()
+  marks = marks_on_map(player.look())
+  for words in ["km", "o", "L", "R", "!", "*"] { expect marks.any(run => run.text.contains(words)) }
+  for run in marks { expect is_easy_to_read(run.style, palette) }
+}
+
+// Returns the symbols that the legend of an 80 by 24 screen gives for a meaning.
+fn legend_for(screen: Screen, meaning: Str) -> Set<Char> {
+  entries = screen.text().lines()[16].split_text("   ").map(entry => entry.trim().cut(' '))
+  (symbols, _) = entries.first_where(((_, words)) => words == meaning) else panic("no {meaning}")
+  Set.of(symbols.char_list())
+}
+
+test "without color, the legend tells awake from both" {
+  var player = Player.new(medium: :sketch)
+  player.wait_ticks(1)
+  player.press("qq")
+  expect legend_for(player.look(), "awake") != legend_for(player.look(), "both")
+}
+
+test "without color, each stretch of the track matches its own entry of the legend, and no other" {
+  (keys, meaning) = each(("", "awake"), ("a", "left nap"), ("d", "right nap"), ("s", "both"))
+  var player = Player.new(medium: medium_for(:no_color))
+  player.press(right_arrow.repeat(each(0, 2, 4)) + keys)
+  player.wait_ticks(1)
+  tick_for(edit player.game.flight, 140)
+  player.press("qq")
+
+  // Any pattern of dots counts as the legend's dots.
+  screen = player.look()
+  marks = marks_on_map(screen).filter(run => not run.text.contains("km"))
+  track = marks
+    .flat_map(run => run.text.char_list())
+    .filter(symbol => symbol is not 'o' | '@' | 'L' | 'R')
+    .map(symbol => if symbol is '⠁'..='⣿' { '⠒' } else { symbol })
+  expect track.size >= 4
+  for entry in ["awake", "left nap", "right nap", "both", "forced", "storm"] {
+    expect track.all(symbol => legend_for(screen, entry).has(symbol) == (entry == meaning))
+  }
 }

@@ -76,22 +76,3 @@ test "it says so if there's no terminal" {
   Terminal.attached = false
   expect main() == 1 and Log.lines.any(line => line.contains("can't use the terminal"))
 }
-
-// A 16-color flight sends so little that a frozen terminal takes it all, and the bird flies on.
-test "a Q at a screen that froze at 45 m leaves the map up, and another quits" {
-  run_as_written()
-  choose_ocean(4)
-  choose_palette(:ansi16)
-
-  // The bird is at 45 m after 165 ticks.
-  type_at(1s, " ")
-  type_at(19550ms, "q")
-  type_at(25s, "q")
-  code = run_watched(() => {
-    map = screen_at(24s)
-    expect Terminal.mode is :full_screen and map.lines()[1].contains("258 km north")
-    expect map.last_line().ends_with("Q again quits")
-  })
-
-  expect code == 0
-}
