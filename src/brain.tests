@@ -17,6 +17,65 @@ test "one half rests while the other tires, and both together rest faster" {
   expect (brain.left.energy, brain.right.energy) == (565, 500)
 }
 
+test "a tick earns by the depth before it, in a chosen nap or a forced one" {
+  (depth, alone, together) = each(
+    (Size(0), 1, 2),
+    (Size(19), 1, 2),
+    (Size(20), 5, 9),
+    (Size(59), 5, 9),
+    (Size(60), 8, 14),
+    (Size(5000), 8, 14),
+  )
+  var brain = Brain { left: Half { energy: 200, state: each(State.napping, :forced), depth } }
+  is_together = each(false, true)
+  brain.set_eye(:right, is_together)
+  brain.soar(1)
+  expect brain.left.energy == 200 + if is_together { together } else { alone }
+  expect brain.left.depth == depth + if is_together { 2 } else { 1 }
+}
+
+test "a forced nap counts as a closed eye, so it speeds the other half's rest" {
+  var brain = Brain {
+    left: Half { energy: 40, state: :forced },
+    right: Half { energy: 500, state: :napping },
+  }
+
+  brain.soar(10)
+  expect (brain.left.energy, brain.right.energy) == (60, 520)
+}
+
+test "a full half goes on deepening" {
+  var brain = Brain.new()
+  brain.set_eye(:right, true)
+  brain.soar(60)
+  expect brain.right.energy == 1000 and brain.right.stage() is :deep
+}
+
+test "a blink within a tick keeps a nap's depth, and a waking tick loses it" {
+  var brain = Brain.new()
+  brain.set_eye(:left, true)
+  brain.soar(15)
+  for is_closed in [false, true] { brain.set_eye(:left, is_closed) }
+  brain.soar(5)
+  expect brain.left.stage() is :asleep and brain.left.energy == 720
+
+  for is_closed in [false, true] {
+    brain.set_eye(:left, is_closed)
+    brain.soar(1)
+  }
+
+  expect brain.left.stage() is :dozing and brain.left.energy == 719
+  brain.soar(19)
+  expect brain.left.stage() is :asleep and brain.left.energy == 738
+}
+
+test "a forced nap starts with no depth, even on the tick after a chosen one" {
+  var brain = Brain { left: Half { energy: 50, state: :napping, warned_ticks: 40, depth: 25 } }
+  brain.set_eye(:left, false)
+  brain.soar(1)
+  expect brain.left.state is :forced and brain.left.depth == 0
+}
+
 test "an ignored warning ends in a nap that can't be cut short, and then the eye opens" {
   side = each(Side.all)
   var brain = if side is :left { brain_with(122, 900) } else { brain_with(900, 122) }
@@ -42,6 +101,13 @@ test "a nap in good time calls the warning off" {
   brain.set_eye(:left, true)
   brain.soar(36)
   expect brain.left == Half { energy: 162, state: :napping, depth: 36, ticks_since_deep_rest: 66 }
+}
+
+test "a warning is called off just past 120 energy" {
+  (energy, warned_ticks) = each((Energy(119), 30), (Energy(120), 0))
+  var brain = Brain { left: Half { energy, state: :napping, warned_ticks: 30 } }
+  brain.soar(1)
+  expect brain.left.warned_ticks == warned_ticks
 }
 
 test "blinking doesn't put a forced nap off" {
@@ -77,77 +143,11 @@ test "a half isn't taken while the sleeping one is more tired" {
   expect brain.right.state is :forced
 }
 
-test "a forced nap counts as a closed eye, so it speeds the other half's rest" {
-  var brain = Brain {
-    left: Half { energy: 40, state: :forced },
-    right: Half { energy: 500, state: :napping },
-  }
-
-  brain.soar(10)
-  expect (brain.left.energy, brain.right.energy) == (60, 520)
-}
-
-test "a warning is called off just past 120 energy" {
-  (energy, warned_ticks) = each((Energy(119), 30), (Energy(120), 0))
-  var brain = Brain { left: Half { energy, state: :napping, warned_ticks: 30 } }
-  brain.soar(1)
-  expect brain.left.warned_ticks == warned_ticks
-}
-
 test "two empty halves can't shield each other from a nap" {
   spent = Half { energy: 0, warned_ticks: warning_ticks }
   var brain = Brain { left: Half { energy: 0 }, right: spent }
   brain.soar(1)
   expect brain.left.state is :awake and brain.right.state is :forced
-}
-
-test "a tick earns by the depth before it, in a chosen nap or a forced one" {
-  (depth, alone, together) = each(
-    (Size(0), 1, 2),
-    (Size(19), 1, 2),
-    (Size(20), 5, 9),
-    (Size(59), 5, 9),
-    (Size(60), 8, 14),
-    (Size(5000), 8, 14),
-  )
-  var brain = Brain { left: Half { energy: 200, state: each(State.napping, :forced), depth } }
-  is_together = each(false, true)
-  brain.set_eye(:right, is_together)
-  brain.soar(1)
-  expect brain.left.energy == 200 + if is_together { together } else { alone }
-  expect brain.left.depth == depth + if is_together { 2 } else { 1 }
-}
-
-test "a full half goes on deepening" {
-  var brain = Brain.new()
-  brain.set_eye(:right, true)
-  brain.soar(60)
-  expect brain.right.energy == 1000 and brain.right.stage() is :deep
-}
-
-test "a blink within a tick keeps a nap's depth, and a waking tick loses it" {
-  var brain = Brain.new()
-  brain.set_eye(:left, true)
-  brain.soar(15)
-  for is_closed in [false, true] { brain.set_eye(:left, is_closed) }
-  brain.soar(5)
-  expect brain.left.stage() is :asleep and brain.left.energy == 720
-
-  for is_closed in [false, true] {
-    brain.set_eye(:left, is_closed)
-    brain.soar(1)
-  }
-
-  expect brain.left.stage() is :dozing and brain.left.energy == 719
-  brain.soar(19)
-  expect brain.left.stage() is :asleep and brain.left.energy == 738
-}
-
-test "a forced nap starts with no depth, even on the tick after a chosen one" {
-  var brain = Brain { left: Half { energy: 50, state: :napping, warned_ticks: 40, depth: 25 } }
-  brain.set_eye(:left, false)
-  brain.soar(1)
-  expect brain.left.state is :forced and brain.left.depth == 0
 }
 
 test "a half that's left alone is forced to nap, and that puts its weariness off" {

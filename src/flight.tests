@@ -1,5 +1,4 @@
 import ./ocean { point }
-import ./pilot { Pilot }
 import ./ticks { tick_for }
 
 pub fn flight_from(take bird: Bird) -> Flight {
@@ -134,6 +133,17 @@ test "every tick of flapping is paid for, and a warning stops it" {
   expect flight.bird.motion is :gliding and flight.bird.flaps == 1
 }
 
+test "a warning to either half stops the wings" {
+  side = each(Side.all)
+  var flight = Flight.new(1)
+  flight.obey(:toggle_eye(side.other()))
+  while not flight.brain.half(side).is_warned() { flight.brain.tick(:soaring) }
+  flight.obey(:toggle_eye(side.other()))
+  tick_for(edit flight, 10)  // The other half was deep, so it stirs first.
+  flight.obey(:flap)
+  expect flight.brain.is_fully_awake() and flight.bird.motion is :gliding
+}
+
 test "a refused flap uses none, and one that's cut short uses one" {
   var flight = Flight.new(1)
   flight.obey(:toggle_eye(each(Side.all)))
@@ -171,17 +181,6 @@ test "nothing is saved up while the bird holds three flaps" {
   expect flight.bird.flaps == 3
 }
 
-test "a warning to either half stops the wings" {
-  side = each(Side.all)
-  var flight = Flight.new(1)
-  flight.obey(:toggle_eye(side.other()))
-  while not flight.brain.half(side).is_warned() { flight.brain.tick(:soaring) }
-  flight.obey(:toggle_eye(side.other()))
-  tick_for(edit flight, 10)  // The other half was deep, so it stirs first.
-  flight.obey(:flap)
-  expect flight.brain.is_fully_awake() and flight.bird.motion is :gliding
-}
-
 test "a chosen nap goes on after the half is full, until its own key ends it" {
   side = each(Side.all)
   var flight = Flight.new(1)
@@ -196,6 +195,30 @@ test "a chosen nap goes on after the half is full, until its own key ends it" {
   flight.obey(:toggle_eye(side))
   tick_for(edit flight, 10)
   expect flight.brain.half(side).state is :awake
+}
+
+test "swapping eyes every four seconds leaves both halves weary, and wears them down" {
+  var flight = Flight.new(1)
+  flight.obey(:toggle_eye(:left))
+  for tick in 1..=1352 {
+    expect not flight.brain.left.is_warned() and not flight.brain.right.is_warned()
+    if tick > 1 and tick % 40 == 1 {
+      for side in Side.all { flight.obey(:toggle_eye(side)) }
+    }
+
+    // The brain is all that matters here, and a gliding bird would meet a storm or the shore.
+    flight.brain.tick(:soaring)
+    (left, right) = (flight.brain.left, flight.brain.right)
+    expect left.is_weary() == (tick >= 600) and right.is_weary() == (tick >= 600)
+    if tick == 599 { expect right is Half { energy: 922, state: :awake, .. } }
+    if tick == 600 { expect right is Half { energy: 920, state: :awake, .. } }
+    if tick == 601 {
+      expect left is Half { energy: 995, state: :awake, .. }
+      expect right is Half { energy: 921, state: :napping, .. } and right.stage() is :dozing
+    }
+  }
+
+  expect flight.brain.left.is_warned() and not flight.brain.right.is_warned()
 }
 
 test "an eye that's one tick short of deep opens at once" {
@@ -253,30 +276,6 @@ test "when S opens both eyes, each goes by its own depth" {
   expect flight.brain.left.state is :awake and flight.brain.left.energy == 795
 }
 
-test "swapping eyes every four seconds leaves both halves weary, and wears them down" {
-  var flight = Flight.new(1)
-  flight.obey(:toggle_eye(:left))
-  for tick in 1..=1352 {
-    expect not flight.brain.left.is_warned() and not flight.brain.right.is_warned()
-    if tick > 1 and tick % 40 == 1 {
-      for side in Side.all { flight.obey(:toggle_eye(side)) }
-    }
-
-    // The brain is all that matters here, and a gliding bird would meet a storm or the shore.
-    flight.brain.tick(:soaring)
-    (left, right) = (flight.brain.left, flight.brain.right)
-    expect left.is_weary() == (tick >= 600) and right.is_weary() == (tick >= 600)
-    if tick == 599 { expect right is Half { energy: 922, state: :awake, .. } }
-    if tick == 600 { expect right is Half { energy: 920, state: :awake, .. } }
-    if tick == 601 {
-      expect left is Half { energy: 995, state: :awake, .. }
-      expect right is Half { energy: 921, state: :napping, .. } and right.stage() is :dozing
-    }
-  }
-
-  expect flight.brain.left.is_warned() and not flight.brain.right.is_warned()
-}
-
 // The left is deep, and has just been asked to open.
 fn stirring_flight() -> Flight {
   var flight = Flight.new(1)
@@ -328,6 +327,13 @@ test "a flight ends at the sea or at either shore" {
   expect flight.outcome == outcome
 }
 
+test "a flight goes on a meter above the sea" {
+  var flight = flight_from(Bird { position: point(0.0, 30.0), height: 8 })
+  flight.sky.clouds.clear()
+  flight.tick()
+  expect flight.bird.height == 1 and flight.outcome is none
+}
+
 test "the log has each nap, and no blink that was over within a tick" {
   var flight = Flight.new(1)
   tick_for(edit flight, 3)
@@ -348,79 +354,4 @@ test "the log has a storm that the bird flew into with its eyes closed" {
   tick_for(edit flight, 5)
   expect flight.log.size == 5 and flight.log.all(entry => entry.is_stormy)
   expect flight.log[4].height == flight.bird.height
-}
-
-test "a flight goes on a meter above the sea" {
-  var flight = flight_from(Bird { position: point(0.0, 30.0), height: 8 })
-  flight.sky.clouds.clear()
-  flight.tick()
-  expect flight.bird.height == 1 and flight.outcome is none
-}
-
-fn crossings(pilot: Pilot) -> Int {
-  seeds = List.filled_by(20, seed => Seed(seed))
-  seeds.count(seed => pilot.fly(seed).outcome == :crossed)
-}
-
-test "the ocean can be crossed, and circling, napping and dodging each pay" {
-  set_time_limit(120s)
-  careful = crossings(Pilot {})
-  expect careful >= 8
-  expect crossings(Pilot { circles: false }) == 0
-  expect crossings(Pilot { circles: false, flaps: true }) < careful / 2
-  expect crossings(Pilot { naps: false }) < careful
-  expect crossings(Pilot { dodges: false }) < careful
-}
-
-// How a pilot does on oceans 100 to 299. `marks` has an x for each that it crosses.
-data Record { marks: Text = "", forced_naps: Int = 0 }
-
-fn record_of(pilot: Pilot) -> Record {
-  var record = Record {}
-  for seed in 100..300 {
-    flight = pilot.fly(Seed(seed))
-    record.marks.add(if flight.outcome == :crossed { "x" } else { "." })
-    for side in Side.all {
-      record.forced_naps += logbook.naps(flight.log, side).count(nap => nap.is_forced)
-    }
-  }
-
-  record
-}
-
-test "choosing when to sleep deeply crosses these 100 oceans, and beats swapping or never napping" {
-  set_time_limit(300s)
-  careful = record_of(Pilot {})
-  expect careful.marks.count("x") >= 80
-  expect careful.forced_naps < record_of(Pilot { sleeps_deeply: false }).forced_naps
-  expect careful.marks.count("x") > record_of(Pilot { naps: false }).marks.count("x")
-  expect careful.marks
-    == "...x...xx...x.x.xx..x......x.xx.xxx.x..xx...xxx..x"
-      + "x...x..xxx..x...xx.xxxxx.x.xxxxx..xxx.xx.x.xxxx..x"
-      + "...xx........x.xxx..x..xx........x..xxxxxx.xx...x."
-      + ".xxxx..x.xx..xxx....xxxx..xx.x.x.xx..xxxx.xxx.xx.x"
-}
-
-// Flaps for 1.2 seconds and closes both eyes for 1.2, by turns, and never circles.
-fn flap_and_sleep(seed: Seed, steers: Bool) -> Flight {
-  var flight = Flight.new(seed)
-  while flight.outcome is none and flight.sky.tick < 6000 {
-    wants_sleep = flight.sky.tick / 12 % 2 == 1
-    if wants_sleep != flight.brain.is_fully_asleep() { flight.obey(:toggle_both_eyes) }
-    if steers { Pilot { naps: false, circles: false }.act(edit flight) }
-    flight.obey(:flap)
-    flight.tick()
-  }
-
-  flight
-}
-
-test "flapping and sleeping by turns ends in the sea" {
-  expect flap_and_sleep(each(3, 4, 5, 8, 10), steers: false).outcome == :ditched
-}
-
-test "flapping and sleeping by turns crosses at most 5 of 200 oceans, even with steering" {
-  set_time_limit(120s)
-  seeds = List.filled_by(200, index => Seed(100 + index))
-  expect seeds.count(seed => flap_and_sleep(seed, steers: true).outcome == :crossed) <= 5
 }

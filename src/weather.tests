@@ -34,12 +34,17 @@ test "the air that's seen from afar is the air that's there" (
   }
 }
 
-test "every storm in sight moves on each tick, and never jumps" (seed: Seed, tick: u16) {
-  next = sky_at(seed, Size(tick) + 1, mid_ocean, 1200)
-  for storm in sky_at(seed, Size(tick), mid_ocean, 1200).storms {
-    if storm.center.x.abs() > sight_sideways { continue }
-    expect next.storms.any(moved => 1.0 < (moved.center - storm.center).length() < 3.0)
-  }
+test "each seed has its own weather" {
+  expect sky_at(1, 0, mid_ocean, 1200) != sky_at(2, 0, mid_ocean, 1200)
+}
+
+test "clouds drift west" {
+  sky = sky_at(1, 0, mid_ocean, 1200)
+  cloud =
+    sky.clouds.min_by(cloud => (cloud.center - mid_ocean).length()) else panic("there's a cloud")
+  drifted = cloud.center + point(-0.25, 0.0)
+  expect sky_at(1, 1, mid_ocean, 1200).clouds
+    .any(moved => (moved.center - drifted).length() < 0.001)
 }
 
 test "a cloud fades away before it goes" (seed: Seed, tick: u16) {
@@ -50,18 +55,11 @@ test "a cloud fades away before it goes" (seed: Seed, tick: u16) {
   }
 }
 
-test "the first stretch is free of storms" (seed: Seed, tick: u16) {
-  at = point(0.0, 280.0)
-  expect not sky_at(seed, Size(tick), at, 1200).is_stormy(at)
-}
-
-test "each seed has its own weather" {
-  expect sky_at(1, 0, mid_ocean, 1200) != sky_at(2, 0, mid_ocean, 1200)
-}
-
-test "storms keep 280 km from the home shore" (seed: Seed, tick: u16, x: i16) {
-  for storm in sky_at(seed, Size(tick), point(F64(x), 280.0), 1200).storms {
-    expect storm.center.y - storm.radius > 280.0 + ocean.Shore.home.north_at(storm.center.x)
+test "every storm in sight moves on each tick, and never jumps" (seed: Seed, tick: u16) {
+  next = sky_at(seed, Size(tick) + 1, mid_ocean, 1200)
+  for storm in sky_at(seed, Size(tick), mid_ocean, 1200).storms {
+    if storm.center.x.abs() > sight_sideways { continue }
+    expect next.storms.any(moved => 1.0 < (moved.center - storm.center).length() < 3.0)
   }
 }
 
@@ -75,10 +73,15 @@ test "a storm moves the way that its rain points" (seed: Seed, tick: u16) {
   }
 }
 
-test "the last storms are faster and closer together than the first" (seed: Seed) {
-  (first, last) = (storms_along(seed, first_lane), storms_along(seed, last_lane))
-  expect last[0].east_speed.abs() > first[0].east_speed.abs()
-  expect last.size > first.size
+test "the first stretch is free of storms" (seed: Seed, tick: u16) {
+  at = point(0.0, 280.0)
+  expect not sky_at(seed, Size(tick), at, 1200).is_stormy(at)
+}
+
+test "storms keep 280 km from the home shore" (seed: Seed, tick: u16, x: i16) {
+  for storm in sky_at(seed, Size(tick), point(F64(x), 280.0), 1200).storms {
+    expect storm.center.y - storm.radius > 280.0 + ocean.Shore.home.north_at(storm.center.x)
+  }
 }
 
 // Returns the storms in 10,000 km of one lane.
@@ -91,11 +94,8 @@ fn storms_along(seed: Seed, lane: Int) -> List<Storm> {
   storms
 }
 
-test "clouds drift west" {
-  sky = sky_at(1, 0, mid_ocean, 1200)
-  cloud =
-    sky.clouds.min_by(cloud => (cloud.center - mid_ocean).length()) else panic("there's a cloud")
-  drifted = cloud.center + point(-0.25, 0.0)
-  expect sky_at(1, 1, mid_ocean, 1200).clouds
-    .any(moved => (moved.center - drifted).length() < 0.001)
+test "the last storms are faster and closer together than the first" (seed: Seed) {
+  (first, last) = (storms_along(seed, first_lane), storms_along(seed, last_lane))
+  expect last[0].east_speed.abs() > first[0].east_speed.abs()
+  expect last.size > first.size
 }
