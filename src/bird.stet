@@ -39,7 +39,7 @@ pub type Motion = gliding | circling(ticks: Size) | flapping(ticks_left: Size)
 // While the bird circles, `position` is the middle of its circle, and `course` is the way that it
 // will leave. `climbs` counts the ticks that it has earned toward its next flap.
 pub data Bird {
-  position: Point = point(0.0, 30.0),
+  position: Point = ocean.takeoff,
   height: Height = 1200,
   course: Course = 0,
   motion: Motion = :gliding,

@@ -1,7 +1,6 @@
 // The map of a finished flight. It lies on its side to suit a terminal, with north to the right,
 // so that the left eye's side is above the track and the right's is below.
 import extra/tui { Color, Frame, Run, Style }
-import ./bird { Bird }
 import ./brain { Side }
 import ./dots
 import ./flight { Flight, Outcome }
@@ -91,7 +90,7 @@ pub fn draw(edit frame: Frame, flight: Flight, outcome: Outcome, medium: Medium)
   draw_ocean(edit frame, medium, projection)
   draw_track(edit frame, medium, projection, flight.log)
   draw_naps(edit frame, medium, projection, flight.log)
-  mark(edit frame, medium, projection.cell_of(Bird {}.position), "o", awake_color)
+  mark(edit frame, medium, projection.cell_of(ocean.takeoff), "o", awake_color)
   end = if outcome is :ditched { "X" } else { "@" }
   mark(edit frame, medium, projection.cell_of(flight.bird.position), end, awake_color)
 }
@@ -112,7 +111,7 @@ fn draw_ocean(edit frame: Frame, medium: Medium, projection: Projection) {
   }
 
   for kilometers in 500..=2000 by 500 {
-    (column, _) = projection.cell_of(point(0.0, Bird {}.position.y + F64(kilometers)))
+    (column, _) = projection.cell_of(point(0.0, ocean.takeoff.y + F64(kilometers)))
     style = Style { color: scale_color(medium), background: sea_color(medium) }
     frame.put(column, frame.rows - 1, "╷{kilometers.with_commas()} km", style)
   }
@@ -150,7 +149,7 @@ fn track_look(entry: Entry) -> (Color, Char?) {
 // ones go on top, where several share a cell.
 fn draw_naps(edit frame: Frame, medium: Medium, projection: Projection, entries: [Entry]) {
   var track = Set.of(entries.map(entry => projection.cell_of(entry.position)))
-  track.add(projection.cell_of(Bird {}.position))
+  track.add(projection.cell_of(ocean.takeoff))
 
   var marked = Map<(Int, Int), Side>()
   naps = logbook.naps(entries, :left) + logbook.naps(entries, :right)

@@ -1,4 +1,5 @@
 import colors { ColorSupport }
+import ./bird
 import ./brain { State }
 import ./legibility { as_shown, contrast }
 import ./medium { medium_for }

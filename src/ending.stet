@@ -1,7 +1,7 @@
 // The screen that ends a flight: what happened, the map, and the naps laid out in time.
 import extra/term_ui as ui
 import extra/tui { Frame, Style }
-import ./bird { Bird }
+import ./bird
 import ./brain { Side }
 import ./calendar
 import ./chart
@@ -9,6 +9,12 @@ import ./flight { Flight, Outcome }
 import ./logbook { Entry }
 import ./medium { Medium }
 import ./ocean
+
+// The rows that each part of the screen takes.
+const min_map_rows = 3
+const counts_rows = 2
+const legend_rows = 1
+const timeline_rows = 4
 
 const label_width = 8
 const height_bars = ['▁', '▂', '▃', '▄', '▅', '▆', '▇', '█']
@@ -25,15 +31,21 @@ pub fn show(flight: Flight, outcome: Outcome, medium: Medium) {
   ui.label(" {headline(outcome)}", style: Style { color, bold: true })
   ui.label(" {distance_summary(flight)}")
 
-  // On a short screen, the rest gives way so that the map keeps three rows.
+  // To leave room for the map, a screen drops its timeline under 13 rows, its legend under 9 and
+  // its counts under 8. `rows` is three fewer, without the two lines above and the view's line of
+  // keys.
   ui.with_size((_, rows) => {
+    spare = rows - min_map_rows
     ui.canvas((edit frame) => chart.draw(edit frame, flight, outcome, medium))
-    if rows >= 6 { ui.styled_text(chart.legend(medium), wraps: false) }
-    if rows >= 10 {
-      ui.canvas(height: :fixed(4), (edit frame) => draw_timeline(edit frame, flight.log))
+    if spare >= counts_rows + legend_rows { ui.styled_text(chart.legend(medium), wraps: false) }
+    if spare >= counts_rows + legend_rows + timeline_rows {
+      ui.canvas(
+        height: :fixed(timeline_rows),
+        (edit frame) => draw_timeline(edit frame, flight.log),
+      )
     }
 
-    if rows >= 5 {
+    if spare >= counts_rows {
       for side in Side.all {
         ui.label(" {nap_summary(flight.log, side)}", style: Style { color: chart.nap_color(side) })
       }
@@ -42,9 +54,8 @@ pub fn show(flight: Flight, outcome: Outcome, medium: Medium) {
 }
 
 fn distance_summary(flight: Flight) -> Text {
-  start = Bird {}.position
-  covered = ocean.whole(flight.bird.position.y - start.y)
-  flown = ocean.whole(logbook.kilometers_flown(start, flight.log))
+  covered = ocean.whole(flight.bird.position.y - ocean.takeoff.y)
+  flown = ocean.whole(logbook.kilometers_flown(ocean.takeoff, flight.log))
   "{covered.with_commas()} km north, {flown.with_commas()} km flown, "
     + "{calendar.span(flight.log.size)} aloft over ocean {flight.seed}"
 }

@@ -8,6 +8,9 @@ pub fn point(x: F64, y: F64) -> Point { vectors.vec2(x, y) }
 // The average distance between the two shores.
 pub const width = 2400.0
 
+// Where every flight starts, a little off the home shore.
+pub const takeoff = point(0.0, 30.0)
+
 pub type Shore = home | far
 
 // Returns the y of a shore, which winds from west to east without end.

@@ -16,12 +16,18 @@ const half_outline = [
 ]
 
 const arrows = ['↑', '↗', '→', '↘', '↓', '↙', '←', '↖']
+
+// How far the arrow is from the middle of the bird, in dots.
 const arrow_distance = 15
+
+// The arrow lies beyond the wings, so nothing is drawn more cells than this from the bird.
+const max_across = arrow_distance.ceil_div(dots.across)
+const max_down = arrow_distance.ceil_div(dots.down)
 
 // Returns the part of the bird that's in a cell of the picture.
 pub fn symbol_at(flier: Bird, grid: Grid, column: Int, row: Int) -> Char? {
   (across, down) = (column - grid.seam(), row - grid.bird_row())
-  if across.abs() > 8 or down.abs() > 4 { return none }
+  if across.abs() > max_across or down.abs() > max_down { return none }
   course = as_drawn(flier.course_direction(), grid)
   if arrow_cell(course, grid) == (column, row) { return arrow_along(course) }
 
