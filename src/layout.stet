@@ -18,6 +18,9 @@ pub fn Grid.bird_row(self) -> Int {
   (F64(@rows) * sight_north / (sight_north + sight_south)).to_int_clamped(0, @rows)
 }
 
+// Returns a cell's size in kilometers. The bird's place is rounded to a corner of a cell, which can
+// give the east or the south more cells than its share. Allowing for a spare column and row offsets
+// that, since a Sky only has the weather within sight. It also gives an empty grid a finite size.
 pub fn Grid.cell_size(self) -> Point {
   point(2.0 * sight_sideways / F64(@columns + 1), (sight_north + sight_south) / F64(@rows + 1))
 }

@@ -136,6 +136,7 @@ fn storms_in_lane(seed: Seed, tick: Size, lane: Int, near_x: F64) -> List<Storm>
 
   var storms = List<Storm>()
   for place in west..=east {
+    // The zeros make this name four parts long, or a storm would share its dice with a square.
     var storm_dice = dice(seed, [lane, place, 0, 0])
     x = (F64(place) + 0.8 * storm_dice.float()) * spacing + drift
     y = F64(lane) * lane_spacing + max_wander * (x / 130.0 + tau * storm_dice.float()).sin()
@@ -151,7 +152,8 @@ fn step_of(distance: F64, size: F64) -> Int {
   (distance / size).floor().to_int() else panic("the bird is at a finite place")
 }
 
-// Returns random numbers that are the same whenever they're asked for by the same name.
+// Returns random numbers that are the same whenever they're asked for by the same name. A name's
+// length tells what it's for: 1 for a lane, 2 for a square, 3 for a cloud and 4 for a storm.
 fn dice(seed: Seed, name: [Int]) -> random.Rng {
   var index = name.size
   for part in name { index = index *% 1_000_003 +% part }
