@@ -137,7 +137,7 @@ fn draw_track(edit frame: Frame, medium: Medium, projection: Projection, entries
 
 // A sketch may have no color, so it draws sleep as a line with a spur on each sleeping side.
 fn track_look(entry: Entry) -> (Color, Char?) {
-  match (entry.left, entry.right) {
+  match (entry.left.state, entry.right.state) {
     (:awake, :awake) => (awake_color, none)
     (_, :awake) => (nap_color(:left), '┴')
     (:awake, _) => (nap_color(:right), '┬')

@@ -124,9 +124,7 @@ test "the whole track is on the map, and its end shows how far the bird got" {
 
 // A stretch of a track that goes straight up the middle of the map, a kilometer on each tick.
 fn stretch(from: Int, to: Int, left: State, right: State) -> List<Entry> {
-  List.filled_by(to - from, step => {
-    Entry { position: point(0.0, F64(from + step)), height: 100, is_stormy: false, left, right }
-  })
+  List.filled_by(to - from, step => logbook.entry_at(point(0.0, F64(from + step)), left, right))
 }
 
 test "the track has no gaps, and its color tells which halves slept" {

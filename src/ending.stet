@@ -64,7 +64,7 @@ fn nap_summary(entries: [Entry], side: Side) -> Text {
   naps = logbook.naps(entries, side)
   forced = naps.count(nap => nap.is_forced)
   slept = calendar.span(Size(naps.sum(nap => nap.ticks)))
-  deep = calendar.span(entries.count(entry => entry.has_deep_rest(side)))
+  deep = calendar.span(entries.count(entry => entry.sleep(side).is_deep))
   "{side.name} half: {naps.size.with_noun("nap", "naps")}, {forced} forced, {slept} asleep, "
     + "{deep} deep"
 }
@@ -92,10 +92,10 @@ fn draw_timeline(edit frame: Frame, entries: [Entry]) {
 }
 
 fn draw_sleep(edit frame: Frame, column: Int, row: Int, stretch: [Entry], side: Side) {
-  asleep = stretch.count(entry => entry.state(side) is not :awake)
-  if stretch.any(entry => entry.state(side) is :forced) {
+  asleep = stretch.count(entry => entry.sleep(side).state is not :awake)
+  if stretch.any(entry => entry.sleep(side).state is :forced) {
     frame.put(column, row, "!", Style { color: chart.forced_color, bold: true })
-  } else if stretch.any(entry => entry.has_deep_rest(side)) {
+  } else if stretch.any(entry => entry.sleep(side).is_deep) {
     frame.put(column, row, "D", Style { color: chart.nap_color(side) })
   } else if asleep > 0 {
     symbol = if 2 * asleep >= stretch.size { "Z" } else { "z" }

@@ -34,14 +34,9 @@ fn log_of(ticks: Str) -> List<Entry> {
       else => :awake
     }
 
-    Entry {
-      position: point(0.0, 30.0),
-      height: 0,
-      is_stormy: false,
-      left,
-      right: :awake,
-      is_left_deep: letter is 'D' | 'F',
-    }
+    var entry = logbook.entry_at(point(0.0, 30.0), left)
+    entry.left.is_deep = letter is 'D' | 'F'
+    entry
   })
 }
 

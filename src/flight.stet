@@ -1,7 +1,7 @@
 // One flight: the bird, its brain, the real weather, and what each eye last saw of it.
 import ./bird { Bird }
 import ./brain { Brain, Effort, Half, Side, State, keeps_sleep_rules, state_when_asked }
-import ./logbook { Entry }
+import ./logbook { Entry, Sleep }
 import ./ocean
 import ./weather { Seed, Sky }
 
@@ -165,8 +165,8 @@ pub fn Flight.tick(edit self) {
       and @log[old @log.size].is_stormy == @sky.is_stormy(@bird.position)
       and every side: Side {
         half = (old @brain).half(side)
-        @log[old @log.size].state(side) == half.state
-          and @log[old @log.size].has_deep_rest(side) == half.is_resting_deeply()
+        @log[old @log.size].sleep(side).state == half.state
+          and @log[old @log.size].sleep(side).is_deep == half.is_resting_deeply()
       }
   }
 
@@ -180,7 +180,7 @@ pub fn Flight.tick(edit self) {
   }
 
   if @outcome is not none { return }
-  (left, right) = (@brain.left, @brain.right)
+  (left, right) = (coming_sleep(@brain.left), coming_sleep(@brain.right))
   effort = @bird.effort()
   @bird.fly(@sky, @brain)
   @brain.tick(effort)
@@ -194,13 +194,16 @@ pub fn Flight.tick(edit self) {
     position: @bird.position,
     height: @bird.height,
     is_stormy: @sky.is_stormy(@bird.position),
-    left: left.state,
-    right: right.state,
-    is_left_deep: left.is_resting_deeply(),
-    is_right_deep: right.is_resting_deeply(),
+    left,
+    right,
   })
 
   @outcome = outcome_for(@bird)
+}
+
+// A half spends a tick in the state that it starts it in.
+fn coming_sleep(half: Half) -> Sleep {
+  Sleep { state: half.state, is_deep: half.is_resting_deeply() }
 }
 
 spec fn flap_savings(bird: Bird) -> Int { 30 * bird.flaps + bird.climbs }

@@ -3,18 +3,13 @@ import ./bird { Height }
 import ./brain { Side, State }
 import ./ocean { Point }
 
-// Where the bird was at the end of a tick, and how each half spent that tick.
-pub data Entry {
-  position: Point,
-  height: Height,
-  is_stormy: Bool,
-  left: State,
-  right: State,
-  is_left_deep: Bool = false,
-  is_right_deep: Bool = false,
-}
+// How one half spent a tick.
+pub data Sleep { state: State, is_deep: Bool }
 
-pub fn Entry.state(self, side: Side) -> State {
+// Where the bird was at the end of a tick, and how each half spent that tick.
+pub data Entry { position: Point, height: Height, is_stormy: Bool, left: Sleep, right: Sleep }
+
+pub fn Entry.sleep(self, side: Side) -> Sleep {
   claim result == match side {
     :left => @left
     :right => @right
@@ -23,26 +18,23 @@ pub fn Entry.state(self, side: Side) -> State {
   if side is :left { @left } else { @right }
 }
 
-pub fn Entry.has_deep_rest(self, side: Side) -> Bool {
-  if side is :left { @is_left_deep } else { @is_right_deep }
-}
-
 // An unbroken sleep of one half, which starts at the entry numbered `first`.
 pub data Nap { side: Side, first: Size, ticks: Size, is_forced: Bool }
 
 // Returns one half's naps, in order.
 pub fn naps(entries: [Entry], side: Side) -> List<Nap> {
   // Each tick of sleep is in a nap, and each tick of a nap was slept.
-  claim result.sum(nap => nap.ticks) == entries.count(entry => entry.state(side) is not :awake)
+  claim result.sum(nap => nap.ticks)
+    == entries.count(entry => entry.sleep(side).state is not :awake)
   claim every nap in result { nap.side == side and is_whole_nap(entries, nap) }
   claim every at in 1..result.size { result[at - 1].end() <= result[at].first }
 
   var found = List<Nap>(), previous = State.awake
   for at, entry in entries {
-    invariant previous == if at == 0 { State.awake } else { entries[at - 1].state(side) }
+    invariant previous == if at == 0 { State.awake } else { entries[at - 1].sleep(side).state }
     invariant if previous is not :awake { found.size > 0 and found[found.size - 1].end() == at }
 
-    state = entry.state(side)
+    state = entry.sleep(side).state
     if state is not :awake {
       if continues_nap(previous, state) and found.pop() is some(nap) {
         found.push(Nap { ..nap, ticks: nap.ticks + 1 })
@@ -73,7 +65,7 @@ spec fn is_whole_nap(entries: [Entry], nap: Nap) -> Bool {
     and nap.end() <= entries.size
     and (nap.end() == entries.size or has_break_before(entries, nap.end(), nap.side))
     and every at in nap.first..nap.end() {
-      state = entries[at].state(nap.side)
+      state = entries[at].sleep(nap.side).state
       state is not :awake
         and (state is :forced) == nap.is_forced
         and has_break_before(entries, at, nap.side) == (at == nap.first)
@@ -82,8 +74,8 @@ spec fn is_whole_nap(entries: [Entry], nap: Nap) -> Bool {
 
 spec fn has_break_before(entries: [Entry], at: Int, side: Side) -> Bool {
   if not 0 < at < entries.size { return true }
-  state = entries[at].state(side)
-  match entries[at - 1].state(side) {
+  state = entries[at].sleep(side).state
+  match entries[at - 1].sleep(side).state {
     :awake => true
     :napping => state is :awake | :forced
     :stirring(_) => state is not :stirring(_)

@@ -1,7 +1,14 @@
 import ./ocean { point }
 
-fn entry_at(position: Point, left: State = :awake) -> Entry {
-  Entry { position, height: 100, is_stormy: false, left, right: :awake }
+// Makes an entry in which neither half is deep.
+pub fn entry_at(position: Point, left: State = :awake, right: State = :awake) -> Entry {
+  Entry {
+    position,
+    height: 100,
+    is_stormy: false,
+    left: Sleep { state: left, is_deep: false },
+    right: Sleep { state: right, is_deep: false },
+  }
 }
 
 test "a nap runs until the eye opens, and a forced one is told from a chosen one" {
