@@ -292,21 +292,3 @@ spec fn wakes_on_time(before: Half, after: Half) -> Bool {
     :forced => after.state == if after.energy >= 400 { State.awake } else { State.forced }
   }
 }
-
-// At any depth, a half that has room for it earns more with both eyes closed than it does alone.
-pub fn both_eyes_rest_fastest(brain: Brain, side: Side, effort: Effort) -> Bool {
-  // The other eye has to be open, or able to open at once.
-  require brain.half(side.other()) is Half { state: :awake, .. }
-    | Half { state: :napping, depth: 0..=59, .. }
-  claim result
-
-  var alone = copy brain
-  alone.set_eye(side, true)
-  alone.set_eye(side.other(), false)
-  var together = copy alone
-  together.set_eye(side.other(), true)
-
-  alone.tick(effort)
-  together.tick(effort)
-  together.half(side).energy > alone.half(side).energy or together.half(side).energy == full_energy
-}

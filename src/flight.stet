@@ -119,65 +119,13 @@ spec fn state_after(command: Command, side: Side, half: Half, other: State) -> S
 
 pub fn Flight.tick(edit self) {
   claim if old @outcome is not none { identical(self, old self) }
-
-  // A closed eye keeps what it last saw, and an open one sees the weather as it is.
-  claim if old @outcome is none {
-    every side: Side {
-      if @brain.half(side).is_asleep() {
-        identical(@sight(side), (old self).sight(side))
-      } else {
-        identical(@sight(side), @sky)
-      }
-    }
-  }
-
-  // The weather moves on, whichever eyes are closed.
-  claim @seed == old @seed
-  claim if old @outcome is none {
-    identical(@sky, weather.sky_at(@seed, old @sky.tick + 1, @bird.position, @bird.height))
-  }
-
-  claim if old @outcome is none {
-    effort: Effort = if old @bird.motion is :flapping(_) { :flapping } else { :soaring }
-    keeps_sleep_rules(old @brain, @brain, effort)
-  }
-
-  // The real weather is what lifts, sinks and steers the bird.
-  claim if old @outcome is none {
-    moved = (old @bird).after_tick(old @sky, old @brain)
-    identical(@bird.position, moved.position) and @bird.height == moved.height
-  }
-
-  // Every 30 ticks of circling that gain height give a flap back, unless the bird holds three.
-  claim {
-    is_earning =
-      old @bird.motion is :circling(_) and @bird.height > old @bird.height and old @bird.flaps < 3
-    flap_savings(@bird) == flap_savings(old @bird) + if is_earning { 1 } else { 0 }
-  }
-
-  // The log gains one entry, which has where the bird got to, whether a real storm is there, and
-  // which halves slept on the way, and whether deeply.
-  claim if old @outcome is none {
-    @log.size == old @log.size + 1
-      and identical(@log[..old @log.size], old @log[..])
-      and identical(@log[old @log.size].position, @bird.position)
-      and @log[old @log.size].height == @bird.height
-      and @log[old @log.size].is_stormy == @sky.is_stormy(@bird.position)
-      and every side: Side {
-        half = (old @brain).half(side)
-        @log[old @log.size].sleep(side).state == half.state
-          and @log[old @log.size].sleep(side).is_deep == half.is_resting_deeply()
-      }
-  }
-
-  // A tick ends the flight only on land or on the sea, and always does there.
-  claim if old @outcome is none {
-    land = ocean.land_under(@bird.position)
-    (@outcome == :crossed) == (land == :far)
-      and (@outcome == :turned_back) == (land == :home)
-      and (@outcome == :ditched) == (land is none and @bird.height == 0)
-      and @outcome != :given_up
-  }
+  claim if old @outcome is none { only_open_eyes_see(old self, self) }
+  claim if old @outcome is none { weather_moves_on(old self, self) }
+  claim if old @outcome is none { halves_tire_and_rest(old self, self) }
+  claim if old @outcome is none { real_air_moves_bird(old self, self) }
+  claim if old @outcome is none { climbing_earns_flaps(old @bird, @bird) }
+  claim if old @outcome is none { logs_the_tick(old self, self) }
+  claim if old @outcome is none { ends_on_land_or_sea(self) }
 
   if @outcome is not none { return }
   (left, right) = (coming_sleep(@brain.left), coming_sleep(@brain.right))
@@ -206,8 +154,6 @@ fn coming_sleep(half: Half) -> Sleep {
   Sleep { state: half.state, is_deep: half.is_resting_deeply() }
 }
 
-spec fn flap_savings(bird: Bird) -> Int { 30 * bird.flaps + bird.climbs }
-
 pub fn Flight.give_up(edit self) {
   claim identical(self, Flight { ..old self, outcome: old @outcome else Outcome.given_up })
 
@@ -225,6 +171,69 @@ fn outcome_for(bird: Bird) -> Outcome? {
     some(:home) => :turned_back
     none => if bird.height == 0 { :ditched } else { none }
   }
+}
+
+// These are the rules of one tick of a flight that hasn't ended.
+
+// A closed eye keeps what it last saw, and an open one sees the weather as it is.
+spec fn only_open_eyes_see(before: Flight, after: Flight) -> Bool {
+  every side: Side {
+    if after.brain.half(side).is_asleep() {
+      identical(after.sight(side), before.sight(side))
+    } else {
+      identical(after.sight(side), after.sky)
+    }
+  }
+}
+
+// The weather moves on, whichever eyes are closed.
+spec fn weather_moves_on(before: Flight, after: Flight) -> Bool {
+  next = weather.sky_at(after.seed, before.sky.tick + 1, after.bird.position, after.bird.height)
+  after.seed == before.seed and identical(after.sky, next)
+}
+
+spec fn halves_tire_and_rest(before: Flight, after: Flight) -> Bool {
+  effort: Effort = if before.bird.motion is :flapping(_) { :flapping } else { :soaring }
+  keeps_sleep_rules(before.brain, after.brain, effort)
+}
+
+// The real weather is what lifts, sinks and steers the bird.
+spec fn real_air_moves_bird(before: Flight, after: Flight) -> Bool {
+  moved = before.bird.after_tick(before.sky, before.brain)
+  identical(after.bird.position, moved.position) and after.bird.height == moved.height
+}
+
+// Every 30 ticks of circling that gain height give a flap back, unless the bird holds three.
+spec fn climbing_earns_flaps(before: Bird, after: Bird) -> Bool {
+  is_earning = before.motion is :circling(_) and after.height > before.height and before.flaps < 3
+  flap_savings(after) == flap_savings(before) + if is_earning { 1 } else { 0 }
+}
+
+spec fn flap_savings(bird: Bird) -> Int { 30 * bird.flaps + bird.climbs }
+
+// The log gains one entry, which has where the bird got to, whether a real storm is there, and
+// which halves slept on the way, and whether deeply.
+spec fn logs_the_tick(before: Flight, after: Flight) -> Bool {
+  if after.log.size != before.log.size + 1 { return false }
+  entry = after.log[before.log.size]
+  identical(after.log[..before.log.size], before.log[..])
+    and identical(entry.position, after.bird.position)
+    and entry.height == after.bird.height
+    and entry.is_stormy == after.sky.is_stormy(after.bird.position)
+    and every side: Side {
+      half = before.brain.half(side)
+      entry.sleep(side).state == half.state
+        and entry.sleep(side).is_deep == half.is_resting_deeply()
+    }
+}
+
+// A tick ends the flight only on land or on the sea, and always does there.
+spec fn ends_on_land_or_sea(after: Flight) -> Bool {
+  land = ocean.land_under(after.bird.position)
+  (after.outcome == :crossed) == (land == :far)
+    and (after.outcome == :turned_back) == (land == :home)
+    and (after.outcome == :ditched) == (land is none and after.bird.height == 0)
+    and after.outcome != :given_up
 }
 
 // Of any two flights in which a half is equally tired, it earns most in the one with both eyes
