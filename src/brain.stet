@@ -174,7 +174,7 @@ pub fn Brain.tick(edit self, effort: Effort) {
   }
 }
 
-// All that one tick does to the brain. These rules take their numbers from NOTES.md, and not from
+// All that one tick does to the brain. These rules take their numbers from README.md, and not from
 // the constants above, so that a slip in a constant can't change them too.
 pub spec fn keeps_sleep_rules(before: Brain, after: Brain, effort: Effort) -> Bool {
   keeps_half_rules(before.left, before.right, after.left, after.right, effort)
