@@ -15,11 +15,7 @@ const hazes = [srgb(0x5f87af), srgb(0x87afd7), srgb(0xafd7ff), srgb(0xdadada)]
 // so it has no swell, shallows or shadows.
 pub fn fair_weather_at(sky: Sky, at: Point, light: Rgb) -> Rgb {
   surface = (scenery.land_color(at, F32(ocean.distance_offshore(at))) else flat_sea) * light
-  var color = surface
-  for cloud in sky.clouds {
-    color = scenery.with_cloud(color, cloud, at, light, has_shadow: false)
-  }
-
+  color = scenery.with_clouds(surface, sky, at, light, has_shadows: false)
   if color == surface or is_too_faint(color) { surface } else { without_violet(color) }
 }
 

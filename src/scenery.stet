@@ -28,12 +28,8 @@ pub fn daylight(tick: Size) -> Rgb {
 // Returns all that lies under any storms.
 pub fn fair_weather_at(sky: Sky, at: Point, light: Rgb) -> Rgb {
   offshore = F32(ocean.distance_offshore(at))
-  var color = (land_color(at, offshore) else sea_color(at, offshore)) * light
-  for cloud in sky.clouds {
-    color = with_cloud(color, cloud, at, light, has_shadow: true)
-  }
-
-  color
+  surface = (land_color(at, offshore) else sea_color(at, offshore)) * light
+  with_clouds(surface, sky, at, light, has_shadows: true)
 }
 
 // Returns none over the sea.
@@ -46,8 +42,14 @@ fn sea_color(at: Point, offshore: F32) -> Rgb {
   deep_sea.mix(swell, texture(at, 45.0)).mix(shallows, smoothstep(24, 0, offshore))
 }
 
+pub fn with_clouds(surface: Rgb, sky: Sky, at: Point, light: Rgb, has_shadows: Bool) -> Rgb {
+  var color = surface
+  for cloud in sky.clouds { color = with_cloud(color, cloud, at, light, has_shadows) }
+  color
+}
+
 // A cloud is as solid as its lift is strong. It's lit from the northwest.
-pub fn with_cloud(below: Rgb, cloud: Cloud, at: Point, light: Rgb, has_shadow: Bool) -> Rgb {
+fn with_cloud(below: Rgb, cloud: Cloud, at: Point, light: Rgb, has_shadow: Bool) -> Rgb {
   offset = at - cloud.center
   if offset.length() > 1.6 * cloud.radius() { return below }
 
